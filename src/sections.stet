@@ -1,0 +1,125 @@
+// An image's sections, and how they differ from the baseline's.
+
+pub type Digest = [u8; 32]
+
+// One row of an image's section table.
+pub data Section { name: Text, offset: Size, size: Size, digest: Digest }
+
+pub data RepeatedName { name: Text }
+
+// All that's compared of an image. It leaves out where the sections are, and how long the file is.
+pub type Manifest { digests: Map<Text, Digest> }
+
+pub fn Manifest.of(sections: [Section]) -> Manifest {
+  claim succeeds == sections.all_distinct(section => section.name)
+  claim if succeeds {
+    every section in sections { result.digests.get(section.name) == section.digest }
+  }
+
+  claim if succeeds {
+    every name, _ in result.digests {
+      any section in sections { section.name == name }
+    }
+  }
+
+  var digests = Map<Text, Digest>()
+  for at, section in sections {
+    invariant every name, _ in digests {
+      any i in 0..at { sections[i].name == name }
+    }
+
+    if digests.has(section.name) { fail RepeatedName { name: section.name } }
+    digests[section.name] = section.digest
+  }
+
+  Manifest { digests }
+}
+
+// Each list is sorted, so a report doesn't depend on the order of either table.
+pub data Drift { added: List<Text> = [], removed: List<Text> = [], changed: List<Text> = [] }
+
+pub fn Drift.is_empty(self) -> Bool {
+  claim result == every name: Text {
+    not (@added.has(name) or @removed.has(name) or @changed.has(name))
+  }
+
+  prove @added.is_empty() or @added.has(@added[0])
+  prove @removed.is_empty() or @removed.has(@removed[0])
+  prove @changed.is_empty() or @changed.has(@changed[0])
+  @added.is_empty() and @removed.is_empty() and @changed.is_empty()
+}
+
+// Whether the drift has the name under exactly one kind of change.
+spec fn has_one_kind(drift: Drift, name: Text) -> Bool {
+  Int(drift.added.has(name)) + Int(drift.removed.has(name)) + Int(drift.changed.has(name)) == 1
+}
+
+pub fn compare(baseline: Manifest, image: Manifest) -> Drift {
+  claim every name: Text {
+    result.added.has(name) == (image.digests.has(name) and not baseline.digests.has(name))
+  }
+
+  claim every name: Text {
+    result.removed.has(name) == (baseline.digests.has(name) and not image.digests.has(name))
+  }
+
+  claim every name: Text {
+    result.changed.has(name)
+      == (baseline.digests.has(name)
+        and image.digests.has(name)
+        and baseline.digests.get(name) != image.digests.get(name))
+  }
+
+  // No difference goes unmentioned, none is mentioned twice, and there are no false alarms.
+  claim every name: Text {
+    has_one_kind(result, name) == (baseline.digests.get(name) != image.digests.get(name))
+  }
+
+  claim result.added.all_distinct(name => name)
+  claim result.removed.all_distinct(name => name)
+  claim result.changed.all_distinct(name => name)
+
+  Drift {
+    added: image.names_not_in(baseline),
+    removed: baseline.names_not_in(image),
+    changed: image.names_changed_from(baseline),
+  }
+}
+
+fn Manifest.names_not_in(self, other: Manifest) -> List<Text> {
+  claim every name: Text {
+    result.has(name) == (@digests.has(name) and not other.digests.has(name))
+  }
+
+  claim result.all_distinct(name => name)
+
+  @digests.keys().filter(name => not other.digests.has(name)).sorted()
+}
+
+fn Manifest.names_changed_from(self, other: Manifest) -> List<Text> {
+  claim every name: Text {
+    result.has(name)
+      == (@digests.has(name)
+        and other.digests.has(name)
+        and @digests.get(name) != other.digests.get(name))
+  }
+
+  claim result.all_distinct(name => name)
+
+  @digests.keys()
+    .filter(name => other.digests.get(name) is some(digest) and digest != @digests[name])
+    .sorted()
+}
+
+spec fn is_within(these: [Section], those: [Section]) -> Bool {
+  every this in these {
+    any that in those { this.name == that.name and this.digest == that.digest }
+  }
+}
+
+// Two tables with the same names and digests never drift, whatever their order and their offsets.
+pub fn rearranging_is_not_drift(first: [Section], second: [Section]) -> Bool {
+  claim if succeeds and is_within(first, second) and is_within(second, first) { result }
+
+  compare(Manifest.of(first), Manifest.of(second)).is_empty()
+}
