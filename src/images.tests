@@ -1,0 +1,82 @@
+import random
+import sim
+import system { FakeDisk }
+import ./parser { Parsers }
+import ./samples { Row, head, image, zeros }
+import ./sections { Drift, Section, compare }
+
+with Fs, Disk, FileInfo, FileControl = FakeDisk.new()
+
+fn examine_bytes(bytes: [u8]) -> Reading {
+  Fs.files["image"] = copy bytes
+  examine(Parser.new(), io.open("image"))
+}
+
+fn flaw_of(bytes: [u8]) -> Flaw? {
+  if examine_bytes(bytes) is :malformed(flaw) { flaw } else { none }
+}
+
+fn drift_between(first: [u8], second: [u8]) -> Drift? {
+  :sound(baseline) = examine_bytes(first) else return none
+  :sound(other) = examine_bytes(second) else return none
+  compare(baseline, other)
+}
+
+// With so few names and contents, two generated images often have some in common.
+type Name = boot | kernel | root | data
+
+table Contents | text: Str {
+  empty        | ""
+  one          | "1"
+  two          | "2"
+  zero_ended   | "1\0"
+}
+
+data Sample { parts: Map<Name, Contents>, gap: u8, padding: u8 }
+
+fn Sample.bytes(self) -> List<u8> {
+  image(@parts.map((name, contents) => (name.name, contents.text)), Int(@gap))
+    + zeros(Int(@padding))
+}
+
+test "drift agrees with a comparison of the contents" (before: Sample, after: Sample) {
+  var expected = Drift {}
+  for name in Name.all.sorted_by(name => name.name) {
+    match (before.parts.get(name), after.parts.get(name)) {
+      (none, some(_)) => expected.added.push(name.name)
+      (some(_), none) => expected.removed.push(name.name)
+      (some(was), some(now)) if was != now => expected.changed.push(name.name)
+      else => {}
+    }
+  }
+
+  expect drift_between(before.bytes(), after.bytes()) == expected
+}
+
+test "order and padding are never drift" (sample: Sample, seed: u64, gap: u8, padding: u8) {
+  var parts = sample.parts.map((name, contents) => (name, contents)), rng = random.new(seed)
+  rng.shuffle(edit parts)
+  other = Sample { parts: Map.of_pairs(parts), gap, padding }
+  expect drift_between(sample.bytes(), other.bytes()) == Drift {}
+}
+
+test "a repeated name or a damaged table makes an image malformed" {
+  expect flaw_of(image([("a", "1"), ("b", "2"), ("a", each("1", "3"))])) == :repeated_name("a")
+  expect flaw_of(head([Row { name: "a", offset: 92, size: 1 }])) == :damaged(:bad_range)
+  expect flaw_of([]) == :damaged(:not_an_image)
+}
+
+test "a range outside the file is never believed, whatever the parser says" {
+  sim.allow_panics(1)
+  (offset, size) = each((12, 1), (13, 0), (1 << 56, 1 << 56))
+  section = Section { name: "a", offset, size, digest: [0; 32] }
+  Parsers.parse.answer_next(:ok(Layout { table_end: 12, sections: [section] }))
+  expect examine_bytes(image([])) fails ParserFault.impossible_answer
+}
+
+test "a parser that doesn't answer properly gives no verdict" {
+  Parsers.parse.answer_next(:timed_out)
+  expect examine_bytes(image([])) fails ParserFault.no_answer
+  Parsers.parse.answer_next(:malformed)
+  expect examine_bytes(image([])) fails ParserFault.impossible_answer
+}
