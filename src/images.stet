@@ -1,18 +1,29 @@
 // Reads an image's manifest from an open file.
 import io
 import runtime
+import sha256 { Sha256 }
 import tasks
 import ./parser { Damage, Layout, Parser, max_head_size }
-import ./sections { Manifest }
+import ./sections { Digest, Manifest }
+
+const chunk_size = 1 << 18
 
 // What's wrong with a malformed image.
-pub type Flaw = damaged(Damage) | repeated_name(Text)
+pub type Flaw =
+  | damaged(Damage)
+  | repeated_name(Text)
+  | overlap(name: Text)
+  | wrong_digest(name: Text)
+  | stray_byte(offset: Int)
 
 pub Flaw is Shown {
   fn text(self) -> Text {
     match self {
       :damaged(damage) => damage.message
       :repeated_name(name) => "the section {name} is named twice"
+      :overlap(name) => "the section {name} overlaps another or the table"
+      :wrong_digest(name) => "the section {name} doesn't match its digest"
+      :stray_byte(offset) => "byte {offset} is in no section, and isn't zero"
     }
   }
 }
@@ -44,7 +55,9 @@ fn read_manifest(parser: Parser, file: io.File) -> Manifest {
     parse(parser, head, file_size)
   }
 
-  Manifest.of(layout.sections) catch repeated { fail Flaw.repeated_name(repeated.name) }
+  manifest = Manifest.of(layout.sections) catch repeated { fail Flaw.repeated_name(repeated.name) }
+  verify_contents(file, file_size, layout)
+  manifest
 }
 
 // A crash of the parser is a panic here, and so is an answer that breaks its port's guarded claim.
@@ -64,6 +77,43 @@ fn parse(parser: Parser, head: [u8], file_size: Size) -> Layout {
     :failed(damage) => fail Flaw.damaged(damage)
     :malformed => fail ParserFault.impossible_answer
     :timed_out | :canceled => fail ParserFault.no_answer
+  }
+}
+
+// Checks that the table tells the truth about the rest of the file. No byte is read twice, so a
+// crafted table can't multiply the work.
+fn verify_contents(file: io.File, file_size: Size, layout: Layout) {
+  var verified_to = layout.table_end
+  for section in layout.sections.sorted_by(section => section.offset) {
+    // An empty section has no bytes, so it may be anywhere.
+    if section.size > 0 {
+      if section.offset < verified_to { fail Flaw.overlap(section.name) }
+      verify_padding(file, verified_to, section.offset)
+      verified_to = section.offset + section.size
+    }
+
+    digest = digest_of(file, section.offset, section.offset + section.size)
+    if digest != section.digest { fail Flaw.wrong_digest(section.name) }
+  }
+
+  verify_padding(file, verified_to, file_size)
+}
+
+fn verify_padding(file: io.File, start: Size, end: Size) {
+  each_chunk(file, start, end, (offset, chunk) => {
+    if chunk.find_where(byte => byte != 0) is some(at) { fail Flaw.stray_byte(offset + at) }
+  })
+}
+
+fn digest_of(file: io.File, start: Size, end: Size) -> Digest {
+  var hash = Sha256.new()
+  each_chunk(file, start, end, (_, chunk) => hash.add(chunk))
+  hash.digest()
+}
+
+fn each_chunk<E>(file: io.File, start: Size, end: Size, visit: fn(Size, [u8]) fails E) {
+  for offset in start..end by chunk_size {
+    visit(offset, read_range(file, offset, min(chunk_size, end - offset)))
   }
 }
 

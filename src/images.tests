@@ -1,4 +1,5 @@
 import random
+import sha256 { sha256 }
 import sim
 import system { FakeDisk }
 import ./parser { Parsers }
@@ -79,4 +80,48 @@ test "a parser that doesn't answer properly gives no verdict" {
   expect examine_bytes(image([])) fails ParserFault.no_answer
   Parsers.parse.answer_next(:malformed)
   expect examine_bytes(image([])) fails ParserFault.impossible_answer
+}
+
+test "a change to any byte after the table makes an image malformed" {
+  var bytes = image([("a", "12"), ("b", "34")], gap: 2) + zeros(2)
+  at = each(172..182)
+  bytes[at] ^= 1
+  expected: Flaw = match at {
+    174..=175 => :wrong_digest("a")
+    178..=179 => :wrong_digest("b")
+    else => :stray_byte(at)
+  }
+
+  expect flaw_of(bytes) == expected
+}
+
+test "sections and padding may be longer than a chunk" {
+  contents = "x".repeat(chunk_size + each(-1, 0, 1))
+  var bytes = image([("a", contents)]) + zeros(chunk_size + 1)
+  expect flaw_of(bytes) is none
+  bytes[bytes.size - 1] = 1
+  expect flaw_of(bytes) == :stray_byte(bytes.size - 1)
+  bytes[92 + contents.size - 1] = 'y'
+  expect flaw_of(bytes) == :wrong_digest("a")
+}
+
+fn row(name: Str, offset: u64, contents: Str) -> Row {
+  Row { name, offset, size: u64(contents.size), digest: sha256(contents) }
+}
+
+test "the table needn't be in the order of the contents, and an empty section may be anywhere" {
+  rows = [row("b", 254, "34"), row("a", 252, "12"), row("empty", each(0, 252, 253, 256), "")]
+  expect drift_between(
+    concat([head(rows), "1234"]),
+    image([("empty", ""), ("a", "12"), ("b", "34")]),
+  ) == Drift {}
+}
+
+test "an empty section needs the right digest too" {
+  expect flaw_of(head([Row { name: "a", offset: 92, size: 0 }])) == :wrong_digest("a")
+}
+
+test "a section may not overlap another, or the table" {
+  expect flaw_of(concat([head([row("a", 172, "12"), row("b", 173, "23")]), "123"])) == :overlap("b")
+  expect flaw_of(head([row("a", 0, "FLEET")])) == :overlap("a")
 }
