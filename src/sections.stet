@@ -35,6 +35,11 @@ pub fn Manifest.of(sections: [Section]) -> Manifest {
   Manifest { digests }
 }
 
+// Whether both have the same names, with the same digests.
+pub spec fn Manifest.matches(self, other: Manifest) -> Bool {
+  every name: Text { @digests.get(name) == other.digests.get(name) }
+}
+
 // Each list is sorted, so a report doesn't depend on the order of either table.
 pub data Drift { added: List<Text> = [], removed: List<Text> = [], changed: List<Text> = [] }
 

@@ -1,0 +1,49 @@
+"""Runs the built program for the scripts beside this file."""
+import contextlib
+import json
+import os
+import queue
+import subprocess
+import threading
+from pathlib import Path
+
+import pack
+
+APPROVED = pack.image([("boot", "1"), ("kernel", "2")])
+CRASHER = pack.image([("x" * 32, "")])  # Its name has no terminator.
+
+
+def write(path, contents):
+    Path(path).parent.mkdir(parents=True, exist_ok=True)
+    Path(path).write_bytes(contents)
+
+
+class Watcher:
+    def __init__(self, process):
+        self.process = process
+        self.lines = queue.Queue()
+        threading.Thread(target=self.collect, daemon=True).start()
+
+    def collect(self):
+        for line in self.process.stdout:
+            self.lines.put(line)
+
+    def next_report(self):
+        return json.loads(self.lines.get(timeout=60))
+
+    def expect(self, image, status, **details):
+        report = self.next_report()
+        assert report == {"image": image, "status": status, **details}, report
+
+
+@contextlib.contextmanager
+def watching(baseline=APPROVED):
+    """Watches the folder pub, and stops the program afterward."""
+    write("base", baseline)
+    os.makedirs("pub", exist_ok=True)
+    process = subprocess.Popen([os.environ["PROGRAM"], "base", "pub"], stdout=subprocess.PIPE)
+    try:
+        yield Watcher(process)
+    finally:
+        process.kill()
+        process.wait()
