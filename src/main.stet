@@ -6,7 +6,7 @@ import system
 import ./images { ParserFault }
 import ./parser { Parser }
 import ./sections { Manifest }
-import ./watcher { Watcher }
+import ./watcher { FolderGone, Watcher }
 
 // Watches a folder of images, and prints a line of JSON about each new or changed one.
 data Options {
@@ -43,8 +43,13 @@ fn main() -> u8 {
     return report_error(2, "can't use the baseline: {e.reason}")
   }
 
-  watcher = Watcher { top: options.folder.path(), baseline, parser }
-  watcher.run() catch e { return report_error(1, "{e}") }
+  var watcher = Watcher { top: options.folder.path(), baseline, parser }
+  watcher.run() catch failure {
+    return match failure {
+      FolderGone(_) => report_error(1, "the published folder was removed or moved")
+      io.Error(e) => report_error(1, "{e}")
+    }
+  }
 
   0
 }

@@ -1,5 +1,9 @@
 // These tests run the real main and the real C parser, on a simulated machine.
-import server/scenarios { CommandResult, run_command, write_file }
+import io
+import tasks
+import server/scenarios {
+  CommandResult, HostProcess, main_host, run_command, start_command, wait, write_file,
+}
 import ./samples { image, zeros }
 
 fn approved() -> List<u8> { image([("boot", "1"), ("kernel", "2"), ("root", "3")]) }
@@ -12,21 +16,109 @@ fn with_machine(scene: fn()) {
 
 fn lines(each_line: [Str]) -> Text { each_line.map(line => "{line}\n").join("") }
 
+fn ok(name: Str) -> Text { `{"status":"ok","image":"` + name + "\"}\n" }
+
+type Watching { process: HostProcess, bytes_seen: Size = 0 }
+
+fn start_watching() -> Watching { Watching { process: start_command("base pub") } }
+
+// Waits, and returns what has been printed since the last call.
+fn Watching.output_after(edit self, time: Duration) -> Text {
+  wait(time)
+  output = @process.stdout()
+  copy output[replace(edit @bytes_seen, output.size)..]
+}
+
+// Runs a test on a watcher that has finished with the first image.
+fn while_watching(scene: fn(edit Watching)) {
+  with_machine(() => {
+    var watching = start_watching()
+    expect watching.output_after(1s) == ok("good")
+    scene(edit watching)
+  })
+}
+
+// Changes files as another program on the watcher's machine.
+fn as_publisher(change: fn() fails io.Error) {
+  main_host().run_function(() => change() catch e { panic("the publisher failed: {e}") })
+}
+
 test "every file that's already there gets one report" with scenarios {
   with_machine(() => {
     write_file("pub/.shuffled", image([("root", "3"), ("boot", "1"), ("kernel", "2")]) + zeros(999))
     write_file("pub/drifted", image([("boot", "1"), ("kernel", "new"), ("debug", "4")]))
     write_file("pub/eu/west/twice", image([("boot", "1"), ("boot", "2")]))
     write_file("pub/a \"note\"\n", "hello")
-    expect run_command("base pub") == CommandResult {
-      stdout: lines([
-        `{"status":"ok","image":".shuffled"}`,
-        `{"status":"malformed","image":"a \"note\"\n","reason":"it isn't a fleet image"}`,
-        `{"status":"drift","image":"drifted","added":["debug"],"removed":["root"],"changed":["kernel"]}`,
-        `{"status":"malformed","image":"eu/west/twice","reason":"the section boot is named twice"}`,
-        `{"status":"ok","image":"good"}`,
-      ]),
-    }
+    var watching = start_watching()
+    expect watching.output_after(1m) == lines([
+      `{"status":"ok","image":".shuffled"}`,
+      `{"status":"malformed","image":"a \"note\"\n","reason":"it isn't a fleet image"}`,
+      `{"status":"drift","image":"drifted","added":["debug"],"removed":["root"],"changed":["kernel"]}`,
+      `{"status":"ok","image":"good"}`,
+      `{"status":"malformed","image":"eu/west/twice","reason":"the section boot is named twice"}`,
+    ])
+  })
+}
+
+test "a file is reported when it arrives, in any folder, and when it's rewritten" with scenarios {
+  while_watching(watching => {
+    as_publisher(() => {
+      io.make_folders("pub/eu/west")
+      io.save("pub/eu/west/new", approved())
+    })
+
+    expect watching.output_after(1s) == ok("eu/west/new")
+
+    as_publisher(() => {
+      file = io.open_to_write("pub/good")
+      file.write_at(0, image([("boot", "1"), ("kernel", "2"), ("root", "4")]))
+      file.close()
+    })
+
+    expect watching.output_after(1s)
+      == lines([`{"status":"drift","image":"good","added":[],"removed":[],"changed":["root"]}`])
+
+    as_publisher(() => io.rename("pub/eu", "pub/us"))
+    expect watching.output_after(1s) == ok("us/west/new")
+
+    as_publisher(() => io.remove_tree("pub/us"))
+    expect watching.output_after(1m) == ""
+  })
+}
+
+test "several slow uploads at once get one report each, when they're complete" with scenarios {
+  while_watching(watching => {
+    names: List<Text> = ["a", "b", "c"]
+    as_publisher(() => {
+      _ = tasks.map(names, name => {
+        file = io.create_new("pub/{name}", none)
+        for piece in approved().chunks(50) {
+          file.add(piece)
+          _ = tasks.sleep(1s)
+        }
+
+        file.close()
+      })
+    })
+
+    expect watching.output_after(1m).lines().sorted() == (ok("a") + ok("b") + ok("c")).lines()
+  })
+}
+
+test "it stops with a message if the folder goes away" with scenarios {
+  while_watching(watching => {
+    as_publisher(() => io.rename("pub", "elsewhere"))
+    expect watching.process.wait_for_exit(1s) == 1
+    expect watching.process.stderr()
+      == "digest-watcher: the published folder was removed or moved\n"
+  })
+}
+
+test "it stops if nobody reads its reports" with scenarios {
+  while_watching(watching => {
+    watching.process.close_output()
+    as_publisher(() => io.save("pub/new", approved()))
+    expect watching.process.wait_for_exit(1s) == 1
   })
 }
 

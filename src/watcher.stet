@@ -1,24 +1,70 @@
-// Checks the files in the published folder, and prints a report on each.
+// Watches the published folder, and prints a report on each file that's new or has changed.
+import file_watch { TreeWatch }
 import io
+import system
+import tasks
+import unix { Change }
 import ./images { ParserFault }
 import ./parser { Parser }
 import ./reports { Problem, Verdict }
+import ./schedule { Schedule }
 import ./sections { Manifest }
 
-pub data Watcher { top: Path, baseline: Manifest, parser: Parser }
+// Even with visits due, the watch gets this long to tell us which files are being written.
+const shortest_wait = 10ms
+
+pub data Watcher {
+  top: Path,
+  baseline: Manifest,
+  parser: Parser,
+  schedule: Schedule = Schedule.new(),
+}
+
+pub data FolderGone {}
 
 // What was found at a path.
-type Finding = nothing | folder(names: List<Text>) | file(Verdict)
+type Finding = nothing | changing | folder(names: List<Text>) | file(Verdict)
 
-pub fn Watcher.run(self) {
-  var pending: List<Text> = [""]
-  while pending.pop() is some(name) {
-    folder = io.Folder.open_to_read(@top)
-    match @inspect(folder, name) {
-      :nothing => {}
-      :folder(names) => for child in reverse names { pending.push(join(name, child)) }
-      :file(verdict) => io.write_stdout(reports.line(name, verdict))
-    }
+// Runs until the folder can't be watched or a report can't be printed.
+pub fn Watcher.run(edit self) {
+  // The watch starts before the first listing, so that no file can arrive between the two.
+  var watch = file_watch.watch_tree(@top, [])
+  @schedule.request("", Clock.monotonic())
+  while not tasks.is_canceled() {
+    for name in @schedule.take_due(Clock.monotonic()) { @visit(name) }
+    for change in next_changes(edit watch, @schedule.next_due()) { @note(change) }
+  }
+}
+
+fn next_changes(edit watch: TreeWatch, deadline: MonotonicTime?) -> List<Change> {
+  wait = deadline.map(due => max(due - Clock.monotonic(), shortest_wait)) else forever
+  tasks.limit_waits(wait, () => watch.next()) else []
+}
+
+fn Watcher.note(edit self, change: Change) {
+  name = system.decode_file_name(change.name)
+  now = Clock.monotonic()
+
+  // When a folder arrives, the watch reports each file in it, so the folder needs no visit.
+  is_file = not change.is_folder and name != ""
+  match change.kind {
+    :created | :written => if is_file { @schedule.note_writing(name, now) }
+    :closed_after_write | :moved_here => if is_file { @schedule.note_finished(name, now) }
+    :metadata_changed => if is_file { @schedule.request(name, now) }
+    :removed | :moved_away => {}
+    :unreadable => @schedule.request(name, now)
+    :events_lost => @schedule.request("", now)
+    :watch_ended => fail FolderGone {}
+  }
+}
+
+fn Watcher.visit(edit self, name: Str) {
+  // The top isn't kept open between visits, since Linux wouldn't then report its removal.
+  match @inspect(io.Folder.open_to_read(@top), name) {
+    :nothing => {}
+    :changing => @schedule.note_writing(name, Clock.monotonic())
+    :folder(names) => for child in names { @schedule.request(join(name, child), Clock.monotonic()) }
+    :file(verdict) => io.write_stdout(reports.line(name, verdict))
   }
 }
 
@@ -35,6 +81,7 @@ fn Watcher.inspect(self, top: io.Folder, name: Str) -> Finding {
     match failure {
       // It, or a folder above it, has been removed or replaced.
       io.Error { reason: :missing | :not_folder | :link, .. } => Finding.nothing
+      io.Error { reason: :changed, .. } => Finding.changing
       io.Error(e) => Finding.file(unchecked("it can't be read: {e.reason}"))
       ParserFault(fault) => Finding.file(unchecked(fault.message))
     }

@@ -1,0 +1,39 @@
+fn at(time: Duration) -> MonotonicTime { MonotonicTime.distant_past() + time }
+
+test "a file is visited once, soon after it's closed" {
+  var schedule = Schedule.new()
+  schedule.note_writing("a", at(0s))
+  schedule.note_finished("a", at(1s))
+  schedule.request("a", at(1s))
+  expect schedule.next_due() == at(1200ms)
+  expect schedule.take_due(at(1199ms)).is_empty()
+  expect schedule.take_due(at(1200ms)) == ["a"]
+  expect schedule.next_due() is none
+}
+
+test "each write puts off the visit to a file that's still open" {
+  var schedule = Schedule.new()
+  schedule.note_writing("a", at(0s))
+  schedule.note_writing("a", at(1s))
+  schedule.request("a", at(2s))
+  expect schedule.next_due() == at(3s)
+}
+
+test "rewriting a file over and over doesn't put off its visit" {
+  var schedule = Schedule.new()
+  for step in 0..10 {
+    schedule.note_writing("a", at(20ms * step))
+    schedule.note_finished("a", at(20ms * step))
+  }
+
+  expect schedule.next_due() == at(200ms)
+}
+
+test "each path has its own time" {
+  var schedule = Schedule.new()
+  schedule.note_writing("slow", at(0s))
+  for name in ["b", "a"] { schedule.request(name, at(1s)) }
+  expect schedule.next_due() == at(1s)
+  expect schedule.take_due(at(1s)) == ["a", "b"]
+  expect schedule.next_due() == at(2s)
+}

@@ -1,0 +1,58 @@
+#!/usr/bin/env python3
+"""Publishes files in the ways that a real system allows."""
+import os
+import shutil
+import signal
+from pathlib import Path
+
+import pack
+from harness import APPROVED, watching, write
+
+DRIFTED = pack.image([("kernel", "3"), ("boot", "1")])
+DRIFT = {"added": [], "removed": [], "changed": ["kernel"]}
+
+write("pub/first", APPROVED)
+with watching() as watcher:
+    watcher.expect("first", "ok")
+
+    # A rewrite is noticed even if it keeps the size and the time.
+    before = os.stat("pub/first")
+    with open("pub/first", "r+b", buffering=0) as file:
+        file.write(DRIFTED)
+        os.utime("pub/first", ns=(before.st_atime_ns, before.st_mtime_ns))
+    watcher.expect("first", "drift", **DRIFT)
+
+    write("staging/eu/west/image", APPROVED + bytes(4096))
+    os.rename("staging/eu", "pub/eu")
+    watcher.expect("eu/west/image", "ok")
+
+    # No close follows a hard link, or a truncation by name.
+    write("staging/linked", DRIFTED)
+    os.link("staging/linked", "pub/linked")
+    watcher.expect("linked", "drift", **DRIFT)
+    os.truncate("pub/linked", len(DRIFTED) - 1)
+    watcher.expect("linked", "malformed", reason="a section reaches outside the file")
+
+    os.symlink("../base", "pub/link")
+    watcher.expect("link", "unchecked", reason="it isn't a regular file")
+    os.mkfifo("pub/pipe")
+    watcher.expect("pipe", "unchecked", reason="it isn't a regular file")
+
+    write(os.fsdecode(b"pub/caf\xe9"), APPROVED)
+    watcher.expect("caf\U0010fee9", "ok")
+
+    # The kernel drops events once its queue is full. Then every file is looked at again.
+    for name in ["first", "linked", "link", "pipe", os.fsdecode(b"caf\xe9")]:
+        os.remove(f"pub/{name}")
+    watcher.process.send_signal(signal.SIGSTOP)
+    os.waitpid(watcher.process.pid, os.WUNTRACED)
+    for _ in range(int(Path("/proc/sys/fs/inotify/max_queued_events").read_text()) // 2):
+        Path("pub/noise").write_bytes(b"")
+        os.remove("pub/noise")
+    write("pub/missed", DRIFTED)
+    watcher.process.send_signal(signal.SIGCONT)
+    watcher.expect("missed", "drift", **DRIFT)
+    watcher.expect("eu/west/image", "ok")
+
+    shutil.rmtree("pub")
+    assert watcher.process.wait(timeout=60) == 1
