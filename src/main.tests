@@ -105,6 +105,37 @@ test "several slow uploads at once get one report each, when they're complete" w
   })
 }
 
+test "an upload that stalls isn't called malformed" with scenarios {
+  while_watching(watching => {
+    as_publisher(() => {
+      file = io.create_new("pub/slow", none)
+      file.add(approved()[..100])
+      _ = tasks.sleep(5m)
+      file.add(approved()[100..])
+      file.close()
+    })
+
+    expect watching.output_after(1m)
+      == lines([`{"status":"unchecked","image":"slow","reason":"it's still being written"}`])
+        + ok("slow")
+  })
+}
+
+test "what can't be read is reported once, and checked when it can be" with scenarios {
+  with_machine(() => {
+    write_file("pub/eu/image", approved())
+    main_host().edit_disk(disk => disk.denied = ["pub/eu", "pub/good"])
+    var watching = start_watching()
+    expect watching.output_after(5m) == lines([
+      `{"status":"unchecked","image":"eu","reason":"it can't be read: access is denied"}`,
+      `{"status":"unchecked","image":"good","reason":"it can't be read: access is denied"}`,
+    ])
+
+    main_host().edit_disk(disk => disk.denied = [])
+    expect watching.output_after(5m).lines().sorted() == (ok("eu/image") + ok("good")).lines()
+  })
+}
+
 test "it stops with a message if the folder goes away" with scenarios {
   while_watching(watching => {
     as_publisher(() => io.rename("pub", "elsewhere"))

@@ -7,7 +7,11 @@ const settle_time = 200ms
 // never be a close, as for a hard link.
 const quiet_time = 2s
 
-data Visit { due: MonotonicTime, is_being_written: Bool = false }
+// No event says that a failing disk or a busy parser has recovered.
+const retry_time = 30s
+
+type Cause = being_written | ready | retry
+data Visit { due: MonotonicTime, cause: Cause }
 
 pub type Schedule { visits: Map<Text, Visit> = Map() }
 
@@ -16,19 +20,27 @@ pub fn Schedule.new() -> Schedule { Schedule {} }
 // The file was created or written to, and more may follow. This doesn't put off the visit to a
 // finished file, or one that's rewritten often enough would never be looked at.
 pub fn Schedule.note_writing(edit self, name: Str, now: MonotonicTime) {
-  if @visits.get(name) is some(visit) and not visit.is_being_written { return }
-  @visits[name] = Visit { due: now + quiet_time, is_being_written: true }
+  if @visits.get(name)?.cause == :ready { return }
+  @visits[name] = Visit { due: now + quiet_time, cause: :being_written }
 }
 
 // The file was closed, or renamed into place.
 pub fn Schedule.note_finished(edit self, name: Str, now: MonotonicTime) {
-  if @visits.get(name) is some(visit) and not visit.is_being_written { return }
-  @visits[name] = Visit { due: now + settle_time }
+  if @visits.get(name)?.cause == :ready { return }
+  @visits[name] = Visit { due: now + settle_time, cause: :ready }
 }
 
-// Something else calls for a look at the path, unless one is planned already.
+// Something else calls for a look at the path, unless one is coming soon anyway.
 pub fn Schedule.request(edit self, name: Str, now: MonotonicTime) {
-  if not @visits.has(name) { @visits[name] = Visit { due: now } }
+  if @visits.get(name)?.cause is some(:being_written | :ready) { return }
+  @visits[name] = Visit { due: now, cause: :ready }
+}
+
+// The path couldn't be checked this time.
+pub fn Schedule.retry_later(edit self, name: Str, now: MonotonicTime) {
+  if not @visits.has(name) {
+    @visits[name] = Visit { due: now + retry_time, cause: :retry }
+  }
 }
 
 // Removes and returns the paths whose time has come, sorted.

@@ -37,3 +37,13 @@ test "each path has its own time" {
   expect schedule.take_due(at(1s)) == ["a", "b"]
   expect schedule.next_due() == at(2s)
 }
+
+test "an event doesn't have to wait for a retry" {
+  var schedule = Schedule.new()
+  for name in ["closed", "idle", "requested", "written"] { schedule.retry_later(name, at(0s)) }
+  schedule.note_finished("closed", at(1s))
+  schedule.request("requested", at(1s))
+  schedule.note_writing("written", at(1s))
+  expect schedule.take_due(at(3s)) == ["closed", "requested", "written"]
+  expect schedule.next_due() == at(30s)
+}

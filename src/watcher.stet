@@ -18,12 +18,18 @@ pub data Watcher {
   baseline: Manifest,
   parser: Parser,
   schedule: Schedule = Schedule.new(),
+  obstacles: Map<Text, Text> = Map(),  // What was last said of each path that's to be tried again.
 }
 
 pub data FolderGone {}
 
 // What was found at a path.
-type Finding = nothing | changing | folder(names: List<Text>) | file(Verdict)
+type Finding =
+  | nothing
+  | changing
+  | folder(names: List<Text>)
+  | file(Verdict)
+  | obstacle(reason: Text)  // It can't be checked now, but that may pass.
 
 // Runs until the folder can't be watched or a report can't be printed.
 pub fn Watcher.run(edit self) {
@@ -47,6 +53,7 @@ fn Watcher.note(edit self, change: Change) {
 
   // When a folder arrives, the watch reports each file in it, so the folder needs no visit.
   is_file = not change.is_folder and name != ""
+  if is_file { _ = @obstacles.swap_remove(name) }
   match change.kind {
     :created | :written => if is_file { @schedule.note_writing(name, now) }
     :closed_after_write | :moved_here => if is_file { @schedule.note_finished(name, now) }
@@ -59,12 +66,19 @@ fn Watcher.note(edit self, change: Change) {
 }
 
 fn Watcher.visit(edit self, name: Str) {
+  last_obstacle = @obstacles.swap_remove(name)
+
   // The top isn't kept open between visits, since Linux wouldn't then report its removal.
   match @inspect(io.Folder.open_to_read(@top), name) {
     :nothing => {}
     :changing => @schedule.note_writing(name, Clock.monotonic())
     :folder(names) => for child in names { @schedule.request(join(name, child), Clock.monotonic()) }
     :file(verdict) => io.write_stdout(reports.line(name, verdict))
+    :obstacle(reason) => {
+      if last_obstacle != reason { io.write_stdout(reports.line(name, unchecked(reason))) }
+      @obstacles[name] = reason
+      @schedule.retry_later(name, Clock.monotonic())
+    }
   }
 }
 
@@ -74,7 +88,7 @@ fn Watcher.inspect(self, top: io.Folder, name: Str) -> Finding {
     stat = top.stat(name) else return :nothing
     match stat.kind {
       :folder => Finding.folder(top.list_names(name))
-      :file => Finding.file(reports.judge(@baseline, images.examine(@parser, top.open(name))))
+      :file => @inspect_file(top, name)
       else => Finding.file(unchecked("it isn't a regular file"))
     }
   } catch failure {
@@ -82,10 +96,22 @@ fn Watcher.inspect(self, top: io.Folder, name: Str) -> Finding {
       // It, or a folder above it, has been removed or replaced.
       io.Error { reason: :missing | :not_folder | :link, .. } => Finding.nothing
       io.Error { reason: :changed, .. } => Finding.changing
-      io.Error(e) => Finding.file(unchecked("it can't be read: {e.reason}"))
+      io.Error(e) => Finding.obstacle("it can't be read: {e.reason}")
+      ParserFault(:no_answer) => Finding.obstacle(ParserFault.no_answer.message)
       ParserFault(fault) => Finding.file(unchecked(fault.message))
     }
   }
+}
+
+fn Watcher.inspect_file(self, top: io.Folder, name: Str) -> Finding {
+  reading = images.examine(@parser, top.open(name))
+
+  // An upload that has stalled isn't a bad image. If the system can't tell, the verdict stands.
+  if reading is :malformed(_) and top.is_open_for_writing(name) == true {
+    return :obstacle("it's still being written")
+  }
+
+  :file(reports.judge(@baseline, reading))
 }
 
 fn unchecked(reason: Str) -> Verdict { :unchecked(Problem { reason }) }

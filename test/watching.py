@@ -33,6 +33,12 @@ with watching() as watcher:
     os.truncate("pub/linked", len(DRIFTED) - 1)
     watcher.expect("linked", "malformed", reason="a section reaches outside the file")
 
+    with open("pub/stalled", "wb", buffering=0) as file:
+        file.write(APPROVED[:100])
+        watcher.expect("stalled", "unchecked", reason="it's still being written")
+        file.write(APPROVED[100:])
+    watcher.expect("stalled", "ok")
+
     os.symlink("../base", "pub/link")
     watcher.expect("link", "unchecked", reason="it isn't a regular file")
     os.mkfifo("pub/pipe")
@@ -42,7 +48,7 @@ with watching() as watcher:
     watcher.expect("caf\U0010fee9", "ok")
 
     # The kernel drops events once its queue is full. Then every file is looked at again.
-    for name in ["first", "linked", "link", "pipe", os.fsdecode(b"caf\xe9")]:
+    for name in ["first", "linked", "stalled", "link", "pipe", os.fsdecode(b"caf\xe9")]:
         os.remove(f"pub/{name}")
     watcher.process.send_signal(signal.SIGSTOP)
     os.waitpid(watcher.process.pid, os.WUNTRACED)
