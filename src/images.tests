@@ -2,6 +2,7 @@ import random
 import sha256 { sha256 }
 import sim
 import system { FakeDisk }
+import tasks
 import ./parser { Parsers }
 import ./samples { Row, head, image, zeros }
 import ./sections { Drift, Section, compare }
@@ -124,4 +125,19 @@ test "an empty section needs the right digest too" {
 test "a section may not overlap another, or the table" {
   expect flaw_of(concat([head([row("a", 172, "12"), row("b", 173, "23")]), "123"])) == :overlap("b")
   expect flaw_of(head([row("a", 0, "FLEET")])) == :overlap("a")
+}
+
+test "a file that changes while it's read gives no verdict" {
+  Fs.files["image"] = image([("a", "12")])
+  file = io.open("image")
+  parser = Parser.new()
+  new_contents = each(image([]), image([("a", "345")]), image([("a", "12")]) + zeros(1))
+
+  // The second task runs while the first waits for the parser.
+  _ = tasks.all(
+    () => {
+      expect examine(parser, file) fails io.Error { reason: :changed, .. }
+    },
+    () => { _ = Fs.write("image", new_contents) },
+  )
 }

@@ -1,0 +1,42 @@
+#!/usr/bin/env python3
+"""Tries the longest table, a file of over 4 GiB, many files at once, and damaged copies."""
+import hashlib
+import os
+import random
+
+import pack
+from harness import APPROVED, watching, write
+
+# Every one of the 65,535 sections that a table can hold has drifted.
+names = [f"{number:031}" for number in range(65_535 + 30_000)]
+with watching(pack.image([(name, "old") for name in names[:65_535]])) as watcher:
+    write("staged", pack.image([(name, "new") for name in reversed(names[30_000:])]))
+    os.rename("staged", "pub/longest")
+    watcher.expect(
+        "longest", "drift", added=names[65_535:], removed=names[:30_000], changed=names[30_000:65_535]
+    )
+os.remove("pub/longest")
+
+# The file is sparse, and its last section lies beyond 32 bits.
+far = (1 << 32) + 1
+with open("pub/huge", "wb") as file:
+    boot, kernel = (hashlib.sha256(contents).digest() for contents in [b"1", b"2"])
+    file.write(pack.head([(b"kernel", far, 1, kernel), (b"boot", 172, 1, boot)]) + b"1")
+    file.seek(far)
+    file.write(b"2")
+
+with watching() as watcher:
+    watcher.expect("huge", "ok")
+    os.remove("pub/huge")
+
+    # A tree arrives whole. Each file has one bit flipped, and none may pass as the approved image.
+    flips = random.Random(1).choices(range(len(APPROVED) * 8), k=10_000)
+    for number, bit in enumerate(flips):
+        damaged = bytearray(APPROVED)
+        damaged[bit // 8] ^= 1 << bit % 8
+        write(f"tree/{number % 500}/{number}", damaged)
+    os.rename("tree", "pub/tree")
+
+    reports = [watcher.next_report() for _ in flips]
+    assert len({report["image"] for report in reports}) == len(flips)
+    assert {report["status"] for report in reports} == {"malformed", "drift"}
