@@ -13,6 +13,10 @@ import ./sections { Manifest }
 // Even with visits due, the watch gets this long to tell us which files are being written.
 const shortest_wait = 10ms
 
+// Linux takes paths of up to 4,095 bytes, and the watch silently leaves out a folder with a longer
+// one. This leaves room for what the watch adds to a path.
+const longest_folder_path = 4_000
+
 pub data Watcher {
   top: Path,
   baseline: Manifest,
@@ -51,7 +55,10 @@ fn Watcher.note(edit self, change: Change) {
   name = system.decode_file_name(change.name)
   now = Clock.monotonic()
 
-  // When a folder arrives, the watch reports each file in it, so the folder needs no visit.
+  // When a folder arrives, the watch reports each file in it, so only one that's too deep to watch
+  // needs a visit.
+  if change.is_folder and @is_too_deep(name) { @schedule.request(name, now) }
+
   is_file = not change.is_folder and name != ""
   if is_file { _ = @obstacles.swap_remove(name) }
   match change.kind {
@@ -87,6 +94,7 @@ fn Watcher.inspect(self, top: io.Folder, name: Str) -> Finding {
   {
     stat = top.stat(name) else return :nothing
     match stat.kind {
+      :folder if @is_too_deep(name) => Finding.file(unchecked("its path is too long to watch"))
       :folder => Finding.folder(top.list_names(name))
       :file => @inspect_file(top, name)
       else => Finding.file(unchecked("it isn't a regular file"))
@@ -112,6 +120,10 @@ fn Watcher.inspect_file(self, top: io.Folder, name: Str) -> Finding {
   }
 
   :file(reports.judge(@baseline, reading))
+}
+
+fn Watcher.is_too_deep(self, folder: Str) -> Bool {
+  @top.display().size + folder.size > longest_folder_path
 }
 
 fn unchecked(reason: Str) -> Verdict { :unchecked(Problem { reason }) }

@@ -60,5 +60,12 @@ with watching() as watcher:
     watcher.expect("missed", "drift", **DRIFT)
     watcher.expect("eu/west/image", "ok")
 
+    # A folder that's too deep to watch can't hide a file.
+    deep = "/".join(["d" * 200] * 20)
+    write(f"staging/{deep}/image", APPROVED)
+    os.rename("staging/" + "d" * 200, "pub/" + "d" * 200)
+    watcher.expect(deep, "unchecked", reason="its path is too long to watch")
+    watcher.expect(f"{deep}/image", "ok")
+
     shutil.rmtree("pub")
     assert watcher.process.wait(timeout=60) == 1
