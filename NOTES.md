@@ -13,3 +13,13 @@
 4. Every section range that the parser reports lies inside the file.
 5. A file that crashes the parser doesn't stop the watcher, and the next file gets a fresh parser.
 6. Every new or changed file under the folder gets a report, and one that couldn't be checked is never reported as matching.
+
+## Other rules that a user would notice
+- The baseline is read once, at the start. Restart the watcher to approve another.
+- The parser crashes on a section name that has no terminator. A file is blamed for a crash only if it crashes a fresh parser too. Crashes are also logged on standard error.
+- A malformed image's report gives the first fault that was found.
+- Every file is checked, whatever its name. Links aren't followed: a link, a pipe or a device is `unchecked`, and so is a folder whose path is over 4,000 bytes, which is too long to watch.
+- A file is checked 0.2 s after it's closed or renamed into place, or else 2 s after its last write. Files are checked one at a time, and their reports come in no promised order.
+- A change to a file's mode or times gets it a new report. If the system drops events, every file gets one. A removal gets none.
+- A file or folder that can't be read is reported as `unchecked` once, and tried again every 30 s. So is a file that the parser doesn't answer for within a minute, and one that looks malformed while it's still open for writing. Linux only tells that last fact to the file's owner and to root, so for other users a stalled upload is `malformed` until it's complete.
+- In a report, each byte `b` of a file's name that isn't UTF-8 is the character U+10FE00 + `b`.
