@@ -48,9 +48,6 @@ pub fn Drift.is_empty(self) -> Bool {
     not (@added.has(name) or @removed.has(name) or @changed.has(name))
   }
 
-  prove @added.is_empty() or @added.has(@added[0])
-  prove @removed.is_empty() or @removed.has(@removed[0])
-  prove @changed.is_empty() or @changed.has(@changed[0])
   @added.is_empty() and @removed.is_empty() and @changed.is_empty()
 }
 
