@@ -1,4 +1,5 @@
 // These tests run the real main and the real C parser, on a simulated machine.
+import file_details
 import io
 import tasks
 import server/scenarios {
@@ -83,6 +84,29 @@ test "a file is reported when it arrives, in any folder, and when it's rewritten
 
     as_publisher(() => io.remove_tree("pub/us"))
     expect watching.output_after(1m) == ""
+  })
+}
+
+test "an image with the approved table doesn't pass if the rest was altered" with scenarios {
+  while_watching(watching => {
+    var altered = approved()
+    altered[altered.size - 1] = '4'
+    as_publisher(() => io.save("pub/good", altered))
+    expect watching.output_after(1s) == lines([
+      `{"status":"malformed","image":"good","reason":"the section root doesn't match its digest"}`,
+    ])
+
+    as_publisher(() => io.save("pub/good", concat([approved(), "\0x"])))
+    expect watching.output_after(1s) == lines([
+      `{"status":"malformed","image":"good","reason":"byte 256 is in no section, and isn't zero"}`,
+    ])
+  })
+}
+
+test "a change of mode gets a file a new report" with scenarios {
+  while_watching(watching => {
+    as_publisher(() => file_details.chmod("pub/good", 0o444))
+    expect watching.output_after(1m) == ok("good")
   })
 }
 
