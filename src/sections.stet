@@ -81,6 +81,8 @@ pub fn compare(baseline: Manifest, image: Manifest) -> Drift {
   claim result.removed.all_distinct(name => name)
   claim result.changed.all_distinct(name => name)
 
+  claim result.added.is_sorted() and result.removed.is_sorted() and result.changed.is_sorted()
+
   Drift {
     added: image.names_not_in(baseline),
     removed: baseline.names_not_in(image),
@@ -93,7 +95,7 @@ fn Manifest.names_not_in(self, other: Manifest) -> List<Text> {
     result.has(name) == (@digests.has(name) and not other.digests.has(name))
   }
 
-  claim result.all_distinct(name => name)
+  claim result.all_distinct(name => name) and result.is_sorted()
 
   @digests.keys().filter(name => not other.digests.has(name)).sorted()
 }
@@ -106,7 +108,7 @@ fn Manifest.names_changed_from(self, other: Manifest) -> List<Text> {
         and @digests.get(name) != other.digests.get(name))
   }
 
-  claim result.all_distinct(name => name)
+  claim result.all_distinct(name => name) and result.is_sorted()
 
   @digests.keys()
     .filter(name => other.digests.get(name) is some(digest) and digest != @digests[name])
@@ -119,9 +121,15 @@ spec fn is_within(these: [Section], those: [Section]) -> Bool {
   }
 }
 
-// Two tables with the same names and digests never drift, whatever their order and their offsets.
+// Two tables with the same names and digests never drift, whatever their order and their offsets,
+// and any other two do.
 pub fn rearranging_is_not_drift(first: [Section], second: [Section]) -> Bool {
-  claim if succeeds and is_within(first, second) and is_within(second, first) { result }
+  claim succeeds
+    == (first.all_distinct(section => section.name)
+      and second.all_distinct(section => section.name))
+  claim if succeeds {
+    result == (is_within(first, second) and is_within(second, first))
+  }
 
   compare(Manifest.of(first), Manifest.of(second)).is_empty()
 }
