@@ -4,7 +4,7 @@ import runtime
 import sha256 { Sha256 }
 import tasks
 import ./parser { Damage, Layout, Parser, max_head_size }
-import ./sections { Digest, Manifest }
+import ./sections { Digest, Manifest, has_distinct_names }
 
 const chunk_size = 1 << 18
 
@@ -40,6 +40,29 @@ pub type Reading = sound(Manifest) | malformed(Flaw)
 // Fails with :changed if the file is written meanwhile, since a half-written file only looks
 // malformed.
 pub fn examine(parser: Parser, file: io.File) -> Reading {
+  // A sound reading has exactly the names and digests that the parser gave, each of them once.
+  claim if succeeds and result is :sound(manifest) {
+    last parse returned layout
+      and has_distinct_names(layout.sections)
+      and manifest.describes(layout.sections)
+  }
+
+  // A table that repeats a name ends as malformed, unless the file changes or can't be read.
+  claim if last parse returned layout and not has_distinct_names(layout.sections) {
+    fails io.Error or (succeeds and result is :malformed(:repeated_name(_)))
+  }
+
+  // The parser is asked about this file: its real size, and all of it that can hold a table.
+  claim before Parser.parse(_, head, file_size) {
+    every contents: List<u8> {
+      if io.holds(file.name, contents) {
+        file_size == contents.size and head == contents[..min(contents.size, 12 + 65_535 * 80)]
+      }
+    }
+  }
+
+  claim never uses files except [files.read]
+
   file.fail_if_changed(() => {
     manifest = read_manifest(parser, file) catch Flaw(flaw) { return Reading.malformed(flaw) }
     Reading.sound(manifest)
@@ -62,6 +85,15 @@ fn read_manifest(parser: Parser, file: io.File) -> Manifest {
 
 // A crash of the parser is a panic here, and so is an answer that breaks its port's guarded claim.
 fn parse(parser: Parser, head: [u8], file_size: Size) -> Layout {
+  // It passes on the parser's table or complaint as it came.
+  claim if succeeds {
+    any Parser.parse returned :ok(layout) { layout == result }
+  }
+
+  claim if fails Flaw(flaw) {
+    any Parser.parse returned :failed(damage) { flaw == :damaged(damage) }
+  }
+
   claim if succeeds { result.table_end <= file_size }
   claim if succeeds {
     every section in result.sections { section.offset + section.size <= file_size }

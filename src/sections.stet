@@ -10,17 +10,21 @@ pub data RepeatedName { name: Text }
 // All that's compared of an image. It leaves out where the sections are, and how long the file is.
 pub type Manifest { digests: Map<Text, Digest> }
 
-pub fn Manifest.of(sections: [Section]) -> Manifest {
-  claim succeeds == sections.all_distinct(section => section.name)
-  claim if succeeds {
-    every section in sections { result.digests.get(section.name) == section.digest }
-  }
+pub spec fn has_distinct_names(sections: [Section]) -> Bool {
+  sections.all_distinct(section => section.name)
+}
 
-  claim if succeeds {
-    every name, _ in result.digests {
+// Whether it has each of the table's names with that row's digest, and no other name.
+pub spec fn Manifest.describes(self, sections: [Section]) -> Bool {
+  (every section in sections { @digests.get(section.name) == section.digest })
+    and every name, _ in @digests {
       any section in sections { section.name == name }
     }
-  }
+}
+
+pub fn Manifest.of(sections: [Section]) -> Manifest {
+  claim succeeds == has_distinct_names(sections)
+  claim if succeeds { result.describes(sections) }
 
   var digests = Map<Text, Digest>()
   for at, section in sections {
@@ -124,9 +128,7 @@ spec fn is_within(these: [Section], those: [Section]) -> Bool {
 // Two tables with the same names and digests never drift, whatever their order and their offsets,
 // and any other two do.
 pub fn rearranging_is_not_drift(first: [Section], second: [Section]) -> Bool {
-  claim succeeds
-    == (first.all_distinct(section => section.name)
-      and second.all_distinct(section => section.name))
+  claim succeeds == (has_distinct_names(first) and has_distinct_names(second))
   claim if succeeds {
     result == (is_within(first, second) and is_within(second, first))
   }
