@@ -1,10 +1,10 @@
 // Reads an image's manifest from an open file.
 import io
 import runtime
-import sha256 { Sha256 }
+import sha256 { Sha256, sha256_of }
 import tasks
 import ./parser { Damage, Layout, Parser, max_head_size }
-import ./sections { Digest, Manifest, has_distinct_names }
+import ./sections { Digest, Manifest, Section, has_distinct_names }
 
 const chunk_size = 1 << 18
 
@@ -37,6 +37,38 @@ pub table ParserFault | message: Str {
 
 pub type Reading = sound(Manifest) | malformed(Flaw)
 
+spec fn covers(section: Section, at: Int) -> Bool {
+  section.offset <= at < section.offset + section.size
+}
+
+spec fn has_its_digest(contents: [u8], section: Section) -> Bool {
+  section.offset + section.size <= contents.size
+    and section.digest == sha256_of(contents[section.offset..section.offset + section.size])
+}
+
+spec fn are_apart(a: Section, b: Section) -> Bool {
+  a.size == 0 or b.size == 0 or a.offset + a.size <= b.offset or b.offset + b.size <= a.offset
+}
+
+// Whether a file with this table keeps the rules under "Contents" in FORMAT.md.
+spec fn is_intact(contents: [u8], layout: Layout) -> Bool {
+  (every section in layout.sections {
+    has_its_digest(contents, section) and (section.size == 0 or section.offset >= layout.table_end)
+  })
+    and (every a in layout.sections {
+      every b in layout.sections { a.name == b.name or are_apart(a, b) }
+    })
+    and every at in layout.table_end..contents.size {
+      contents[at] == 0 or any section in layout.sections { covers(section, at) }
+    }
+}
+
+// Zeros at the end never make a sound image malformed, and no other bytes may be added there.
+pub proof fn only_zeros_are_padding(contents: [u8], layout: Layout, added: [u8]) {
+  require layout.table_end <= contents.size and is_intact(contents, layout)
+  claim is_intact(contents + added, layout) == every byte in added { byte == 0 }
+}
+
 // Fails with :changed if the file is written meanwhile, since a half-written file only looks
 // malformed.
 pub fn examine(parser: Parser, file: io.File) -> Reading {
@@ -50,6 +82,13 @@ pub fn examine(parser: Parser, file: io.File) -> Reading {
   // A table that repeats a name ends as malformed, unless the file changes or can't be read.
   claim if last parse returned layout and not has_distinct_names(layout.sections) {
     fails io.Error or (succeeds and result is :malformed(:repeated_name(_)))
+  }
+
+  // Any other table is sound exactly when the rest of the file agrees with it.
+  claim if succeeds and last parse returned layout and has_distinct_names(layout.sections) {
+    every contents: List<u8> {
+      if io.holds(file.name, contents) { (result is :sound(_)) == is_intact(contents, layout) }
+    }
   }
 
   // The parser is asked about this file: its real size, and all of it that can hold a table.
@@ -115,8 +154,42 @@ fn parse(parser: Parser, head: [u8], file_size: Size) -> Layout {
 // Checks that the table tells the truth about the rest of the file. No byte is read twice, so a
 // crafted table can't multiply the work.
 fn verify_contents(file: io.File, file_size: Size, layout: Layout) {
+  proved require has_distinct_names(layout.sections) and layout.table_end <= file_size
+  proved require every section in layout.sections { section.offset + section.size <= file_size }
+  claim every contents: List<u8> {
+    if io.holds(file.name, contents) and contents.size == file_size {
+      (if succeeds { is_intact(contents, layout) })
+        and (if fails Flaw(_) { not is_intact(contents, layout) })
+    }
+  }
+
   var verified_to = layout.table_end
-  for section in layout.sections.sorted_by(section => section.offset) {
+  by_offset = layout.sections.sorted_by(section => section.offset)
+  for done, section in by_offset {
+    invariant layout.table_end <= verified_to <= file_size
+    invariant every i in 0..done {
+      by_offset[i].size == 0
+        or layout.table_end <= by_offset[i].offset
+          and by_offset[i].offset + by_offset[i].size <= verified_to
+    }
+
+    invariant verified_to == layout.table_end or any i in 0..done {
+      by_offset[i].size > 0 and by_offset[i].offset + by_offset[i].size == verified_to
+    }
+
+    invariant every j in 0..done {
+      every i in 0..j { are_apart(by_offset[i], by_offset[j]) }
+    }
+
+    invariant every contents: List<u8> {
+      if io.holds(file.name, contents) and contents.size == file_size {
+        (every i in 0..done { has_its_digest(contents, by_offset[i]) })
+          and every at in layout.table_end..verified_to {
+            contents[at] == 0 or any i in 0..done { covers(by_offset[i], at) }
+          }
+      }
+    }
+
     // An empty section has no bytes, so it may be anywhere.
     if section.size > 0 {
       if section.offset < verified_to { fail Flaw.overlap(section.name) }
@@ -132,21 +205,51 @@ fn verify_contents(file: io.File, file_size: Size, layout: Layout) {
 }
 
 fn verify_padding(file: io.File, start: Size, end: Size) {
-  each_chunk(file, start, end, (offset, chunk) => {
+  claim every contents: List<u8> {
+    if io.holds(file.name, contents) and end <= contents.size {
+      (if succeeds {
+        every at in start..end { contents[at] == 0 }
+      })
+        and (if fails Flaw(flaw) {
+          flaw is :stray_byte(at) and start <= at < end and contents[at] != 0
+        })
+    }
+  }
+
+  for offset in start..end by chunk_size {
+    chunk = read_range(file, offset, min(chunk_size, end - offset))
     if chunk.find_where(byte => byte != 0) is some(at) { fail Flaw.stray_byte(offset + at) }
-  })
+  }
 }
 
 fn digest_of(file: io.File, start: Size, end: Size) -> Digest {
-  var hash = Sha256.new()
-  each_chunk(file, start, end, (_, chunk) => hash.add(chunk))
-  hash.digest()
-}
-
-fn each_chunk<E>(file: io.File, start: Size, end: Size, visit: fn(Size, [u8]) fails E) {
-  for offset in start..end by chunk_size {
-    visit(offset, read_range(file, offset, min(chunk_size, end - offset)))
+  proved require start <= end
+  claim every contents: List<u8> {
+    if succeeds and io.holds(file.name, contents) and end <= contents.size {
+      result == sha256_of(contents[start..end])
+    }
   }
+
+  var hash = Sha256.new(), offset = start
+  spec var hashed = List<u8>()
+  while offset < end {
+    invariant start <= offset <= end and hash.has_input(hashed) and hashed.size == offset - start
+    invariant every contents: List<u8> {
+      if io.holds(file.name, contents) and end <= contents.size {
+        hashed == contents[start..offset]
+      }
+    }
+
+    chunk = read_range(file, offset, min(chunk_size, end - offset))
+    spec before = hash
+    hash.add(chunk)
+    offset += chunk.size
+    proof hash.add_appends_input(before, hashed, chunk)
+    spec hashed += chunk
+  }
+
+  proof hash.digest_matches_spec(hashed)
+  hash.digest()
 }
 
 fn read_range(file: io.File, offset: Size, size: Size) -> List<u8> {
