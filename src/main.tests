@@ -1,10 +1,13 @@
 // These tests run the real main and the real C parser, on a simulated machine.
 import file_details
 import io
+import system
 import tasks
 import server/scenarios {
-  CommandResult, HostProcess, main_host, run_command, start_command, wait, write_file,
+  CommandResult, HostProcess, main_host, read_file_bytes, run_command, start_command, wait,
+  write_file,
 }
+import ./parser { Parsers }
 import ./samples { image, zeros }
 
 fn approved() -> List<u8> { image([("boot", "1"), ("kernel", "2"), ("root", "3")]) }
@@ -160,6 +163,45 @@ test "what can't be read is reported once, and checked when it can be" with scen
   })
 }
 
+test "a folder that arrives unreadable can't hide a file" with scenarios {
+  while_watching(watching => {
+    as_publisher(() => {
+      io.make_folders("staged")
+      io.save("staged/image", approved())
+      file_details.chmod("staged", 0o200)
+      io.rename("staged", "pub/eu")
+    })
+
+    expect watching.output_after(5m) == lines([
+      `{"status":"unchecked","image":"eu","reason":"it can't be read: access is denied"}`,
+    ])
+
+    as_publisher(() => file_details.chmod("pub/eu", 0o755))
+    expect watching.output_after(1s) == ok("eu/image")
+  })
+}
+
+test "a file that the parser didn't answer for is unchecked, and is tried again" with scenarios {
+  while_watching(watching => {
+    Parsers.parse.answer_next(:timed_out)
+    as_publisher(() => Step.replace(:good, :approved).run())
+    expect watching.output_after(30s)
+      == lines([`{"status":"unchecked","image":"good","reason":"the parser didn't answer"}`])
+    expect watching.output_after(1s) == ok("good")
+  })
+}
+
+test "an impossible answer from the parser costs only that file" with scenarios {
+  while_watching(watching => {
+    Parsers.parse.answer_next(:malformed)
+    as_publisher(() => for place in [Place.good, :other] { Step.replace(place, :approved).run() })
+    expect watching.output_after(5m)
+      == lines([
+        `{"status":"unchecked","image":"good","reason":"the parser gave an impossible answer"}`,
+      ]) + ok("other")
+  })
+}
+
 test "it stops with a message if the folder goes away" with scenarios {
   while_watching(watching => {
     as_publisher(() => io.rename("pub", "elsewhere"))
@@ -189,5 +231,138 @@ test "it doesn't start without a sound baseline and a folder" with scenarios {
     expect run_command("x pub") == refusal(2, `can't use the baseline: "x": no such file or folder`)
     expect run_command("base x") == refusal(1, `"x": no such file or folder`)
     expect run_command("base").exit_code == 2
+  })
+}
+
+// What a publisher may put in a file, and what the watcher should then say of it.
+table Version | status: Str | details: Str {
+  approved    | "ok"        | ""
+  rearranged  | "ok"        | ""
+  drifted     | "drift"     | `,"added":[],"removed":[],"changed":["root"]`
+  repeated    | "malformed" | `,"reason":"the section boot is named twice"`
+  cut_short   | "malformed" | `,"reason":"a section reaches outside the file"`
+}
+
+fn Version.bytes(self) -> List<u8> {
+  match self {
+    :approved => approved()
+    :rearranged => image([("root", "3"), ("boot", "1"), ("kernel", "2")]) + zeros(9)
+    :drifted => image([("boot", "1"), ("kernel", "2"), ("root", "4")])
+    :repeated => image([("boot", "1"), ("kernel", "2"), ("root", "3"), ("boot", "1")])
+    :cut_short => copy approved()[..254]
+  }
+}
+
+fn Version.report(self, name: Str) -> Text {
+  `{"status":"` + @status + `","image":"` + name + "\"" + @details + "}"
+}
+
+// With so few places, generated steps often meet.
+table Place  | path: Str {
+  good       | "good"
+  other      | "other"
+  in_eu      | "eu/image"
+  in_west    | "eu/west/image"
+  in_us      | "us/image"
+  in_us_west | "us/west/image"
+}
+
+table Pause | time: Duration {
+  instant   | 1ms
+  settling  | 200ms
+  quiet     | 2s
+}
+
+type Step =
+  | replace(Place, Version)
+  | rewrite(Place, Version, before_closing: Pause?)
+  | rename(Place, Place)
+  | remove(Place)
+  | swap_folders
+  | remove_folder
+  | pause(Pause)
+
+type Steps = List<Step> where it.size <= 6
+type Rounds = List<Steps> where it.size <= 3
+
+fn path_of(place: Place) -> Path { system.any_path("pub/{place.path}") }
+
+fn Step.run(self) {
+  io.make_folders("pub/eu/west")
+  io.make_folders("pub/us/west")
+  match self {
+    :replace(place, version) => {
+      io.save("staged", version.bytes())
+      io.rename("staged", path_of(place))
+    }
+    :rewrite(place, version, before_closing) => {
+      file = io.open_to_write(path_of(place))
+      file.resize(0)
+      if before_closing is some(pause) { _ = tasks.sleep(pause.time) }
+      file.add(version.bytes())
+      file.close()
+    }
+    :rename(from, to) => if io.exists(path_of(from)) { io.rename(path_of(from), path_of(to)) }
+    :remove(place) => io.remove(path_of(place))
+    :swap_folders => {
+      io.rename("pub/eu", "aside")
+      io.rename("pub/us", "pub/eu")
+      io.rename("aside", "pub/us")
+    }
+    :remove_folder => io.remove_tree("pub/eu")
+    :pause(pause) => _ = tasks.sleep(pause.time)
+  }
+}
+
+fn version_at(place: Place) -> Version? {
+  bytes = try read_file_bytes("pub/{place.path}")
+  Version.all.first_where(version => version.bytes() == bytes) else panic("nobody wrote that")
+}
+
+fn last_report_on(name: Str, output: Str) -> Text? {
+  copy try output.lines().last_where(line => line.contains(`"image":"` + name + "\""))
+}
+
+test "whatever is published, the last report on each file is true" (rounds: Rounds) with scenarios {
+  while_watching(watching => {
+    for steps in rounds {
+      as_publisher(() => for step in steps { step.run() })
+      wait(3s)
+      for place in Place.all {
+        if version_at(place) is some(version) {
+          expect last_report_on(place.path, watching.process.stdout()) == version.report(place.path)
+        }
+      }
+    }
+
+    // Then it has no more to say.
+    _ = watching.output_after(0s)
+    expect watching.output_after(5m) == ""
+  })
+}
+
+test "whatever fails, a changed file isn't called ok, and gets its report in the end"
+    with scenarios {
+  while_watching(watching => {
+    version = each(Version.drifted, :repeated)
+    as_publisher(() => Step.replace(:good, version).run())
+
+    // Nothing starts the watcher again, so a fault that kills it would leave nothing to look at.
+    simulate(except: [:crash, :power_loss], () => wait(1s))
+
+    reports = watching.output_after(15m).lines()
+    verdicts = reports.filter(line => not line.starts_with(`{"status":"unchecked"`))
+    expect verdicts.all(line => line == version.report("good"))
+    match watching.process.exit_code() {
+      none => { expect reports.last() == version.report("good") }
+      // README.md has it stop if the folder can't be watched or the reports can't be printed.
+      some(exit_code) => {
+        expect exit_code == 1
+        expect ["pub", "standard output"].any(culprit => {
+          watching.process.stderr()
+            == "digest-watcher: \"{culprit}\": the system reported an error\n"
+        })
+      }
+    }
   })
 }
