@@ -1,7 +1,7 @@
 // These tests call the real C code. A crash of it would end a test, so that's left to the scripts.
 import sha256
 import tasks
-import ./samples { Row, head, image, table_end }
+import ./samples { Row, head, image, table_end, zeros }
 
 fn parse(bytes: [u8]) -> Parsers.parse { Parser.new().parse(bytes, bytes.size) }
 
@@ -70,4 +70,62 @@ test "a range is accepted exactly if it lies inside the file, even where its end
       }
     }
   }
+}
+
+// A plain reading of FORMAT.md. It's none for a file that crashes the real parser.
+fn plain_parse(bytes: [u8]) -> Parsers.parse? {
+  if not bytes.starts_with("FLEETIMG") { return :failed(:not_an_image) }
+  count = bytes.le16(10) else return :failed(:short_header)
+  if bytes.le16(8) != 1 { return :failed(:bad_version) }
+  rows = bytes.slice(12, table_end(count)) else return :failed(:short_table)
+
+  var sections = List<Section>()
+  for row in rows.chunks(80) {
+    (name, after_name) = row[..32].cut(0)
+    filler = try after_name
+    is_printable = name.all(byte => byte is ' '..='~')
+    if name.is_empty() or not is_printable or filler.any(byte => byte != 0) {
+      return :failed(:bad_name)
+    }
+
+    (offset, size) = (try row.le64(32), try row.le64(40))
+    if i128(offset) + i128(size) > bytes.size { return :failed(:bad_range) }
+
+    var digest: [u8; 32] = [0; 32]
+    for at, byte in row[48..] { digest[at] = byte }
+    sections.push(Section { name: name.utf8_lossy(), offset: Int(offset), size: Int(size), digest })
+  }
+
+  :ok(Layout { table_end: table_end(count), sections })
+}
+
+// It has the shortest name and the longest, and room for a third row that's all zeros.
+fn sample() -> List<u8> { image([("a", "12"), ("x".repeat(31), "")]) + zeros(300) }
+
+test "the parser agrees with a plain one, whatever one byte of a table is changed to" {
+  parser = Parser.new()
+  for at in 0..table_end(2) {
+    for byte in [u8(0), 1, 3, 0x1f, ' ', '~', 0x7f, 0x80, 0xff] {
+      var bytes = sample()
+      bytes[at] = byte
+      match plain_parse(bytes) {
+        some(expected) => { expect parser.parse(bytes, bytes.size) == expected }
+        none => { expect at == table_end(1) + 31 }  // That's the longest name's terminator.
+      }
+    }
+  }
+}
+
+test "the parser agrees with a plain one on damaged files" (changes: List<(u8, u8)>, size: u8?) {
+  var bytes = sample()
+  for (at, byte) in changes { bytes[at] = byte }
+  if size is some(kept) { bytes.truncate(kept) }
+  if plain_parse(bytes) is some(expected) { expect parse(bytes) == expected }
+}
+
+test "zeros at the end don't change the table" (parts: List<(u8, Text)>, padding: u16) {
+  names = parts.map(((number, _)) => "section {number}")
+  bytes = image(List.filled_by(parts.size, i => (names[i][..], parts[i].1[..])))
+  expect parse(bytes) is :ok(_)
+  expect parse(bytes + zeros(padding)) == parse(bytes)
 }
