@@ -3,6 +3,7 @@ import file_details
 import io
 import system
 import tasks
+import unix { Change, Watch }
 import server/scenarios {
   CommandResult, HostProcess, main_host, read_file_bytes, run_command, start_command, wait,
   write_file,
@@ -178,6 +179,22 @@ test "a folder that arrives unreadable can't hide a file" with scenarios {
 
     as_publisher(() => file_details.chmod("pub/eu", 0o755))
     expect watching.output_after(1s) == ok("eu/image")
+  })
+}
+
+test "if events are lost, every file gets a report, even one that still can't be read"
+    with scenarios {
+  while_watching(watching => {
+    denied = `{"status":"unchecked","image":"other","reason":"it can't be read: access is denied"}`
+    as_publisher(() => {
+      io.save("pub/other", approved())
+      file_details.chmod("pub/other", 0o200)
+    })
+
+    expect watching.output_after(5m) == lines([denied])
+
+    Watch.read.answer_next(:ok([Change { id: -1, kind: :events_lost }]))
+    expect watching.output_after(5m) == ok("good") + lines([denied])
   })
 }
 

@@ -67,7 +67,10 @@ fn Watcher.note(edit self, change: Change) {
     :metadata_changed => if is_file { @schedule.request(name, now) }
     :removed | :moved_away => {}
     :unreadable => @schedule.request(name, now)
-    :events_lost => @schedule.request("", now)
+    :events_lost => {
+      @obstacles.clear()  // Any of those files may have changed, so it's owed a new report too.
+      @schedule.request("", now)
+    }
     :watch_ended => fail FolderGone {}
   }
 }
