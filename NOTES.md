@@ -22,4 +22,5 @@
 - A file is checked 0.2 s after it's closed or renamed into place, or else 2 s after its last write. Files are checked one at a time, and their reports come in no promised order.
 - A change to a file's mode or times gets it a new report. If the system drops events, every file gets one. A removal gets none.
 - A file or folder that can't be read is reported as `unchecked` once, and tried again every 30 s. So is a file that the parser doesn't answer for within a minute, and one that looks malformed while it's still open for writing. Linux only tells that last fact to the file's owner and to root, so for other users a stalled upload is `malformed` until it's complete.
+- If the folder's path comes to lead elsewhere, as when it's a link that is repointed, that counts as moving the folder. The watcher exits with 1 once it has been idle for 30 s, or before its next round of checks.
 - In a report, each byte `b` of a file's name that isn't UTF-8 is the character U+10FE00 + `b`.

@@ -228,6 +228,24 @@ test "it stops with a message if the folder goes away" with scenarios {
   })
 }
 
+test "it stops if the folder's path comes to lead to another folder" with scenarios {
+  with_machine(() => {
+    write_file("site/pub/good", approved())
+    watcher = start_command("base site/pub")
+    expect watcher.wait_for_exit(5m) is none
+
+    // No event tells of this.
+    as_publisher(() => {
+      io.rename("site", "retired")
+      if each(true, false) { io.make_folders("site/pub") }
+    })
+
+    expect watcher.wait_for_exit(31s) == 1
+    expect watcher.stdout() == ok("good")
+    expect watcher.stderr() == "digest-watcher: the published folder was removed or moved\n"
+  })
+}
+
 test "it stops if nobody reads its reports" with scenarios {
   while_watching(watching => {
     watching.process.close_output()

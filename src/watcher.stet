@@ -13,6 +13,10 @@ import ./sections { Manifest }
 // Even with visits due, the watch gets this long to tell us which files are being written.
 const shortest_wait = 10ms
 
+// No event says that the top's path now leads elsewhere, as when a link is repointed or a folder
+// above it is moved, so the watcher looks at least this often.
+const longest_wait = 30s
+
 // Linux takes paths of up to 4,095 bytes, and the watch silently leaves out a folder with a longer
 // one. This leaves room for what the watch adds to a path.
 const longest_folder_path = 4_000
@@ -37,18 +41,27 @@ type Finding =
 
 // Runs until the folder can't be watched or a report can't be printed.
 pub fn Watcher.run(edit self) {
+  watched = io.stat(@top)
+
   // The watch starts before the first listing, so that no file can arrive between the two.
   var watch = file_watch.watch_tree(@top, [])
   @schedule.request("", Clock.monotonic())
   while not tasks.is_canceled() {
+    if @top_has_moved(watched) { fail FolderGone {} }
     for name in @schedule.take_due(Clock.monotonic()) { @visit(name) }
     for change in next_changes(edit watch, @schedule.next_due()) { @note(change) }
   }
 }
 
+fn Watcher.top_has_moved(self, watched: io.Stat?) -> Bool {
+  // A failing disk says nothing either way, and the next round asks again.
+  current = io.stat(@top) catch _ { return false }
+  not (watched is some(was) and current is some(now) and was.is_same_file(now))
+}
+
 fn next_changes(edit watch: TreeWatch, deadline: MonotonicTime?) -> List<Change> {
-  wait = deadline.map(due => max(due - Clock.monotonic(), shortest_wait)) else forever
-  tasks.limit_waits(wait, () => watch.next()) else []
+  wait = deadline.map(due => max(due - Clock.monotonic(), shortest_wait)) else longest_wait
+  tasks.limit_waits(min(wait, longest_wait), () => watch.next()) else []
 }
 
 fn Watcher.note(edit self, change: Change) {

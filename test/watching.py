@@ -69,3 +69,14 @@ with watching() as watcher:
 
     shutil.rmtree("pub")
     assert watcher.process.wait(timeout=60) == 1
+
+# If the folder is a link that's pointed elsewhere, the watcher doesn't go on with the old one.
+write("monday/image", APPROVED)
+write("tuesday/image", DRIFTED)
+os.symlink("monday", "pub")
+with watching() as watcher:
+    watcher.expect("image", "ok")
+    os.symlink("tuesday", "next")
+    os.rename("next", "pub")
+    write("monday/nudge", b"")  # Any event makes it look, which saves waiting for 30 s.
+    assert watcher.process.wait(timeout=60) == 1
