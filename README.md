@@ -22,7 +22,12 @@ Each report is a line of JSON on standard output:
 | `malformed` | It breaks a rule of FORMAT.md, such as by naming a section twice. `reason` says which. |
 | `unchecked` | Nothing is known of it, as when it crashed the parser or can't be read. `reason` says why. |
 
-It exits with 2 if the arguments or the baseline can't be used, and with 1 if the folder can't be watched or the reports can't be printed. It relies on the system's file events, so it doesn't notice a write that's made from another machine to a network disk, or through a hard link outside the folder, until it's restarted.
+It exits with 2 if the arguments or the baseline can't be used, and with 1 if the folder can't be watched or the reports can't be printed.
+
+It relies on the system's file events, so until it's restarted it misses:
+- a write that's made from another machine to a network disk
+- a write through a hard link that's outside the folder, or that is renamed or removed before it has been checked
+- the files on a disk that's mounted below the folder after it has started
 
 ## What's proved
 These are about section tables, as the parser returned them.

@@ -114,6 +114,21 @@ test "a change of mode gets a file a new report" with scenarios {
   })
 }
 
+test "a write through one name of a file gets each of its names a report" with scenarios {
+  while_watching(watching => {
+    as_publisher(() => {
+      Step.link(:good, :in_west).run()
+      Step.replace(:other, :approved).run()
+    })
+
+    expect watching.output_after(1m) == ok("other") + ok("eu/west/image")
+
+    as_publisher(() => Step.rewrite(each(Place.good, :in_west), :drifted, none).run())
+    expect watching.output_after(1m).lines().sorted()
+      == [Version.drifted.report("eu/west/image"), Version.drifted.report("good")]
+  })
+}
+
 test "several slow uploads at once get one report each, when they're complete" with scenarios {
   while_watching(watching => {
     names: List<Text> = ["a", "b", "c"]
@@ -312,6 +327,7 @@ type Step =
   | replace(Place, Version)
   | rewrite(Place, Version, before_closing: Pause?)
   | rename(Place, Place)
+  | link(Place, Place)
   | remove(Place)
   | swap_folders
   | remove_folder
@@ -335,9 +351,16 @@ fn Step.run(self) {
       file.resize(0)
       if before_closing is some(pause) { _ = tasks.sleep(pause.time) }
       file.add(version.bytes())
+      has_other_names = file_details.metadata_of(file).links > 1
       file.close()
+
+      // README.md says that a write is missed if it's through a link that's gone before its check.
+      if has_other_names { _ = tasks.sleep(1s) }
     }
     :rename(from, to) => if io.exists(path_of(from)) { io.rename(path_of(from), path_of(to)) }
+    :link(from, to) => if io.exists(path_of(from)) and not io.exists(path_of(to)) {
+      file_details.make_hard_link(path_of(from), path_of(to))
+    }
     :remove(place) => io.remove(path_of(place))
     :swap_folders => {
       io.rename("pub/eu", "aside")
@@ -360,6 +383,11 @@ fn last_report_on(name: Str, output: Str) -> Text? {
 
 test "whatever is published, the last report on each file is true" (rounds: Rounds) with scenarios {
   while_watching(watching => {
+    as_publisher(() => {
+      Step.replace(:in_eu, :drifted).run()
+      Step.link(:good, :in_us).run()
+    })
+
     for steps in rounds {
       as_publisher(() => for step in steps { step.run() })
       wait(3s)
@@ -371,7 +399,7 @@ test "whatever is published, the last report on each file is true" (rounds: Roun
     }
 
     // Then it has no more to say.
-    _ = watching.output_after(0s)
+    _ = watching.output_after(3s)
     expect watching.output_after(5m) == ""
   })
 }

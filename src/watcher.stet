@@ -4,6 +4,7 @@ import io
 import system
 import tasks
 import unix { Change }
+import ./hard_links
 import ./images { ParserFault }
 import ./parser { Parser }
 import ./reports { Problem, Verdict }
@@ -27,6 +28,7 @@ pub data Watcher {
   parser: Parser,
   schedule: Schedule = Schedule.new(),
   obstacles: Map<Text, Text> = Map(),  // What was last said of each path that's to be tried again.
+  written: Set<Text> = Set(),          // The files that have been written since their last visit.
 }
 
 pub data FolderGone {}
@@ -48,7 +50,9 @@ pub fn Watcher.run(edit self) {
   @schedule.request("", Clock.monotonic())
   while not tasks.is_canceled() {
     if @top_has_moved(watched) { fail FolderGone {} }
-    for name in @schedule.take_due(Clock.monotonic()) { @visit(name) }
+    due = @schedule.take_due(Clock.monotonic())
+    for name in due { @visit(name) }
+    @request_other_names(due)
     for change in next_changes(edit watch, @schedule.next_due()) { @note(change) }
   }
 }
@@ -74,6 +78,10 @@ fn Watcher.note(edit self, change: Change) {
 
   is_file = not change.is_folder and name != ""
   if is_file { _ = @obstacles.swap_remove(name) }
+  if is_file and change.kind is :written | :closed_after_write and not change.was_listed {
+    @written.add(name)
+  }
+
   match change.kind {
     :created | :written => if is_file { @schedule.note_writing(name, now) }
     :closed_after_write | :moved_here => if is_file { @schedule.note_finished(name, now) }
@@ -103,6 +111,26 @@ fn Watcher.visit(edit self, name: Str) {
       @schedule.retry_later(name, Clock.monotonic())
     }
   }
+}
+
+// Plans a visit to each hard link of the files that were written before these visits.
+fn Watcher.request_other_names(edit self, visited: [Text]) {
+  var written = Set<Text>()
+  for name in visited {
+    if @written.swap_remove(name) { written.add(name) }
+  }
+
+  if written.is_empty() { return }
+
+  // If they can't be found, a look at the whole tree covers them.
+  others = {
+    top = io.Folder.open_to_read(@top)
+    hard_links.other_names(top, written, folder => not @is_too_deep(folder))
+  } catch _ {
+    [""]
+  }
+
+  for name in others { @schedule.request(name, Clock.monotonic()) }
 }
 
 // `name` is a path below the top folder, or "" for the top itself.

@@ -33,6 +33,14 @@ with watching() as watcher:
     os.truncate("pub/linked", len(DRIFTED) - 1)
     watcher.expect("linked", "malformed", reason="a section reaches outside the file")
 
+    # A write through one name is a write to them all.
+    os.link("pub/first", "pub/eu/latest")
+    watcher.expect("eu/latest", "drift", **DRIFT)
+    write("pub/eu/latest", APPROVED)
+    watcher.expect("eu/latest", "ok")
+    watcher.expect("first", "ok")
+    os.remove("pub/eu/latest")
+
     with open("pub/stalled", "wb", buffering=0) as file:
         file.write(APPROVED[:100])
         watcher.expect("stalled", "unchecked", reason="it's still being written")
