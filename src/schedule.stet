@@ -14,30 +14,63 @@ type Cause = being_written | ready | retry
 data Visit { due: MonotonicTime, cause: Cause }
 
 pub type Schedule { visits: Map<Text, Visit> = Map() }
+  // Only `take_due` ends a planned visit, and nothing puts off the visit to a finished file.
+  claim every method except [take_due] {
+    every name, visit in old @visits {
+      @visits.has(name) and if visit.cause == :ready { @visits.get(name) == visit }
+    }
+  }
+
+pub spec fn Schedule.plans(self, name: Str) -> Bool { @visits.has(name) }
+
+pub spec fn Schedule.is_due(self, name: Str, time: MonotonicTime) -> Bool {
+  @visits.get(name) is some(visit) and visit.due <= time
+}
+
+// Whether the visit to `name` is the only one that differs from `before`.
+pub spec fn Schedule.differs_only_at(self, name: Str, before: Schedule) -> Bool {
+  every other: Text {
+    other == name or @visits.get(other) == before.visits.get(other)
+  }
+}
+
+spec fn Schedule.cause_of(self, name: Str) -> Cause? { @visits.get(name)?.cause }
 
 pub fn Schedule.new() -> Schedule { Schedule {} }
 
 // The file was created or written to, and more may follow. This doesn't put off the visit to a
 // finished file, or one that's rewritten often enough would never be looked at.
 pub fn Schedule.note_writing(edit self, name: Str, now: MonotonicTime) {
+  claim @plans(name) and @differs_only_at(name, old self)
+  claim (old self).cause_of(name) == :ready or @is_due(name, now + 2s)
+
   if @visits.get(name)?.cause == :ready { return }
   @visits[name] = Visit { due: now + quiet_time, cause: :being_written }
 }
 
 // The file was closed, or renamed into place.
 pub fn Schedule.note_finished(edit self, name: Str, now: MonotonicTime) {
+  claim @plans(name) and @differs_only_at(name, old self)
+  claim (old self).cause_of(name) == :ready or @is_due(name, now + 200ms)
+
   if @visits.get(name)?.cause == :ready { return }
   @visits[name] = Visit { due: now + settle_time, cause: :ready }
 }
 
 // Something else calls for a look at the path, unless one is coming soon anyway.
 pub fn Schedule.request(edit self, name: Str, now: MonotonicTime) {
+  claim @plans(name) and @differs_only_at(name, old self)
+  claim (old self).cause_of(name) is some(:being_written | :ready) or @is_due(name, now)
+
   if @visits.get(name)?.cause is some(:being_written | :ready) { return }
   @visits[name] = Visit { due: now, cause: :ready }
 }
 
 // The path couldn't be checked this time.
 pub fn Schedule.retry_later(edit self, name: Str, now: MonotonicTime) {
+  claim @plans(name) and @differs_only_at(name, old self)
+  claim (old self).plans(name) or @is_due(name, now + 30s)
+
   if not @visits.has(name) {
     @visits[name] = Visit { due: now + retry_time, cause: :retry }
   }
@@ -54,9 +87,20 @@ pub fn Schedule.take_due(edit self, now: MonotonicTime) -> List<Text> {
     }
   }
 
+  claim every name in result { (old self).is_due(name, now) }
+  claim result.all_distinct(name => name)
+
   due = @visits.keys().filter(name => @visits[name].due <= now)
   @visits.retain((_, visit) => visit.due > now)
   due.sorted()
 }
 
-pub fn Schedule.next_due(self) -> MonotonicTime? { @visits.map((_, visit) => visit.due).min() }
+pub fn Schedule.next_due(self) -> MonotonicTime? {
+  // Whoever waits until then oversleeps no visit, and has one to make.
+  claim every _, visit in @visits { result is some(due) and due <= visit.due }
+  claim if result is some(due) {
+    any _, visit in @visits { visit.due == due }
+  }
+
+  @visits.map((_, visit) => visit.due).min()
+}
