@@ -27,6 +27,10 @@ pub spec fn Schedule.is_due(self, name: Str, time: MonotonicTime) -> Bool {
   @visits.get(name) is some(visit) and visit.due <= time
 }
 
+pub spec fn Schedule.keeps_the_visits_of(self, before: Schedule) -> Bool {
+  every name, _ in before.visits { @visits.has(name) }
+}
+
 // Whether the visit to `name` is the only one that differs from `before`.
 pub spec fn Schedule.differs_only_at(self, name: Str, before: Schedule) -> Bool {
   every other: Text {

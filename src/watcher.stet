@@ -50,11 +50,44 @@ pub fn Watcher.run(edit self) {
   @schedule.request("", Clock.monotonic())
   while not tasks.is_canceled() {
     if @top_has_moved(watched) { fail FolderGone {} }
-    due = @schedule.take_due(Clock.monotonic())
-    for name in due { @visit(name) }
-    @request_other_names(due)
-    for change in next_changes(edit watch, @schedule.next_due()) { @note(change) }
+    @visit_due(Clock.monotonic())
+    @note_next_changes(edit watch)
   }
+}
+
+fn Watcher.visit_due(edit self, now: MonotonicTime) {
+  // Each planned visit is made if its time has come, and is kept if it hasn't.
+  claim every name: Text {
+    if succeeds and (old @schedule).plans(name) {
+      if (old @schedule).is_due(name, now) {
+        Watcher.visit(name: name) returned _
+      } else {
+        @schedule.plans(name)
+      }
+    }
+  }
+
+  due = @schedule.take_due(now)
+  spec not_due = @schedule
+  for name in due {
+    invariant @schedule.keeps_the_visits_of(not_due)
+
+    @visit(name)
+  }
+
+  @request_other_names(due)
+}
+
+fn Watcher.note_next_changes(edit self, edit watch: TreeWatch) {
+  // No event that the watch gave is dropped, and none cancels a visit.
+  claim if succeeds and last TreeWatch.next returned some(changes) {
+    every change in changes { is_followed_up(change, @schedule) }
+  }
+
+  claim TreeWatch.next.calls.size <= 1
+  claim @schedule.keeps_the_visits_of(old @schedule)
+
+  for change in next_changes(edit watch, @schedule.next_due()) { @note(change) }
 }
 
 fn Watcher.top_has_moved(self, watched: io.Stat?) -> Bool {
@@ -68,7 +101,33 @@ fn next_changes(edit watch: TreeWatch, deadline: MonotonicTime?) -> List<Change>
   tasks.limit_waits(min(wait, longest_wait), () => watch.next()) else []
 }
 
+// Whether the event can mean that the file is new or has changed.
+spec fn is_news_of_a_file(change: Change) -> Bool {
+  not change.is_folder
+    and not change.name.is_empty()
+    and change.kind is not (:removed | :moved_away | :events_lost | :unreadable | :watch_ended)
+}
+
+// Whether the visit that the event calls for is planned, if it calls for one.
+spec fn is_followed_up(change: Change, schedule: Schedule) -> Bool {
+  if change.kind is :events_lost {
+    schedule.plans("")
+  } else if is_news_of_a_file(change) or change.kind is :unreadable {
+    schedule.plans(system.decode_file_name(change.name))
+  } else {
+    true
+  }
+}
+
 fn Watcher.note(edit self, change: Change) {
+  claim fails == (change.kind is :watch_ended)
+  claim is_followed_up(change, @schedule)
+  claim @schedule.keeps_the_visits_of(old @schedule)
+
+  // The report that follows won't be held back as a repeat.
+  claim if is_news_of_a_file(change) { not @obstacles.has(system.decode_file_name(change.name)) }
+  claim if change.kind is :events_lost { @obstacles.is_empty() }
+
   name = system.decode_file_name(change.name)
   now = Clock.monotonic()
 
@@ -97,6 +156,20 @@ fn Watcher.note(edit self, change: Change) {
 }
 
 fn Watcher.visit(edit self, name: Str) {
+  claim @schedule.keeps_the_visits_of(old @schedule)
+  claim if succeeds { Watcher.inspect(name: name) returned _ }
+  claim if succeeds and last Watcher.inspect returned finding {
+    match finding {
+      :nothing => true
+      :changing => @schedule.plans(name)
+      :folder(names) => every child in names { @schedule.plans(join(name, child)) }
+      :file(verdict) => io.printed() == reports.line(name, verdict)
+      :obstacle(reason) => @schedule.plans(name)
+        and ((old @obstacles).get(name) == reason
+          or io.printed() == reports.line(name, unchecked(reason)))
+    }
+  }
+
   last_obstacle = @obstacles.swap_remove(name)
 
   // The top isn't kept open between visits, since Linux wouldn't then report its removal.
@@ -115,6 +188,8 @@ fn Watcher.visit(edit self, name: Str) {
 
 // Plans a visit to each hard link of the files that were written before these visits.
 fn Watcher.request_other_names(edit self, visited: [Text]) {
+  claim @schedule.keeps_the_visits_of(old @schedule)
+
   var written = Set<Text>()
   for name in visited {
     if @written.swap_remove(name) { written.add(name) }
@@ -135,6 +210,16 @@ fn Watcher.request_other_names(edit self, visited: [Text]) {
 
 // `name` is a path below the top folder, or "" for the top itself.
 fn Watcher.inspect(self, top: io.Folder, name: Str) -> Finding {
+  // A path is only passed over if it has gone, and a folder's listing is passed on whole.
+  claim if result is :nothing {
+    io.Folder.stat(path: name) returned none
+      or io.Folder.stat failed io.Error { reason: :missing | :not_folder | :link, .. }
+      or io.Folder.list_names failed io.Error { reason: :missing | :not_folder | :link, .. }
+      or Watcher.inspect_file failed io.Error { reason: :missing | :not_folder | :link, .. }
+  }
+
+  claim if result is :folder(names) { io.Folder.list_names(path: name) returned names }
+
   {
     stat = top.stat(name) else return :nothing
     match stat.kind {
