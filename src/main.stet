@@ -16,9 +16,21 @@ data Options {
 
 Options is cli.Cli { baseline as "BASELINE", folder as "FOLDER" }
 
+// Every report comes from a visit, whose claims say what it may print. Every visit compares with
+// the baseline that was read at the start.
+claim never uses Stdout except [Watcher.visit, cli.read, cli.report]
+
+claim before Watcher.visit(watcher, _) {
+  last read_baseline returned baseline and identical(watcher.baseline, baseline)
+}
+
 type BadBaseline { reason: Text }
 
 fn read_baseline(parser: Parser, path: Path) -> Manifest {
+  claim if succeeds {
+    last images.examine returned :sound(manifest) and identical(result, manifest)
+  }
+
   reading = images.examine(parser, io.open(path)) catch failure {
     fail match failure {
       io.Error(e) => BadBaseline { reason: "{e}" }

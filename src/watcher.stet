@@ -9,7 +9,7 @@ import ./images { ParserFault }
 import ./parser { Parser }
 import ./reports { Problem, Verdict }
 import ./schedule { Schedule }
-import ./sections { Manifest }
+import ./sections { Manifest, compare }
 
 // Even with visits due, the watch gets this long to tell us which files are being written.
 const shortest_wait = 10ms
@@ -43,6 +43,11 @@ type Finding =
 
 // Runs until the folder can't be watched or a report can't be printed.
 pub fn Watcher.run(edit self) {
+  // The whole tree is looked at first, once it's being watched.
+  claim before Watcher.visit_due(watcher, _) {
+    file_watch.watch_tree returned _ and (Watcher.visit_due called or watcher.schedule.plans(""))
+  }
+
   watched = io.stat(@top)
 
   // The watch starts before the first listing, so that no file can arrive between the two.
@@ -156,6 +161,33 @@ fn Watcher.note(edit self, change: Change) {
 }
 
 fn Watcher.visit(edit self, name: Str) {
+  // A file is never called ok unless this visit opened it, found it sound, and it has the
+  // baseline's digests. Drift is only reported of a sound file too, and is the true drift.
+  claim before reports.line(subject, verdict) {
+    subject == name and match verdict {
+      :ok => last images.examine returned :sound(image) and image.matches(old @baseline)
+      :drift(drift) => last images.examine returned :sound(image)
+        and not image.matches(old @baseline)
+        and drift == compare(old @baseline, image)
+      :malformed(_) => last images.examine returned :malformed(_)
+      :unchecked(_) => true
+    }
+  }
+
+  claim before images.examine(_, file) {
+    any io.Folder.open(_, path) returned opened { path == name and opened.name == file.name }
+  }
+
+  claim before io.Folder.open(folder, _) {
+    any io.Folder.open_to_read(path) returned top { path == old @top and top.name == folder.name }
+  }
+
+  // Nothing is printed but that one line.
+  claim before io.write_stdout(data) { last reports.line returned line and data == line.bytes }
+  claim io.write_stdout.calls.size <= 1
+  claim never uses Stdout except [io.write_stdout]
+
+  // Whatever it finds, it reports or plans the visits that will, and it cancels none.
   claim @schedule.keeps_the_visits_of(old @schedule)
   claim if succeeds { Watcher.inspect(name: name) returned _ }
   claim if succeeds and last Watcher.inspect returned finding {
@@ -216,6 +248,14 @@ fn Watcher.inspect(self, top: io.Folder, name: Str) -> Finding {
       or io.Folder.stat failed io.Error { reason: :missing | :not_folder | :link, .. }
       or io.Folder.list_names failed io.Error { reason: :missing | :not_folder | :link, .. }
       or Watcher.inspect_file failed io.Error { reason: :missing | :not_folder | :link, .. }
+  }
+
+  // A file that was read gets its verdict, unless it looks malformed and may be half written.
+  claim after images.examine returned reading {
+    result == :file(reports.judge(@baseline, reading))
+      or (reading is :malformed(_)
+        and (io.Folder.is_open_for_writing(path: name) returned true
+          or io.Folder.is_open_for_writing failed _))
   }
 
   claim if result is :folder(names) { io.Folder.list_names(path: name) returned names }
