@@ -1,0 +1,43 @@
+// The claims about what's printed stop at `line`, so these tests read its output back.
+
+// A report as its reader would declare it, from README.md.
+data Received is Json {
+  status: Text,
+  image: Text,
+  added: List<Text>? = none,
+  removed: List<Text>? = none,
+  changed: List<Text>? = none,
+  reason: Text? = none,
+}
+
+fn expect_one_true_line(image: Str, verdict: Verdict) {
+  printed = line(image, verdict)
+  expect printed.find('\n') == printed.size - 1 and not printed.has('\r')
+  expect json.decode_strict<Received>(printed) == match verdict {
+    :ok => Received { status: "ok", image }
+    :drift(Drift { added, removed, changed }) => Received {
+      status: "drift",
+      image,
+      added,
+      removed,
+      changed,
+    }
+    :malformed(Problem { reason }) => Received { status: "malformed", image, reason }
+    :unchecked(Problem { reason }) => Received { status: "unchecked", image, reason }
+  }
+}
+
+test "a report is one line that reads back as its verdict" (image: Text, verdict: Verdict) {
+  expect_one_true_line(image, verdict)
+}
+
+test "no name can forge a verdict" {
+  name: Text = each(`","status":"ok`, "\"}\r\n\{\"status\":\"ok\",\"image\":\"a", `\`)
+  expect_one_true_line(name, :drift(Drift { added: [name] }))
+  expect_one_true_line(name, :malformed(Problem { reason: name }))
+}
+
+test "an overlap is reported with its section" {
+  expect judge(Manifest.of([]), :malformed(:overlap("boot")))
+    == :malformed(Problem { reason: "the section boot overlaps another or the table" })
+}
