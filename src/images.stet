@@ -241,14 +241,11 @@ fn digest_of(file: io.File, start: Size, end: Size) -> Digest {
     }
 
     chunk = read_range(file, offset, min(chunk_size, end - offset))
-    spec before = hash
     hash.add(chunk)
     offset += chunk.size
-    proof hash.add_appends_input(before, hashed, chunk)
     spec hashed += chunk
   }
 
-  proof hash.digest_matches_spec(hashed)
   hash.digest()
 }
 

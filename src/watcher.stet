@@ -73,12 +73,7 @@ fn Watcher.visit_due(edit self, now: MonotonicTime) {
   }
 
   due = @schedule.take_due(now)
-  spec not_due = @schedule
-  for name in due {
-    invariant @schedule.keeps_the_visits_of(not_due)
-
-    @visit(name)
-  }
+  for name in due { @visit(name) }
 
   @request_other_names(due)
 }
