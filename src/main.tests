@@ -126,6 +126,51 @@ test "a write through one name of a file gets each of its names a report" with s
     as_publisher(() => Step.rewrite(each(Place.good, :in_west), :drifted, none).run())
     expect watching.output_after(1m).lines().sorted()
       == [Version.drifted.report("eu/west/image"), Version.drifted.report("good")]
+
+    // What isn't a write concerns only the name that it was done to.
+    as_publisher(() => file_details.chmod("pub/good", 0o444))
+    expect watching.output_after(1m) == lines([Version.drifted.report("good")])
+    as_publisher(() => Step.swap_folders.run())
+    expect watching.output_after(1m) == lines([Version.drifted.report("us/west/image")])
+  })
+}
+
+test "a folder that can't be read doesn't hinder the search for a file's names" with scenarios {
+  while_watching(watching => {
+    as_publisher(() => {
+      Step.link(:good, :in_us).run()
+      Step.replace(:other, :approved).run()
+      io.make_folders("pub/closed")
+      file_details.chmod("pub/closed", 0o200)
+    })
+
+    _ = watching.output_after(1m)
+    as_publisher(() => Step.rewrite(:good, :drifted, none).run())
+    expect watching.output_after(1m).lines().sorted()
+      == [Version.drifted.report("good"), Version.drifted.report("us/image")]
+  })
+}
+
+test "if one call of the disk fails, each name of a changed file gets its report" with scenarios {
+  while_watching(watching => {
+    as_publisher(() => Step.link(:good, :in_us).run())
+    _ = watching.output_after(1m)
+    as_publisher(() => {
+      file = io.open_to_write("pub/good")
+      file.write_at(0, Version.drifted.bytes())
+      file.close()
+    })
+
+    calls_that_work = each(0..60)
+    main_host().edit_disk(disk => disk.failing_calls = [calls_that_work])
+    output = watching.output_after(5m)
+    if watching.process.exit_code() is some(exit_code) {
+      expect exit_code == 1 and watching.process.stderr().starts_with(`digest-watcher: "pub": `)
+    } else {
+      for name in ["good", "us/image"] {
+        expect last_report_on(name, output) == Version.drifted.report(name)
+      }
+    }
   })
 }
 

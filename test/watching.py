@@ -1,5 +1,6 @@
 #!/usr/bin/env python3
 """Publishes files in the ways that a real system allows."""
+import mmap
 import os
 import shutil
 import signal
@@ -39,6 +40,12 @@ with watching() as watcher:
     write("pub/eu/latest", APPROVED)
     watcher.expect("eu/latest", "ok")
     watcher.expect("first", "ok")
+
+    # A write through a mapping raises no event but the close.
+    with open("pub/first", "r+b") as file, mmap.mmap(file.fileno(), 0) as mapping:
+        mapping[:] = DRIFTED
+    watcher.expect("first", "drift", **DRIFT)
+    watcher.expect("eu/latest", "drift", **DRIFT)
     os.remove("pub/eu/latest")
 
     with open("pub/stalled", "wb", buffering=0) as file:
