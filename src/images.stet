@@ -84,6 +84,9 @@ pub fn examine(parser: Parser, file: io.File) -> Reading {
     fails io.Error or (succeeds and result is :malformed(:repeated_name(_)))
   }
 
+  // Once there's a table, only the file can stand in the way of a verdict.
+  claim if parse returned _ { succeeds or fails io.Error }
+
   // Any other table is sound exactly when the rest of the file agrees with it.
   claim if succeeds and last parse returned layout and has_distinct_names(layout.sections) {
     every contents: List<u8> {

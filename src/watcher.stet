@@ -84,7 +84,7 @@ fn Watcher.note_next_changes(edit self, edit watch: TreeWatch) {
     every change in changes { is_followed_up(change, @schedule) }
   }
 
-  claim TreeWatch.next.calls.size <= 1
+  claim if succeeds { TreeWatch.next.calls.size == 1 }
   claim @schedule.keeps_the_visits_of(old @schedule)
 
   for change in next_changes(edit watch, @schedule.next_due()) { @note(change) }
@@ -127,6 +127,7 @@ fn Watcher.note(edit self, change: Change) {
   // The report that follows won't be held back as a repeat.
   claim if is_news_of_a_file(change) { not @obstacles.has(system.decode_file_name(change.name)) }
   claim if change.kind is :events_lost { @obstacles.is_empty() }
+  claim every path, reason in @obstacles { (old @obstacles).get(path) == reason }
 
   name = system.decode_file_name(change.name)
   now = Clock.monotonic()
@@ -197,6 +198,15 @@ fn Watcher.visit(edit self, name: Str) {
     }
   }
 
+  // It only remembers a reason for this path, and only the one that it has just found.
+  claim every other, reason in @obstacles {
+    if other == name {
+      Watcher.inspect returned :obstacle(reason)
+    } else {
+      (old @obstacles).get(other) == reason
+    }
+  }
+
   last_obstacle = @obstacles.swap_remove(name)
 
   // The top isn't kept open between visits, since Linux wouldn't then report its removal.
@@ -237,12 +247,24 @@ fn Watcher.request_other_names(edit self, visited: [Text]) {
 
 // `name` is a path below the top folder, or "" for the top itself.
 fn Watcher.inspect(self, top: io.Folder, name: Str) -> Finding {
-  // A path is only passed over if it has gone, and a folder's listing is passed on whole.
+  // A path is only passed over if it has gone, or put off without a word if it's changing.
   claim if result is :nothing {
     io.Folder.stat(path: name) returned none
       or io.Folder.stat failed io.Error { reason: :missing | :not_folder | :link, .. }
       or io.Folder.list_names failed io.Error { reason: :missing | :not_folder | :link, .. }
       or Watcher.inspect_file failed io.Error { reason: :missing | :not_folder | :link, .. }
+  }
+
+  claim if result is :changing {
+    io.Folder.stat failed io.Error { reason: :changed, .. }
+      or io.Folder.list_names failed io.Error { reason: :changed, .. }
+      or Watcher.inspect_file failed io.Error { reason: :changed, .. }
+  }
+
+  // A regular file is read, if it can be opened.
+  claim io.Folder.stat(path: name) called
+  claim after io.Folder.stat returned some(stat) {
+    stat.kind != :file or images.examine called or io.Folder.open failed _
   }
 
   // A file that was read gets its verdict, unless it looks malformed and may be half written.
@@ -253,6 +275,7 @@ fn Watcher.inspect(self, top: io.Folder, name: Str) -> Finding {
           or io.Folder.is_open_for_writing failed _))
   }
 
+  // A folder's listing is passed on whole.
   claim if result is :folder(names) { io.Folder.list_names(path: name) returned names }
 
   {
