@@ -19,10 +19,10 @@
 - The baseline is read once, at the start. Restart the watcher to approve another.
 - The parser crashes on a section name that has no terminator. A file is blamed for a crash only if it crashes a fresh parser too. Crashes are also logged on standard error.
 - A malformed image's report gives the first fault that was found.
-- Every file is checked, whatever its name. Links aren't followed: a link, a pipe or a device is `unchecked`, and so is a folder whose path is over 4,000 bytes, which is too long to watch.
+- Every file is checked, whatever its name. Symbolic links aren't followed: such a link, a pipe or a device is `unchecked`, and so is a folder whose path is over 4,000 bytes, which is too long to watch.
 - A file is checked 0.2 s after it's closed or renamed into place, or else 2 s after its last write. Files are checked one at a time, and their reports come in no promised order.
 - A write to a file with several names under the folder gets each of them a report. To find them the watcher lists the whole tree, once for each round of checks that has such a file.
 - A change to a file's mode or times gets it a new report. If the system drops events, every file gets one. A removal gets none.
 - A file or folder that can't be read is reported as `unchecked` once, and tried again every 30 s. So is a file that the parser doesn't answer for within a minute, and one that looks malformed while it's still open for writing. Linux only tells that last fact to the file's owner and to root, so for other users a stalled upload is `malformed` until it's complete.
-- If the folder's path comes to lead elsewhere, as when it's a link that is repointed, that counts as moving the folder. The watcher exits with 1 once it has been idle for 30 s, or before its next round of checks.
+- If the folder's path comes to lead elsewhere, as when it's a link that is repointed, that counts as moving the folder. The watcher exits with 1 before its next round of checks, which is within 30 s if it's idle.
 - In a report, each byte `b` of a file's name that isn't UTF-8 is the character U+10FE00 + `b`.

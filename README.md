@@ -29,15 +29,40 @@ It relies on the system's file events, so until it's restarted it misses:
 - a write through a hard link that's outside the folder, or that is renamed or removed before it has been checked
 - the files on a disk that's mounted below the folder after it has started
 
+A parser that hangs, and doesn't crash, isn't replaced. Each file is then `unchecked` until the parser goes on or its process is killed.
+
 ## What's proved
-These are about section tables, as the parser returned them.
-- A name is listed as added, removed or changed exactly when it was. Each drifted name is listed once, under one kind of change.
-- Two tables with the same names and digests have no drift, whatever their order and their offsets.
-- A table is refused for comparison exactly when it names a section twice.
-- The verdict on a sound image is `ok` exactly when its names and digests are the baseline's, and otherwise it's that drift. The verdict on an image that was found to be malformed is `malformed`.
+**Comparing two tables**
+- A name is listed as added, removed or changed exactly when it was. Each drifted name is listed once, under one kind of change, and each list is sorted.
+- Two tables have no drift exactly when they have the same names and digests, whatever their order and their offsets.
+
+**Reading an image.** These proofs stop at the C parser, and take its table as given. What they say of a file's bytes holds if the file doesn't change while it's read.
+- The parser is given the file's real size, and all of its bytes that can hold a table.
+- What's compared is exactly the names and digests that the parser gave.
+- If the parser's table names a section twice, the image is found malformed and isn't compared, unless the file changes or can't be read.
+- With any other table, and with that same exception, it's found sound exactly when each section has its SHA-256 digest, no section overlaps another or the table, and every other byte after the table is zero. With the same table, adding zeros to a sound image leaves it sound, and adding anything else doesn't.
+
+**Reporting.** These proofs stop at the function that writes a verdict as JSON.
+- `ok` is printed only for a file that was just opened under that name, found sound, and has the names and digests of the baseline. The baseline was found sound too.
+- `drift` is printed only for a sound file that differs, and is the comparison above. `malformed` is printed only for a file that was found to be.
+- A visit reads a regular file if it can open it. A file that was read gets its verdict, unless it looks malformed and is open for writing, or asking whether it is fails.
+- Apart from its help, it prints nothing but reports on standard output.
+
+**Following events.** These proofs are about one event or one round of checks. They stop at the events that the system gives, and leave out the cases in which the watcher exits.
+- It starts by planning a look at the whole tree, and plans another if events are lost.
+- An event that a file was created, written, closed, moved in or given a new mode leaves a visit planned to that path. No event cancels a visit.
+- Each round makes every visit that's due, and keeps the rest.
+- A visit prints a report, or plans another visit to the path or one to each name in the folder, unless the system says that the path has gone. If it can't check a file for now, it says so, unless it has already given that reason.
 
 ## What's checked at run time
 Every section range from the parser is checked to lie inside the file, on every call. If one doesn't, the whole answer is thrown away and the file is `unchecked`.
 
 ## What's only tested
-The C parser, hashing the sections, ignoring zero padding, passing a refused table on as `malformed`, writing the JSON, noticing changes, and recovering from a crash. The tests in src/ use the real parser and a simulated disk. The scripts in test/ use real files, real crashes and the largest table.
+- The C parser, which is compared with a plain one on damaged files. That includes that zero padding doesn't change the table that it gives.
+- Recovering from a crash of the parser.
+- Noticing that a file changed while it was read.
+- Writing the JSON, and joining a folder's path to a name in it.
+- That the system's events arrive, and that the rounds go on and start on time. A generated test publishes, rewrites, links and moves files, and expects the last report on each to be true.
+- Finding a file's other hard links, and noticing a folder that's too deep to watch, or that the published folder's path has come to lead elsewhere.
+
+The tests in src/ use the real parser and a simulated disk, which also fails. The scripts in test/ use real files, real crashes and the largest table.
