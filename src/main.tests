@@ -135,6 +135,25 @@ test "a write through one name of a file gets each of its names a report" with s
   })
 }
 
+// The simulated disk tells of a write under the file's first name, so that's the one written here.
+test "a write through a name that's outside the folder, or soon gone, is noticed" with scenarios {
+  while_watching(watching => {
+    first_name: Path = each("pub/first", "built")
+    as_publisher(() => {
+      io.save(first_name, approved())
+      file_details.make_hard_link(first_name, "pub/other")
+    })
+
+    expect last_report_on("other", watching.output_after(1m)) == Version.approved.report("other")
+    as_publisher(() => {
+      io.open_to_write(first_name).write_at(0, Version.drifted.bytes())
+      io.remove(first_name)
+    })
+
+    expect watching.output_after(5m) == lines([Version.drifted.report("other")])
+  })
+}
+
 test "a folder that can't be read doesn't hinder the search for a file's names" with scenarios {
   while_watching(watching => {
     as_publisher(() => {

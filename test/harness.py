@@ -3,6 +3,7 @@ import contextlib
 import json
 import os
 import queue
+import signal
 import subprocess
 import threading
 from pathlib import Path
@@ -10,6 +11,8 @@ from pathlib import Path
 import pack
 
 APPROVED = pack.image([("boot", "1"), ("kernel", "2")])
+DRIFTED = pack.image([("kernel", "3"), ("boot", "1")])
+DRIFT = {"added": [], "removed": [], "changed": ["kernel"]}
 CRASHER = pack.image([("x" * 32, "")])  # Its name has no terminator.
 
 
@@ -34,6 +37,14 @@ class Watcher:
     def expect(self, image, status, **details):
         report = self.next_report()
         assert report == {"image": image, "status": status, **details}, report
+
+    @contextlib.contextmanager
+    def busy(self):
+        """Keeps it from reading events, as the check of a large image does."""
+        self.process.send_signal(signal.SIGSTOP)
+        os.waitpid(self.process.pid, os.WUNTRACED)
+        yield
+        self.process.send_signal(signal.SIGCONT)
 
 
 @contextlib.contextmanager

@@ -3,14 +3,9 @@
 import mmap
 import os
 import shutil
-import signal
 from pathlib import Path
 
-import pack
-from harness import APPROVED, watching, write
-
-DRIFTED = pack.image([("kernel", "3"), ("boot", "1")])
-DRIFT = {"added": [], "removed": [], "changed": ["kernel"]}
+from harness import APPROVED, DRIFT, DRIFTED, watching, write
 
 write("pub/first", APPROVED)
 with watching() as watcher:
@@ -65,13 +60,11 @@ with watching() as watcher:
     # The kernel drops events once its queue is full. Then every file is looked at again.
     for name in ["first", "linked", "stalled", "link", "pipe", os.fsdecode(b"caf\xe9")]:
         os.remove(f"pub/{name}")
-    watcher.process.send_signal(signal.SIGSTOP)
-    os.waitpid(watcher.process.pid, os.WUNTRACED)
-    for _ in range(int(Path("/proc/sys/fs/inotify/max_queued_events").read_text()) // 2):
-        Path("pub/noise").write_bytes(b"")
-        os.remove("pub/noise")
-    write("pub/missed", DRIFTED)
-    watcher.process.send_signal(signal.SIGCONT)
+    with watcher.busy():
+        for _ in range(int(Path("/proc/sys/fs/inotify/max_queued_events").read_text()) // 2):
+            Path("pub/noise").write_bytes(b"")
+            os.remove("pub/noise")
+        write("pub/missed", DRIFTED)
     watcher.expect("missed", "drift", **DRIFT)
     watcher.expect("eu/west/image", "ok")
 
