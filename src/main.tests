@@ -415,11 +415,7 @@ fn Step.run(self) {
       file.resize(0)
       if before_closing is some(pause) { _ = tasks.sleep(pause.time) }
       file.add(version.bytes())
-      has_other_names = file_details.metadata_of(file).links > 1
       file.close()
-
-      // README.md says that a write is missed if it's through a link that's gone before its check.
-      if has_other_names { _ = tasks.sleep(1s) }
     }
     :rename(from, to) => if io.exists(path_of(from)) { io.rename(path_of(from), path_of(to)) }
     :link(from, to) => if io.exists(path_of(from)) and not io.exists(path_of(to)) {
@@ -445,6 +441,18 @@ fn last_report_on(name: Str, output: Str) -> Text? {
   copy try output.lines().last_where(line => line.contains(`"image":"` + name + "\""))
 }
 
+fn Watching.expect_true_reports(self) {
+  for place in Place.all {
+    if version_at(place) is some(version) {
+      expect last_report_on(place.path, @process.stdout()) == version.report(place.path)
+    }
+  }
+}
+
+fn has_other_names(place: Place) -> Bool {
+  file_details.metadata(path_of(place), false) is some(file) and file.links > 1
+}
+
 test "whatever is published, the last report on each file is true" (rounds: Rounds) with scenarios {
   while_watching(watching => {
     as_publisher(() => {
@@ -453,16 +461,72 @@ test "whatever is published, the last report on each file is true" (rounds: Roun
     })
 
     for steps in rounds {
-      as_publisher(() => for step in steps { step.run() })
-      wait(3s)
-      for place in Place.all {
-        if version_at(place) is some(version) {
-          expect last_report_on(place.path, watching.process.stdout()) == version.report(place.path)
+      as_publisher(
+        () => for step in steps {
+          step.run()
+
+          // If the name went before its check, no event would lead to the others. That's next.
+          if step is :rewrite(place, _, _) and has_other_names(place) { _ = tasks.sleep(1s) }
         }
-      }
+      )
+
+      wait(3s)
+      watching.expect_true_reports()
     }
 
     // Then it has no more to say.
+    _ = watching.output_after(3s)
+    expect watching.output_after(5m) == ""
+  })
+}
+
+// `built` is a file outside the folder. No event tells of a write to it, or of a file that appears.
+type AnyStep =
+  | plain(Step)
+  | link_built(Place)
+  | rebuild(Version, keeps_its_time: Bool)
+  | appear(Place, Version)
+
+type AnySteps = List<AnyStep> where it.size <= 6
+type AnyRounds = List<AnySteps> where it.size <= 3
+
+fn AnyStep.run(self) {
+  match self {
+    :plain(step) => as_publisher(() => step.run())
+    :link_built(place) => as_publisher(() => {
+      Step.remove(place).run()
+      file_details.make_hard_link("built", path_of(place))
+    })
+    :rebuild(version, keeps_its_time) => as_publisher(() => {
+      file = io.open_to_write("built")
+      before = file_details.metadata_of(file)
+      file.resize(0)
+      file.add(version.bytes())
+      if keeps_its_time {
+        file_details.set_times("built", before.modified, before.accessed)
+      }
+    })
+    :appear(place, version) => {
+      as_publisher(() => Step.remove(place).run())
+      main_host().edit_disk(disk => disk.files["pub/{place.path}"] = version.bytes())
+    }
+  }
+}
+
+test "the last report on each file comes true, with or without an event" (rounds: AnyRounds)
+    with scenarios {
+  while_watching(watching => {
+    write_file("built", approved())
+    AnyStep.link_built(:in_eu).run()
+    AnyStep.plain(:link(:good, :in_us)).run()
+    wait(1m)
+
+    for steps in rounds {
+      for step in steps { step.run() }
+      wait(33s)
+      watching.expect_true_reports()
+    }
+
     _ = watching.output_after(3s)
     expect watching.output_after(5m) == ""
   })
