@@ -5,7 +5,7 @@
 - **Is there one baseline, or one for each image?** For now there's one: an approved image, which every published image is compared with.
 - **Can a digest in the table be taken at its word?** SPEC.md only asks that digests be compared. But then an image whose contents were altered, and whose table wasn't, would pass. So each section is hashed too, and an image that disagrees with its own table is malformed. The price is that every check reads the whole file.
 - **If an image names a section twice, are its other sections compared?** For now they aren't. A malformed image gets no drift report at all.
-- **Should the watcher also sweep the folder from time to time?** Rule 6 rests on file events, and README.md lists the changes that raise none for the file. Only a sweep would find those, and SPEC.md doesn't ask for one, so there's none.
+- **Is a sweep every 30 s right?** Rule 6 needs one, since some changes raise no event. It asks the disk about every file, which may be slow on a network disk. And it can't tell a new or removed hard link from a write whose time was put back, so those get a file another report.
 
 ## Rules that must always hold
 1. Two images that differ only in the order of their sections, or in trailing zero padding, never produce a drift report.
@@ -21,8 +21,8 @@
 - A malformed image's report gives the first fault that was found.
 - Every file is checked, whatever its name. Symbolic links aren't followed: such a link, a pipe or a device is `unchecked`, and so is a folder whose path is over 4,000 bytes, which is too long to watch.
 - A file is checked 0.2 s after it's closed or renamed into place, or else 2 s after its last write. Files are checked one at a time, and their reports come in no promised order.
-- A write to a file with several names under the folder gets each of them a report. To find them the watcher lists the whole tree, once for each round of checks that has such a file.
-- A change to a file's mode or times gets it a new report. If the system drops events, every file gets one. A removal gets none.
+- After it checks a file that has several names, the watcher sweeps at once. What a sweep finds is checked 2 s later.
+- A change to a file's mode, times or number of hard links gets each of its names a new report. If the system drops events, every file gets one. A name that's removed gets none.
 - A file or folder that can't be read is reported as `unchecked` once, and tried again every 30 s. So is a file that the parser doesn't answer for within a minute, and one that looks malformed while it's still open for writing. Linux only tells that last fact to the file's owner and to root, so for other users a stalled upload is `malformed` until it's complete.
 - If the folder's path comes to lead elsewhere, as when it's a link that is repointed, that counts as moving the folder. The watcher exits with 1 before its next round of checks, which is within 30 s if it's idle.
 - In a report, each byte `b` of a file's name that isn't UTF-8 is the character U+10FE00 + `b`.

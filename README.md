@@ -24,10 +24,7 @@ Each report is a line of JSON on standard output:
 
 It exits with 2 if the arguments or the baseline can't be used, and with 1 if the folder can't be watched or the reports can't be printed.
 
-It relies on the system's file events, so until it's restarted it misses:
-- a write that's made from another machine to a network disk
-- a write through a hard link that's outside the folder, or that is renamed or removed before it has been checked
-- the files on a disk that's mounted below the folder after it has started
+Most changes raise a file event, and are checked at once. Some don't, such as a write from another machine or through another hard link. To find those, it sweeps the folder every 30 s, and checks each file whose size, times or identity differ from its last report. A change with no event can be missed if it leaves those as they were: a write in the same clock tick as the one before it, or a write through a memory mapping that's still open.
 
 A parser that hangs, and doesn't crash, isn't replaced. Each file is then `unchecked` until the parser goes on or its process is killed.
 
@@ -48,9 +45,10 @@ A parser that hangs, and doesn't crash, isn't replaced. Each file is then `unche
 - A visit reads a regular file if it can open it. A file that was read gets its verdict, unless it looks malformed and is open for writing, or asking whether it is fails.
 - Apart from its help, it prints nothing but reports on standard output.
 
-**Following events.** These proofs are about one event or one round of checks. They stop at the events that the system gives, and leave out the cases in which the watcher exits.
+**Following events.** These proofs are about one event, one sweep or one round of checks. They stop at the events that the system gives and the files that a sweep finds, and leave out the cases in which the watcher exits.
 - It starts by planning a look at the whole tree, and plans another if events are lost.
 - An event that a file was created, written, closed, moved in or given a new mode leaves a visit planned to that path. No event cancels a visit.
+- A sweep leaves a visit planned to each file that it finds, unless the file has the size, times and identity that it had just before its last report.
 - Each round makes every visit that's due, and keeps the rest.
 - A visit prints a report, or plans another visit to the path or one to each name in the folder, unless the system says that the path has gone. If it can't check a file for now, it says so, unless it has already given that reason.
 
@@ -62,7 +60,7 @@ Every section range from the parser is checked to lie inside the file, on every 
 - Recovering from a crash of the parser.
 - Noticing that a file changed while it was read.
 - Writing the JSON, and joining a folder's path to a name in it.
-- That the system's events arrive, and that the rounds go on and start on time. A generated test publishes, rewrites, links and moves files, and expects the last report on each to be true.
-- Finding a file's other hard links, and noticing a folder that's too deep to watch, or that the published folder's path has come to lead elsewhere.
+- That the system's events arrive, that a sweep finds every file, and that the rounds and sweeps go on and start on time. Generated tests publish, rewrite, link and move files, with and without events, and expect the last report on each to be true.
+- Noticing a folder that's too deep to watch, or that the published folder's path has come to lead elsewhere.
 
 The tests in src/ use the real parser and a simulated disk, which also fails. The scripts in test/ use real files, real crashes and the largest table.

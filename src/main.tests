@@ -121,15 +121,16 @@ test "a write through one name of a file gets each of its names a report" with s
       Step.replace(:other, :approved).run()
     })
 
-    expect watching.output_after(1m) == ok("other") + ok("eu/west/image")
+    expect watching.output_after(1m) == ok("other") + ok("eu/west/image") + ok("good")
 
     as_publisher(() => Step.rewrite(each(Place.good, :in_west), :drifted, none).run())
     expect watching.output_after(1m).lines().sorted()
       == [Version.drifted.report("eu/west/image"), Version.drifted.report("good")]
 
-    // What isn't a write concerns only the name that it was done to.
+    // A new mode can't be told from a write whose time was put back. A folder's move is neither.
     as_publisher(() => file_details.chmod("pub/good", 0o444))
-    expect watching.output_after(1m) == lines([Version.drifted.report("good")])
+    expect watching.output_after(1m)
+      == lines([Version.drifted.report("good"), Version.drifted.report("eu/west/image")])
     as_publisher(() => Step.swap_folders.run())
     expect watching.output_after(1m) == lines([Version.drifted.report("us/west/image")])
   })
@@ -151,6 +152,20 @@ test "a write through a name that's outside the folder, or soon gone, is noticed
     })
 
     expect watching.output_after(5m) == lines([Version.drifted.report("other")])
+  })
+}
+
+test "a folder that opens with no event is still followed" with scenarios {
+  with_machine(() => {
+    write_file("pub/eu/image", approved())
+    main_host().edit_disk(disk => disk.denied = ["pub/eu"])
+    var watching = start_watching()
+    wait(1s)
+    main_host().edit_disk(disk => disk.denied = [])
+    expect watching.output_after(5m).ends_with(ok("eu/image"))
+
+    as_publisher(() => Step.rewrite(:in_eu, :drifted, none).run())
+    expect watching.output_after(5m) == lines([Version.drifted.report("eu/image")])
   })
 }
 
@@ -474,8 +489,9 @@ test "whatever is published, the last report on each file is true" (rounds: Roun
       watching.expect_true_reports()
     }
 
-    // Then it has no more to say.
-    _ = watching.output_after(3s)
+    // Once a sweep has seen the links that were removed, it has no more to say.
+    _ = watching.output_after(33s)
+    watching.expect_true_reports()
     expect watching.output_after(5m) == ""
   })
 }

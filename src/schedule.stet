@@ -21,7 +21,7 @@ pub type Schedule { visits: Map<Text, Visit> = Map() }
     }
   }
 
-pub spec fn Schedule.plans(self, name: Str) -> Bool { @visits.has(name) }
+pub fn Schedule.plans(self, name: Str) -> Bool { @visits.has(name) }
 
 pub spec fn Schedule.is_due(self, name: Str, time: MonotonicTime) -> Bool {
   @visits.get(name) is some(visit) and visit.due <= time
@@ -68,6 +68,20 @@ pub fn Schedule.request(edit self, name: Str, now: MonotonicTime) {
 
   if @visits.get(name)?.cause is some(:being_written | :ready) { return }
   @visits[name] = Visit { due: now, cause: :ready }
+}
+
+// The path has changed with no event. It may still be being written, or its events may be on their
+// way. This puts off no visit but a retry, however often it's called.
+pub fn Schedule.note_difference(edit self, name: Str, now: MonotonicTime) {
+  claim @plans(name) and @differs_only_at(name, old self)
+  claim if (old self).cause_of(name) is some(:being_written | :ready) {
+    identical(self, old self)
+  } else {
+    @is_due(name, now + 2s)
+  }
+
+  if @visits.get(name)?.cause is some(:being_written | :ready) { return }
+  @visits[name] = Visit { due: now + quiet_time, cause: :being_written }
 }
 
 // The path couldn't be checked this time.

@@ -29,6 +29,13 @@ test "rewriting a file over and over doesn't put off its visit" {
   expect schedule.next_due() == at(200ms)
 }
 
+test "a difference that's found again and again doesn't put off its visit" {
+  var schedule = Schedule.new()
+  schedule.retry_later("a", at(0s))
+  for time in [1s, 2s] { schedule.note_difference("a", at(time)) }
+  expect schedule.next_due() == at(3s)
+}
+
 test "each path has its own time" {
   var schedule = Schedule.new()
   schedule.note_writing("slow", at(0s))

@@ -4,19 +4,19 @@ import io
 import system
 import tasks
 import unix { Change }
-import ./hard_links
 import ./images { ParserFault }
 import ./parser { Parser }
 import ./reports { Problem, Verdict }
 import ./schedule { Schedule }
 import ./sections { Manifest, compare }
+import ./tree { Stamp, join }
 
 // Even with visits due, the watch gets this long to tell us which files are being written.
 const shortest_wait = 10ms
 
-// No event says that the top's path now leads elsewhere, as when a link is repointed or a folder
-// above it is moved, so the watcher looks at least this often.
-const longest_wait = 30s
+// No event tells of a write through another hard link or from another machine, nor that the top's
+// path now leads elsewhere. So the watcher looks for itself this often.
+const sweep_interval = 30s
 
 // Linux takes paths of up to 4,095 bytes, and the watch silently leaves out a folder with a longer
 // one. This leaves room for what the watch adds to a path.
@@ -28,7 +28,8 @@ pub data Watcher {
   parser: Parser,
   schedule: Schedule = Schedule.new(),
   obstacles: Map<Text, Text> = Map(),  // What was last said of each path that's to be tried again.
-  written: Set<Text> = Set(),          // The files that have been written since their last visit.
+  stamps: Map<Text, Stamp> = Map(),    // How each path was just before its last report.
+  next_sweep: MonotonicTime = MonotonicTime.distant_past(),
 }
 
 pub data FolderGone {}
@@ -56,6 +57,7 @@ pub fn Watcher.run(edit self) {
   while not tasks.is_canceled() {
     if @top_has_moved(watched) { fail FolderGone {} }
     @visit_due(Clock.monotonic())
+    if @next_sweep <= Clock.monotonic() { @sweep() }
     @note_next_changes(edit watch)
   }
 }
@@ -74,8 +76,6 @@ fn Watcher.visit_due(edit self, now: MonotonicTime) {
 
   due = @schedule.take_due(now)
   for name in due { @visit(name) }
-
-  @request_other_names(due)
 }
 
 fn Watcher.note_next_changes(edit self, edit watch: TreeWatch) {
@@ -87,7 +87,8 @@ fn Watcher.note_next_changes(edit self, edit watch: TreeWatch) {
   claim if succeeds { TreeWatch.next.calls.size == 1 }
   claim @schedule.keeps_the_visits_of(old @schedule)
 
-  for change in next_changes(edit watch, @schedule.next_due()) { @note(change) }
+  deadline = min(@schedule.next_due() else @next_sweep, @next_sweep)
+  for change in next_changes(edit watch, deadline) { @note(change) }
 }
 
 fn Watcher.top_has_moved(self, watched: io.Stat?) -> Bool {
@@ -96,9 +97,9 @@ fn Watcher.top_has_moved(self, watched: io.Stat?) -> Bool {
   not (watched is some(was) and current is some(now) and was.is_same_file(now))
 }
 
-fn next_changes(edit watch: TreeWatch, deadline: MonotonicTime?) -> List<Change> {
-  wait = deadline.map(due => max(due - Clock.monotonic(), shortest_wait)) else longest_wait
-  tasks.limit_waits(min(wait, longest_wait), () => watch.next()) else []
+fn next_changes(edit watch: TreeWatch, deadline: MonotonicTime) -> List<Change> {
+  wait = max(deadline - Clock.monotonic(), shortest_wait)
+  tasks.limit_waits(wait, () => watch.next()) else []
 }
 
 // Whether the event can mean that the file is new or has changed.
@@ -138,9 +139,6 @@ fn Watcher.note(edit self, change: Change) {
 
   is_file = not change.is_folder and name != ""
   if is_file { _ = @obstacles.swap_remove(name) }
-  if is_file and change.kind is :written | :closed_after_write and not change.was_listed {
-    @written.add(name)
-  }
 
   match change.kind {
     :created | :written => if is_file { @schedule.note_writing(name, now) }
@@ -207,10 +205,26 @@ fn Watcher.visit(edit self, name: Str) {
     }
   }
 
+  // It only keeps a stamp with a report, and takes it first, so that a sweep sees any later write.
+  claim before Watcher.inspect(_, _, _) { tree.stamp_of(name: name) returned _ }
+  claim tree.stamp_of.calls.size <= 1
+  claim every other, stamp in @stamps {
+    if other == name {
+      tree.stamp_of returned some(stamp)
+        and (Watcher.inspect returned :file(_) or Watcher.inspect returned :obstacle(_))
+    } else {
+      (old @stamps).get(other) == stamp
+    }
+  }
+
   last_obstacle = @obstacles.swap_remove(name)
+  _ = @stamps.swap_remove(name)
 
   // The top isn't kept open between visits, since Linux wouldn't then report its removal.
-  match @inspect(io.Folder.open_to_read(@top), name) {
+  top = io.Folder.open_to_read(@top)
+  stamp = tree.stamp_of(top, name)
+  finding = @inspect(top, name)
+  match finding {
     :nothing => {}
     :changing => @schedule.note_writing(name, Clock.monotonic())
     :folder(names) => for child in names { @schedule.request(join(name, child), Clock.monotonic()) }
@@ -221,28 +235,33 @@ fn Watcher.visit(edit self, name: Str) {
       @schedule.retry_later(name, Clock.monotonic())
     }
   }
+
+  if finding is :file(_) | :obstacle(_) and stamp is some(reported) {
+    @stamps[name] = reported
+
+    // Whatever happened to this name happened to the file's others, which needn't wait for a sweep.
+    if reported.links > 1 and not reported.is_folder { @next_sweep = Clock.monotonic() }
+  }
 }
 
-// Plans a visit to each hard link of the files that were written before these visits.
-fn Watcher.request_other_names(edit self, visited: [Text]) {
+// Plans a visit to each path that isn't as it was at its last report.
+fn Watcher.sweep(edit self) {
+  claim last tree.survey(top: old @top) returned found and every name, stamp in found {
+    @schedule.plans(name) or (stamp is some(current) and (old @stamps).get(name) == current)
+  }
+
   claim @schedule.keeps_the_visits_of(old @schedule)
+  claim every name, stamp in @stamps { (old @stamps).get(name) == stamp }
 
-  var written = Set<Text>()
-  for name in visited {
-    if @written.swap_remove(name) { written.add(name) }
+  // A visit to a folder leads to one to everything in it.
+  found = tree.survey(@top, folder => not @schedule.plans(folder) and not @is_too_deep(folder))
+  now = Clock.monotonic()
+  for name, stamp in found {
+    if stamp is none or stamp != @stamps.get(name) { @schedule.note_difference(name, now) }
   }
 
-  if written.is_empty() { return }
-
-  // If they can't be found, a look at the whole tree covers them.
-  others = {
-    top = io.Folder.open_to_read(@top)
-    hard_links.other_names(top, written, folder => not @is_too_deep(folder))
-  } catch _ {
-    [""]
-  }
-
-  for name in others { @schedule.request(name, Clock.monotonic()) }
+  @stamps.retain((name, _) => found.has(name))
+  @next_sweep = now + sweep_interval
 }
 
 // `name` is a path below the top folder, or "" for the top itself.
@@ -314,7 +333,3 @@ fn Watcher.is_too_deep(self, folder: Str) -> Bool {
 }
 
 fn unchecked(reason: Str) -> Verdict { :unchecked(Problem { reason }) }
-
-fn join(folder: Str, name: Str) -> Text {
-  if folder == "" { name } else { "{folder}/{name}" }
-}

@@ -40,5 +40,5 @@ with watching() as watcher:
     # The mapping stays open.
     with open("pub/mapped", "r+b") as file, mmap.mmap(file.fileno(), 0) as mapping:
         mapping[:] = DRIFTED
-        for name in names:
-            watcher.expect(name, "drift", **DRIFT)
+        reports = sorted((watcher.next_report() for _ in names), key=lambda report: report["image"])
+    assert reports == [{"image": name, "status": "drift", **DRIFT} for name in names], reports

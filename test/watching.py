@@ -32,6 +32,7 @@ with watching() as watcher:
     # A write through one name is a write to them all.
     os.link("pub/first", "pub/eu/latest")
     watcher.expect("eu/latest", "drift", **DRIFT)
+    watcher.expect("first", "drift", **DRIFT)
     write("pub/eu/latest", APPROVED)
     watcher.expect("eu/latest", "ok")
     watcher.expect("first", "ok")
@@ -42,6 +43,7 @@ with watching() as watcher:
     watcher.expect("first", "drift", **DRIFT)
     watcher.expect("eu/latest", "drift", **DRIFT)
     os.remove("pub/eu/latest")
+    os.remove("pub/first")
 
     with open("pub/stalled", "wb", buffering=0) as file:
         file.write(APPROVED[:100])
@@ -58,7 +60,7 @@ with watching() as watcher:
     watcher.expect("caf\U0010fee9", "ok")
 
     # The kernel drops events once its queue is full. Then every file is looked at again.
-    for name in ["first", "linked", "stalled", "link", "pipe", os.fsdecode(b"caf\xe9")]:
+    for name in ["linked", "stalled", "link", "pipe", os.fsdecode(b"caf\xe9")]:
         os.remove(f"pub/{name}")
     with watcher.busy():
         for _ in range(int(Path("/proc/sys/fs/inotify/max_queued_events").read_text()) // 2):

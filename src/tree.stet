@@ -1,0 +1,56 @@
+// Looks at a tree without reading its files, to find the changes that raise no event.
+import file_details
+import io
+import system { FileTime }
+
+// Differs once a file has been written or replaced. `changed` is there because a writer can put
+// `modified` back.
+pub data Stamp {
+  is_folder: Bool,
+  device: Int,
+  inode: Int,
+  links: Int,
+  size: Int,
+  modified: FileTime,
+  changed: FileTime,
+}
+
+// It's none if the path has gone, or can't be looked at.
+pub fn stamp_of(top: io.Folder, name: Str) -> Stamp? {
+  file = try (file_details.metadata_in(top, name) catch _ { none })
+  Stamp {
+    is_folder: file.kind is :folder,
+    device: file.device,
+    inode: file.inode,
+    links: file.links,
+    size: file.size,
+    modified: file.modified,
+    changed: file.changed,
+  }
+}
+
+// Returns each path below `top` with its stamp, except for the folders that were listed. It lists
+// those that `enter` accepts, and one that can't be listed has no stamp. "" is the top itself.
+pub fn survey(top: Path, enter: fn(Str) -> Bool) -> Map<Text, Stamp?> {
+  opened = io.Folder.open_to_read(top) catch _ { return Map.of_pairs([("", none)]) }
+  var found = Map<Text, Stamp?>(), names: List<Text> = [""]
+  while names.pop() is some(name) {
+    stamp = stamp_of(opened, name)
+    if stamp?.is_folder == true and enter(name) {
+      children = opened.list_names(name) catch _ {
+        found[name] = none
+        continue
+      }
+
+      for child in children { names.push(join(name, child)) }
+    } else {
+      found[name] = stamp
+    }
+  }
+
+  found
+}
+
+pub fn join(folder: Str, name: Str) -> Text {
+  if folder == "" { name } else { "{folder}/{name}" }
+}
