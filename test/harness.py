@@ -48,11 +48,11 @@ class Watcher:
 
 
 @contextlib.contextmanager
-def watching(baseline=APPROVED):
+def watching(baseline=APPROVED, program=os.environ["PROGRAM"]):
     """Watches the folder pub, and stops the program afterward."""
     write("base", baseline)
     os.makedirs("pub", exist_ok=True)
-    process = subprocess.Popen([os.environ["PROGRAM"], "base", "pub"], stdout=subprocess.PIPE)
+    process = subprocess.Popen([program, "base", "pub"], stdout=subprocess.PIPE)
     try:
         yield Watcher(process)
     finally:
