@@ -141,3 +141,34 @@ test "a file that changes while it's read gives no verdict" {
     () => { _ = Fs.write("image", new_contents) },
   )
 }
+
+// Stands in for a parser whose process is down for a while. Each call takes a second.
+type FailingParser { down_until: MonotonicTime }
+
+fn FailingParser.crash_if_down(self) {
+  _ = tasks.sleep(1s)
+  if Clock.monotonic() < @down_until { panic("the parser's process ended") }
+}
+
+FailingParser is Parsers {
+  fn new(self) -> Parser { panic("the test makes a real one") }
+
+  fn parse(self, _parser: Parser, _head: [u8], _file_size: Size) -> Parsers.parse {
+    @crash_if_down()
+    :ok(Layout { table_end: 12, sections: [] })
+  }
+}
+
+test "an outage of the parser, however long, is never blamed on the file" {
+  sim.allow_panics(9)
+  Fs.files["image"] = image([])
+  parser = Parser.new()
+  calls_that_crash = each(0..9)
+  with Parsers = FailingParser { down_until: Clock.monotonic() + 1s * calls_that_crash + 500ms } {
+    if calls_that_crash <= 1 {
+      expect examine(parser, io.open("image")) is :sound(_)
+    } else {
+      expect examine(parser, io.open("image")) fails ParserFault.no_answer
+    }
+  }
+}
