@@ -23,6 +23,6 @@
 - A file is checked 0.2 s after it's closed or renamed into place, or else 2 s after its last write. Files are checked one at a time, and their reports come in no promised order.
 - After it checks a file that has several names, the watcher sweeps at once. What a sweep finds is checked 2 s later.
 - A change to a file's mode, times or number of hard links gets each of its names a new report. If the system drops events, every file gets one. A name that's removed gets none.
-- A file or folder that can't be read is reported as `unchecked` once, and tried again every 30 s. So is a file that the parser doesn't answer for within a minute, and one that looks malformed while it's still open for writing. Linux only tells that last fact to the file's owner and to root, so for other users a stalled upload is `malformed` until it's complete.
+- A file or folder that can't be read is reported as `unchecked` once, and tried again every 30 s. So is a file that the parser doesn't answer for within a minute or can't be restarted for, and one that looks malformed while it's still open for writing. Linux only tells that last fact to the file's owner and to root, so for other users a stalled upload is `malformed` until it's complete.
 - If the folder's path comes to lead elsewhere, as when it's a link that is repointed, that counts as moving the folder. The watcher exits with 1 before its next round of checks, which is within 30 s if it's idle.
 - In a report, each byte `b` of a file's name that isn't UTF-8 is the character U+10FE00 + `b`.

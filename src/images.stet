@@ -115,8 +115,10 @@ fn read_manifest(parser: Parser, file: io.File) -> Manifest {
   file_size = file.size()
   head = read_range(file, 0, min(file_size, max_head_size))
 
-  // An earlier file or a signal may have caused a crash, so a fresh parser gets a try too.
+  // An earlier file or a signal may have caused a crash, so a fresh parser gets a try too. One that
+  // can't be started would seem to crash, which would be no fault of the file's.
   layout = parse(parser, head, file_size) catch ParserFault(:crashed) {
+    if not is_running(parser) { fail ParserFault.no_answer }
     parse(parser, head, file_size)
   }
 
@@ -152,6 +154,10 @@ fn parse(parser: Parser, head: [u8], file_size: Size) -> Layout {
     :malformed => fail ParserFault.impossible_answer
     :timed_out | :canceled => fail ParserFault.no_answer
   }
+}
+
+fn is_running(parser: Parser) -> Bool {
+  tasks.isolated(() => parser.ping() is :ok) catch _ { false }
 }
 
 // Checks that the table tells the truth about the rest of the file. No byte is read twice, so a

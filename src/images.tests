@@ -153,6 +153,11 @@ fn FailingParser.crash_if_down(self) {
 FailingParser is Parsers {
   fn new(self) -> Parser { panic("the test makes a real one") }
 
+  fn ping(self, _parser: Parser) -> Parsers.ping {
+    @crash_if_down()
+    :ok
+  }
+
   fn parse(self, _parser: Parser, _head: [u8], _file_size: Size) -> Parsers.parse {
     @crash_if_down()
     :ok(Layout { table_end: 12, sections: [] })

@@ -26,6 +26,10 @@ static void parser_free_Parser(Parser *self) {
   free(self);
 }
 
+static void parser_Parser_ping(Parser *self) {
+  (void)self;
+}
+
 static Layout copy_layout(const struct fimg_table *table) {
   Layout layout = {.table_end = table->end};
   for (size_t i = 0; i < table->count; i++) {

@@ -22,6 +22,9 @@ pub foreign type Parser
 pub port Parsers {
   Parser.new() -> Parser
 
+  // Does nothing. After a crash, it only returns if a fresh parser could be started.
+  Parser.ping(self) within 1m
+
   // `head` is the start of a file of `file_size` bytes.
   Parser.parse(self, head: [u8], file_size: Size) within 1m -> ok(Layout) | failed(Damage)
     guarded claim if result is :ok(layout) {
