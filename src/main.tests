@@ -243,6 +243,31 @@ test "an upload that stalls isn't called malformed" with scenarios {
   })
 }
 
+type Stalls = List<Pause> where it.size <= 5
+
+test "however often an upload stalls, that's said once" (stalls: Stalls) with scenarios {
+  while_watching(watching => {
+    for _upload in 0..2 {
+      as_publisher(() => {
+        file = io.open_to_write("pub/good")
+        file.resize(0)
+        _ = tasks.sleep(3s)
+        for at, stall in stalls {
+          file.add(approved()[at..at + 1])
+          _ = tasks.sleep(stall.time * 20)
+        }
+
+        file.add(approved()[stalls.size..])
+        file.close()
+      })
+
+      expect watching.output_after(1m)
+        == lines([`{"status":"unchecked","image":"good","reason":"it's still being written"}`])
+          + ok("good")
+    }
+  })
+}
+
 test "what can't be read is reported once, and checked when it can be" with scenarios {
   with_machine(() => {
     write_file("pub/eu/image", approved())
