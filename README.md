@@ -22,6 +22,8 @@ Each report is a line of JSON on standard output:
 | `malformed` | It breaks a rule of FORMAT.md, such as by naming a section twice. `reason` says which. |
 | `unchecked` | Nothing is known of it, as when it crashed the parser or can't be read. `reason` says why. |
 
+Send the reports outside the folder, since a log there is checked like any other file.
+
 It exits with 2 if the arguments or the baseline can't be used, and with 1 if the folder can't be watched or the reports can't be printed.
 
 Most changes raise a file event, and are checked at once. Some don't, such as a write from another machine or through another hard link. To find those, it sweeps the folder every 30 s, and checks each file whose size, times or identity differ from its last report. A change with no event can be missed if it leaves those as they were: a write in the same clock tick as the one before it, or a write through a memory mapping that's still open.

@@ -22,6 +22,8 @@ const sweep_interval = 30s
 // one. This leaves room for what the watch adds to a path.
 const longest_folder_path = 4_000
 
+const still_open = "it's still being written"
+
 pub data Watcher {
   top: Path,
   baseline: Manifest,
@@ -125,8 +127,12 @@ fn Watcher.note(edit self, change: Change) {
   claim is_followed_up(change, @schedule)
   claim @schedule.keeps_the_visits_of(old @schedule)
 
-  // The report that follows won't be held back as a repeat.
-  claim if is_news_of_a_file(change) { not @obstacles.has(system.decode_file_name(change.name)) }
+  // The report that follows won't be held back as a repeat, except that an upload is still going.
+  claim if is_news_of_a_file(change)
+      and @obstacles.get(system.decode_file_name(change.name)) is some(reason) {
+    change.kind is :written and reason == still_open
+  }
+
   claim if change.kind is :events_lost { @obstacles.is_empty() }
   claim every path, reason in @obstacles { (old @obstacles).get(path) == reason }
 
@@ -138,7 +144,10 @@ fn Watcher.note(edit self, change: Change) {
   if change.is_folder and @is_too_deep(name) { @schedule.request(name, now) }
 
   is_file = not change.is_folder and name != ""
-  if is_file { _ = @obstacles.swap_remove(name) }
+
+  // One more write to an unfinished file is no news. It may even be our own report on that file.
+  is_same_upload = change.kind is :written and @obstacles.get(name) == still_open
+  if is_file and not is_same_upload { _ = @obstacles.swap_remove(name) }
 
   match change.kind {
     :created | :written => if is_file { @schedule.note_writing(name, now) }
@@ -322,7 +331,7 @@ fn Watcher.inspect_file(self, top: io.Folder, name: Str) -> Finding {
 
   // An upload that has stalled isn't a bad image. If the system can't tell, the verdict stands.
   if reading is :malformed(_) and top.is_open_for_writing(name) == true {
-    return :obstacle("it's still being written")
+    return :obstacle(still_open)
   }
 
   :file(reports.judge(@baseline, reading))
