@@ -549,7 +549,7 @@ fn AnyStep.run(self) {
     })
     :appear(place, version) => {
       as_publisher(() => Step.remove(place).run())
-      main_host().edit_disk(disk => disk.files["pub/{place.path}"] = version.bytes())
+      main_host().edit_disk(disk => disk.write_file("pub/{place.path}", version.bytes()))
     }
   }
 }
