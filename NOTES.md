@@ -6,6 +6,10 @@
 - **Can a digest in the table be taken at its word?** SPEC.md only asks that digests be compared. But then an image whose contents were altered, and whose table wasn't, would pass. So each section is hashed too, and an image that disagrees with its own table is malformed. The price is that every check reads the whole file.
 - **If an image names a section twice, are its other sections compared?** For now they aren't. A malformed image gets no drift report at all.
 - **Is a sweep every 30 s right?** Rule 6 needs one, since some changes raise no event. It asks the disk about every file, which may be slow on a network disk. And it can't tell a new or removed hard link from a write whose time was put back, so those get a file another report.
+- **Should a file that's written without a pause be reported meanwhile?** For now it isn't. While an open file is written at least every 2 s, its last report stands, even if that was `ok`.
+- **May one large image hold up the others?** For now it does, since files are checked one at a time. Padding is read too, at about 2 GB/s even where the file is sparse, so a terabyte of it takes some 8 minutes.
+- **Should a parser that hangs be replaced?** For now it isn't. No image is known to hang it. A new process for each file would cover that, but the parser would no longer keep its handle between files.
+- **Should the watcher outlast a moment when the top folder can't be opened?** For now it exits with 1 at the first failure, and leaves a restart to whatever runs it. A restart checks every file.
 
 ## Rules that must always hold
 1. Two images that differ only in the order of their sections, or in trailing zero padding, never produce a drift report.

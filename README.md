@@ -24,11 +24,11 @@ Each report is a line of JSON on standard output:
 
 Send the reports outside the folder, since a log there is checked like any other file.
 
-It exits with 2 if the arguments or the baseline can't be used, and with 1 if the folder can't be watched or the reports can't be printed.
+It exits with 2 if the arguments or the baseline can't be used, and with 1 if the folder can't be watched or the reports can't be printed. It exits with 101 if its helper process, which starts each parser, is killed.
 
 Most changes raise a file event, and are checked at once. Some don't, such as a write from another machine or through another hard link. To find those, it sweeps the folder every 30 s, and checks each file whose size, times or identity differ from its last report. A change with no event can be missed if it leaves those as they were: a write in the same clock tick as the one before it, or a write through a memory mapping that's still open.
 
-A parser that hangs, and doesn't crash, isn't replaced. Each file is then `unchecked` until the parser goes on or its process is killed.
+A parser that hangs, and doesn't crash, isn't replaced. Each file then waits a minute and is `unchecked`, until the parser goes on or its process is killed.
 
 ## What's proved
 **Comparing two tables**
@@ -59,10 +59,10 @@ Every section range from the parser is checked to lie inside the file, on every 
 
 ## What's only tested
 - The C parser, which is compared with a plain one on damaged files. That includes that zero padding doesn't change the table that it gives.
-- Recovering from a crash of the parser.
+- Recovering from a crash of the parser, or from a time when it can't be started.
 - Noticing that a file changed while it was read.
 - Writing the JSON, and joining a folder's path to a name in it.
-- That the system's events arrive, that a sweep finds every file, and that the rounds and sweeps go on and start on time. Generated tests publish, rewrite, link and move files, with and without events, and expect the last report on each to be true.
+- That the system's events arrive, that a sweep finds every file and reads its size, times and identity, and that the rounds and sweeps go on and start on time. Generated tests publish, rewrite, link and move files, with and without events, and expect the last report on each to be true.
 - Noticing a folder that's too deep to watch, or that the published folder's path has come to lead elsewhere.
 
 The tests in src/ use the real parser and a simulated disk, which also fails. The scripts in test/ use real files, real crashes and the largest table.
