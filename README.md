@@ -26,7 +26,7 @@ Send the reports outside the folder, since a log there is checked like any other
 
 It exits with 2 if the arguments or the baseline can't be used, and with 1 if the folder can't be watched or the reports can't be printed. It exits with 101 if its helper process, which starts each parser, is killed.
 
-Most changes raise a file event, and are checked at once. Some don't, such as a write from another machine or through another hard link. To find those, it sweeps the folder every 30 s, and checks each file whose size, times or identity differ from its last report. A change with no event can be missed if it leaves those as they were: a write in the same clock tick as the one before it, or a write through a memory mapping that's still open.
+Most changes raise a file event, and are checked at once. Some don't, such as a write from another machine or through another hard link. To find those, it sweeps the folder every 30 s, and checks each file whose size, times or identity have changed since its last check. A change with no event can be missed if it leaves those as they were: a write in the same clock tick as the one before it, or a write through a memory mapping that's still open.
 
 A parser that hangs, and doesn't crash, isn't replaced. Each file then waits a minute and is `unchecked`, until the parser goes on or its process is killed.
 
@@ -50,7 +50,7 @@ A parser that hangs, and doesn't crash, isn't replaced. Each file then waits a m
 **Following events.** These proofs are about one event, one sweep or one round of checks. They stop at the events that the system gives and the files that a sweep finds, and leave out the cases in which the watcher exits.
 - It starts by planning a look at the whole tree, and plans another if events are lost.
 - An event that a file was created, written, closed, moved in or given a new mode leaves a visit planned to that path. No event cancels a visit.
-- A sweep leaves a visit planned to each file that it finds, unless the file has the size, times and identity that it had just before its last report.
+- A sweep leaves a visit planned to each file that it finds, unless the file has the size, times and identity that it had just before its last check.
 - Each round makes every visit that's due, and keeps the rest.
 - A visit prints a report, or plans another visit to the path or one to each name in the folder, unless the system says that the path has gone. If it can't check a file for now, it says so, unless it has already given that reason.
 

@@ -30,7 +30,7 @@ pub data Watcher {
   parser: Parser,
   schedule: Schedule = Schedule.new(),
   obstacles: Map<Text, Text> = Map(),  // What was last said of each path that's to be tried again.
-  stamps: Map<Text, Stamp> = Map(),    // How each path was just before its last report.
+  stamps: Map<Text, Stamp> = Map(),    // How each path was just before its last check.
   next_sweep: MonotonicTime = MonotonicTime.distant_past(),
 }
 
@@ -90,7 +90,12 @@ fn Watcher.note_next_changes(edit self, edit watch: TreeWatch) {
   claim @schedule.keeps_the_visits_of(old @schedule)
 
   deadline = min(@schedule.next_due() else @next_sweep, @next_sweep)
-  for change in next_changes(edit watch, deadline) { @note(change) }
+  changes = next_changes(edit watch, deadline)
+  for done, change in changes {
+    invariant every i in 0..done { is_followed_up(changes[i], @schedule) }
+
+    @note(change)
+  }
 }
 
 fn Watcher.top_has_moved(self, watched: io.Stat?) -> Bool {
@@ -214,7 +219,8 @@ fn Watcher.visit(edit self, name: Str) {
     }
   }
 
-  // It only keeps a stamp with a report, and takes it first, so that a sweep sees any later write.
+  // It takes the stamp first, so a sweep sees any later write, and keeps it only for what it
+  // checked.
   claim before Watcher.inspect(_, _, _) { tree.stamp_of(name: name) returned _ }
   claim tree.stamp_of.calls.size <= 1
   claim every other, stamp in @stamps {
@@ -253,7 +259,7 @@ fn Watcher.visit(edit self, name: Str) {
   }
 }
 
-// Plans a visit to each path that isn't as it was at its last report.
+// Plans a visit to each path that isn't as it was at its last check.
 fn Watcher.sweep(edit self) {
   claim last tree.survey(top: old @top) returned found and every name, stamp in found {
     @schedule.plans(name) or (stamp is some(current) and (old @stamps).get(name) == current)
