@@ -219,8 +219,7 @@ fn Watcher.visit(edit self, name: Str) {
     }
   }
 
-  // It takes the stamp first, so a sweep sees any later write, and keeps it only for what it
-  // checked.
+  // It only keeps the stamp of what it checked, and takes it first, so a sweep sees a later write.
   claim before Watcher.inspect(_, _, _) { tree.stamp_of(name: name) returned _ }
   claim tree.stamp_of.calls.size <= 1
   claim every other, stamp in @stamps {
