@@ -1,15 +1,8 @@
 # Notes
 
 ## Open questions
-- **What is the container's layout?** SPEC.md doesn't give one, so this project defines it, in FORMAT.md.
 - **Is there one baseline, or one for each image?** For now there's one: an approved image, which every published image is compared with.
-- **Can a digest in the table be taken at its word?** SPEC.md only asks that digests be compared. But then an image whose contents were altered, and whose table wasn't, would pass. So each section is hashed too, and an image that disagrees with its own table is malformed. The price is that every check reads the whole file.
-- **If an image names a section twice, are its other sections compared?** For now they aren't. A malformed image gets no drift report at all.
-- **Is a sweep every 30 s right?** Rule 6 needs one, since some changes raise no event. It asks the disk about every file, which may be slow on a network disk. And it can't tell a new or removed hard link from a write whose time was put back, so those get a file another report.
 - **Should a file that's written without a pause be reported meanwhile?** For now it isn't. While an open file is written at least every 2 s, its last report stands, even if that was `ok`.
-- **May one large image hold up the others?** For now it does, since files are checked one at a time. Padding is read too, at about 2 GB/s even where the file is sparse, so a terabyte of it takes some 8 minutes.
-- **Should a parser that hangs be replaced?** For now it isn't. No image is known to hang it. A new process for each file would cover that, but the parser would no longer keep its handle between files.
-- **Should the watcher outlast a moment when the top folder can't be opened?** For now it exits with 1 at the first failure, and leaves a restart to whatever runs it. A restart checks every file.
 
 ## Rules that must always hold
 1. Two images that differ only in the order of their sections, or in trailing zero padding, never produce a drift report.
@@ -20,6 +13,7 @@
 6. Every new or changed file under the folder gets a report, and one that couldn't be checked is never reported as matching.
 
 ## Other rules that a user would notice
+- The owner has decided that the container's layout is the one in FORMAT.md, and that each limit under "Limits" in README.md stays: sections are hashed, an image that names a section twice gets no comparison, the sweep runs every 30 s and may repeat a report, one large image may hold up the others, a hung parser isn't replaced, and the watcher exits when it can't open the top folder or that path leads elsewhere.
 - The baseline is read once, at the start. Restart the watcher to approve another.
 - The parser crashes on a section name that has no terminator. A file is blamed for a crash only if it crashes a fresh parser too. Crashes are also logged on standard error.
 - A malformed image's report gives the first fault that was found.
@@ -28,5 +22,4 @@
 - After it checks a file that has several names, the watcher sweeps at once. What a sweep finds is checked 2 s later.
 - A change to a file's mode, times or number of hard links gets each of its names a new report. If the system drops events, every file gets one. A name that's removed gets none.
 - A file or folder that can't be read is reported as `unchecked` once, and tried again every 30 s. So is a file that the parser doesn't answer for within a minute or can't be restarted for, and one that looks malformed while it's still open for writing. Linux only tells that last fact to the file's owner and to root, so for other users a stalled upload is `malformed` until it's complete.
-- If the folder's path comes to lead elsewhere, as when it's a link that is repointed, that counts as moving the folder. The watcher exits with 1 before its next round of checks, which is within 30 s if it's idle.
 - In a report, each byte `b` of a file's name that isn't UTF-8 is the character U+10FE00 + `b`.

@@ -26,9 +26,16 @@ Send the reports outside the folder, since a log there is checked like any other
 
 It exits with 2 if the arguments or the baseline can't be used, and with 1 if the folder can't be watched or the reports can't be printed. It exits with 101 if its helper process, which starts each parser, is killed.
 
-Most changes raise a file event, and are checked at once. Some don't, such as a write from another machine or through another hard link. To find those, it sweeps the folder every 30 s, and checks each file whose size, times or identity have changed since its last check. A change with no event can be missed if it leaves those as they were: a write in the same clock tick as the one before it, or a write through a memory mapping that's still open.
+Most changes raise a file event, and are checked at once. Some don't, such as a write from another machine or through another hard link. To find those, it sweeps the folder every 30 s, and checks each file whose size, times or identity have changed since its last check.
 
-A parser that hangs, and doesn't crash, isn't replaced. Each file then waits a minute and is `unchecked`, until the parser goes on or its process is killed.
+## Limits
+- **Every check reads the whole file.** Each section is hashed, and an image that disagrees with its own table is `malformed`.
+- **An image that names a section twice gets no comparison at all,** not even of its other sections.
+- **One large image holds up the others,** since files are checked one at a time. Padding is read too, at about 2 GB/s even where the file is sparse, so a terabyte of it takes some 8 minutes.
+- **A change with no event waits up to 30 s for the sweep.** A sweep asks the disk about every file, which may be slow on a network disk. It can't tell a new mode or a new or removed hard link from a write, so those get each of a file's names another report.
+- **A change with no event can be missed** if it leaves the file's size, times and identity as they were: a write in the same clock tick as the one before it, or a write through a memory mapping that's still open.
+- **A parser that hangs, and doesn't crash, isn't replaced.** Each file then waits a minute and is `unchecked`, until the parser goes on or its process is killed.
+- **It exits with 1 at the first failure to open the top folder,** and when the folder's path comes to lead elsewhere, as when it's a link that is repointed. It notices that before its next round of checks, which is within 30 s if it's idle. A restart is left to whatever runs it, and checks every file.
 
 ## What's proved
 **Comparing two tables**
