@@ -23,6 +23,10 @@ fn lines(each_line: [Str]) -> Text { each_line.map(line => "{line}\n").join("") 
 
 fn ok(name: Str) -> Text { `{"status":"ok","image":"` + name + "\"}\n" }
 
+fn unfinished(name: Str) -> Text {
+  `{"status":"unchecked","image":"` + name + `","reason":"it's still being written"}` + "\n"
+}
+
 type Watching { process: HostProcess, bytes_seen: Size = 0 }
 
 fn start_watching() -> Watching { Watching { process: start_command("base pub") } }
@@ -237,9 +241,7 @@ test "an upload that stalls isn't called malformed" with scenarios {
       file.close()
     })
 
-    expect watching.output_after(1m)
-      == lines([`{"status":"unchecked","image":"slow","reason":"it's still being written"}`])
-        + ok("slow")
+    expect watching.output_after(1m) == unfinished("slow") + ok("slow")
   })
 }
 
@@ -261,10 +263,30 @@ test "however often an upload stalls, that's said once" (stalls: Stalls) with sc
         file.close()
       })
 
-      expect watching.output_after(1m)
-        == lines([`{"status":"unchecked","image":"good","reason":"it's still being written"}`])
-          + ok("good")
+      expect watching.output_after(1m) == unfinished("good") + ok("good")
     }
+  })
+}
+
+test "a close, a new mode or lost events don't get an upload a second such report" with scenarios {
+  while_watching(watching => {
+    interruption = each("close", "mode", "lost events")
+    as_publisher(() => {
+      file = io.open_to_write("pub/good")
+      file.resize(0)
+      _ = tasks.sleep(3s)
+      match interruption {
+        "close" => io.open_to_write("pub/good").close()
+        "mode" => file_details.chmod("pub/good", 0o600)
+        else => Watch.read.answer_next(:ok([Change { id: -1, kind: :events_lost }]))
+      }
+
+      _ = tasks.sleep(1m)
+      file.add(approved())
+      file.close()
+    })
+
+    expect watching.output_after(1m) == unfinished("good") + ok("good")
   })
 }
 
