@@ -141,6 +141,14 @@ fn Watcher.note(edit self, change: Change) {
   claim if change.kind is :events_lost { @obstacles.is_empty() }
   claim every path, reason in @obstacles { (old @obstacles).get(path) == reason }
 
+  // No event makes it forget that it has called a file unfinished, while that file keeps its name.
+  claim every path: Text {
+    if (old self).has_called_unfinished(path) and not @has_called_unfinished(path) {
+      path == system.decode_file_name(change.name)
+        and change.kind is :created | :moved_here | :removed | :moved_away
+    }
+  }
+
   name = system.decode_file_name(change.name)
   now = Clock.monotonic()
 
@@ -216,6 +224,19 @@ fn Watcher.visit(edit self, name: Str) {
       Watcher.inspect returned :obstacle(reason)
     } else {
       (old @obstacles).get(other) == reason
+    }
+  }
+
+  // It doesn't call a file unfinished again, or forget that it has, while that's all there is to
+  // say.
+  claim every path: Text {
+    if succeeds and (old self).has_called_unfinished(path) {
+      if path != name {
+        @has_called_unfinished(path)
+      } else if last Watcher.inspect returned finding
+          and (finding == :changing or finding == :obstacle(still_open)) {
+        @has_called_unfinished(path) and io.write_stdout never called
+      }
     }
   }
 
@@ -341,6 +362,9 @@ fn Watcher.inspect_file(self, top: io.Folder, name: Str) -> Finding {
 
   :file(reports.judge(@baseline, reading))
 }
+
+// Whether the last report on the file is that it's still being written.
+fn Watcher.has_called_unfinished(self, name: Str) -> Bool { @obstacles.get(name) == still_open }
 
 fn Watcher.is_too_deep(self, folder: Str) -> Bool {
   @top.display().size + folder.size > longest_folder_path
