@@ -135,10 +135,13 @@ fn Watcher.note(edit self, change: Change) {
   // The report that follows won't be held back as a repeat, except that an upload is still going.
   claim if is_news_of_a_file(change)
       and @obstacles.get(system.decode_file_name(change.name)) is some(reason) {
-    change.kind is :written and reason == still_open
+    change.kind is :written | :closed_after_write | :metadata_changed and reason == still_open
   }
 
-  claim if change.kind is :events_lost { @obstacles.is_empty() }
+  claim if change.kind is :events_lost {
+    every _, reason in @obstacles { reason == still_open }
+  }
+
   claim every path, reason in @obstacles { (old @obstacles).get(path) == reason }
 
   // No event makes it forget that it has called a file unfinished, while that file keeps its name.
@@ -158,8 +161,9 @@ fn Watcher.note(edit self, change: Change) {
 
   is_file = not change.is_folder and name != ""
 
-  // One more write to an unfinished file is no news. It may even be our own report on that file.
-  is_same_upload = change.kind is :written and @obstacles.get(name) == still_open
+  // One more change to an unfinished file is no news. It may even be our own report on that file.
+  is_same_file = change.kind is not (:created | :moved_here | :removed | :moved_away)
+  is_same_upload = is_same_file and @has_called_unfinished(name)
   if is_file and not is_same_upload { _ = @obstacles.swap_remove(name) }
 
   match change.kind {
@@ -169,7 +173,8 @@ fn Watcher.note(edit self, change: Change) {
     :removed | :moved_away => {}
     :unreadable => @schedule.request(name, now)
     :events_lost => {
-      @obstacles.clear()  // Any of those files may have changed, so it's owed a new report too.
+      // Any of those files may have changed, so it's owed a new report too.
+      @obstacles.retain((_, reason) => reason == still_open)
       @schedule.request("", now)
     }
     :watch_ended => fail FolderGone {}
@@ -218,17 +223,19 @@ fn Watcher.visit(edit self, name: Str) {
     }
   }
 
-  // It only remembers a reason for this path, and only the one that it has just found.
+  // It only remembers a reason for this path, and only one that it has just found to hold.
   claim every other, reason in @obstacles {
     if other == name {
       Watcher.inspect returned :obstacle(reason)
+        or (Watcher.inspect returned :changing
+          and (old self).has_called_unfinished(name)
+          and reason == still_open)
     } else {
       (old @obstacles).get(other) == reason
     }
   }
 
-  // It doesn't call a file unfinished again, or forget that it has, while that's all there is to
-  // say.
+  // While a file stays unfinished, it doesn't say so again, or forget that it has.
   claim every path: Text {
     if succeeds and (old self).has_called_unfinished(path) {
       if path != name {
@@ -261,7 +268,10 @@ fn Watcher.visit(edit self, name: Str) {
   finding = @inspect(top, name)
   match finding {
     :nothing => {}
-    :changing => @schedule.note_writing(name, Clock.monotonic())
+    :changing => {
+      if last_obstacle == still_open { @obstacles[name] = still_open }
+      @schedule.note_writing(name, Clock.monotonic())
+    }
     :folder(names) => for child in names { @schedule.request(join(name, child), Clock.monotonic()) }
     :file(verdict) => io.write_stdout(reports.line(name, verdict))
     :obstacle(reason) => {
