@@ -290,6 +290,36 @@ test "a close, a new mode or lost events don't get an upload a second such repor
   })
 }
 
+// Adds a zero byte each second, and returns what the watcher printed meanwhile.
+fn Watching.output_while_padding(edit self, file: io.File, seconds: Int) -> Text {
+  var output = ""
+  for _ in 0..seconds {
+    file.add(zeros(1))
+    output += @output_after(1s)
+  }
+
+  output
+}
+
+test "a file that's written without a pause is said to be so after 5 s, once" with scenarios {
+  while_watching(watching => as_publisher(() => {
+    name = each("good", "new")
+    file = io.open_to_write("pub/{name}")
+    file.resize(0)
+    bytes = Version.drifted.bytes()
+    written_at_once = each(0, bytes.size)
+    file.add(bytes[..written_at_once])
+    expect watching.output_after(900ms) + watching.output_while_padding(file, 4) == ""
+    expect watching.output_after(200ms) == unfinished(name)
+    expect watching.output_while_padding(file, 70) == ""
+
+    file.write_at(0, bytes)
+    file.close()
+    expect watching.output_after(300ms) == lines([Version.drifted.report(name)])
+    expect watching.output_after(5m) == ""
+  }))
+}
+
 test "what can't be read is reported once, and checked when it can be" with scenarios {
   with_machine(() => {
     write_file("pub/eu/image", approved())

@@ -1,0 +1,84 @@
+#!/usr/bin/env python3
+"""Keeps writing to several images at once, and expects no old report to stand meanwhile."""
+import threading
+import time
+from concurrent.futures import ThreadPoolExecutor
+
+from harness import APPROVED, DRIFT, DRIFTED, watching, write
+
+UNFINISHED = {"status": "unchecked", "reason": "it's still being written"}
+stop = threading.Event()
+
+
+def upload_slowly(path):
+    with open(path, "wb", buffering=0) as file:
+        while file.write(DRIFTED[file.tell() :][:1]) and not stop.wait(1):
+            pass
+        file.write(DRIFTED[file.tell() :])
+
+
+def pad_while_open(path):
+    with open(path, "wb", buffering=0) as file:
+        file.write(DRIFTED)
+        while not stop.wait(1):
+            file.write(b"\0")
+
+
+def pad_by_reopening(path):
+    """The file is sparse, and takes longer to check than the time between two writes."""
+    with open(path, "wb") as file:
+        file.write(DRIFTED)
+        file.truncate(2 << 30)
+    while not stop.wait(0.1):
+        with open(path, "ab") as file:
+            file.write(b"\0")
+
+
+def upload_in_3_seconds(path):
+    with open(path, "wb", buffering=0) as file:
+        for byte in APPROVED[:6]:
+            file.write(bytes([byte]))
+            time.sleep(0.5)
+        file.write(APPROVED[6:])
+
+
+def next_reports(watcher, count):
+    reports = [watcher.next_report() for _ in range(count)]
+    return {report.pop("image"): report for report in reports}
+
+
+published = ["padded.img", "reopened.img", "upload.img"]
+for name in published:
+    write(f"pub/{name}", APPROVED)
+writers = {
+    "new.img": upload_slowly,
+    "padded.img": pad_while_open,
+    "reopened.img": pad_by_reopening,
+    "upload.img": upload_slowly,
+}
+
+with watching() as watcher, ThreadPoolExecutor(len(writers)) as pool:
+    for name in published:
+        watcher.expect(name, "ok")
+
+    upload_in_3_seconds("pub/short.img")
+    watcher.expect("short.img", "ok")
+
+    try:
+        start = time.monotonic()
+        uploads = [pool.submit(writer, f"pub/{name}") for name, writer in writers.items()]
+        reports = next_reports(watcher, 1)
+        assert time.monotonic() - start >= 5, reports
+        reports |= next_reports(watcher, len(writers) - 1)
+        assert reports == {name: UNFINISHED for name in writers}, reports
+        assert time.monotonic() - start < 15  # The tests in src/ have the exact times.
+
+        time.sleep(7)
+        assert watcher.lines.empty(), watcher.next_report()
+    finally:
+        stop.set()
+
+    for upload in uploads:
+        upload.result()
+    reports = next_reports(watcher, len(writers))
+    assert reports == {name: {"status": "drift", **DRIFT} for name in writers}, reports
