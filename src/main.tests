@@ -650,3 +650,78 @@ test "whatever fails, a changed file isn't called ok, and gets its report in the
     }
   })
 }
+
+// What an uploader may do to its file, over and over. A write opens the file if it isn't open.
+type Act = write | write_and_close | set_mode
+type Ticks = Int where 1 <= it <= 30
+type Repeats = Int where 1 <= it <= 8
+data Stretch { act: Act, repeats: Repeats, gap: Ticks }
+type Stretches = List<Stretch> where it.size <= 4
+
+const tick = 100ms
+
+// What an operator knows of the file "good", who reads the reports at every tick.
+type Operator { last_report: Text = ok("good"), stale_since: MonotonicTime? = none }
+
+fn Operator.note_write(edit self) { @stale_since = @stale_since else Clock.monotonic() }
+
+fn Operator.read(edit self, output: Str, longest_wait: Duration) {
+  for line in output.lines() {
+    report = "{line}\n"
+    expect not (report == unfinished("good") and report == @last_report)
+    @last_report = report
+    @stale_since = none
+  }
+
+  if @stale_since is some(since) and @last_report != unfinished("good") {
+    expect Clock.monotonic() - since <= longest_wait
+  }
+}
+
+// Linux then won't say whether the file is open for writing.
+fn give_to_another_user(path: Path) {
+  file_details.chown(path, 7, none)
+  main_host().edit_disk(disk => disk.user = 8)
+  expect io.is_open_for_writing(path) is none
+}
+
+test "however a file is written, no report stands for long or repeats, and the last one is true" (
+  stretches: Stretches,
+  starts_whole: Bool,
+  is_ours: Bool,
+) with scenarios {
+  while_watching(watching => as_publisher(() => {
+    if not is_ours { give_to_another_user("pub/good") }
+    _ = watching.output_after(1s)
+
+    // If it can't tell that the file is open, it takes the next write, or a pause of 2 s.
+    longest_wait = 5s + tick + if is_ours { 200ms } else { 2s }
+    bytes = Version.drifted.bytes()
+    var operator = Operator {}, file: io.File? = io.open_to_write("pub/good")
+    if file is some(open) {
+      open.write_at(0, if starts_whole { bytes } else { zeros(9) })
+    }
+
+    operator.note_write()
+    for stretch in stretches {
+      for _ in 0..stretch.repeats {
+        if stretch.act is :set_mode {
+          if is_ours { file_details.chmod("pub/good", 0o644) }
+        } else {
+          open = file.take() else io.open_to_write("pub/good")
+          open.add(zeros(1))
+          operator.note_write()
+          if stretch.act is :write { file = open }
+        }
+
+        for _ in 0..stretch.gap { operator.read(watching.output_after(tick), longest_wait) }
+      }
+    }
+
+    open = file.take() else io.open_to_write("pub/good")
+    open.write_at(0, bytes)
+    open.close()
+    operator.read(watching.output_after(300ms), longest_wait)
+    expect operator.last_report == lines([Version.drifted.report("good")])
+  }))
+}
