@@ -28,6 +28,15 @@ It exits with 2 if the arguments or the baseline can't be used, and with 1 if th
 
 Most changes raise a file event, and are checked at once. Some don't, such as a write from another machine or through another hard link. To find those, it sweeps the folder every 30 s, and checks each file whose size, times or identity have changed since its last check.
 
+### A file that's still being written
+A file is checked once it's closed, or after a pause of 2 s. If it has changed, and 5 s later still has no report because it goes on changing, this replaces its old one:
+
+    {"status":"unchecked","image":"upload.img","reason":"it's still being written"}
+
+An upload that stalls while it's incomplete gets the same line. It's said once, however long the writing lasts, and the verdict follows when the writing stops. After any other report, the next change starts the 5 s afresh. For a change with no event, they count from the sweep that finds it.
+
+If the file isn't open for writing when the 5 s are up, or Linux won't say, as for another user's file, the line comes at the next write. That's within 2 s, or else the file is checked. A small file that's closed after each write can be checked each time, so it gets those verdicts instead.
+
 ## Limits
 - **Every check reads the whole file.** Each section is hashed, and an image that disagrees with its own table is `malformed`.
 - **An image that names a section twice gets no comparison at all,** not even of its other sections.

@@ -16,9 +16,9 @@ data Options {
 
 Options is cli.Cli { baseline as "BASELINE", folder as "FOLDER" }
 
-// Every report comes from a visit, whose claims say what it may print. Every visit compares with
-// the baseline that was read at the start.
-claim never uses Stdout except [Watcher.visit, cli.read, cli.report]
+// Every report comes from one of two functions, whose claims say what they may print. Every visit
+// compares with the baseline that was read at the start.
+claim never uses Stdout except [Watcher.visit, Watcher.report_if_unfinished, cli.read, cli.report]
 
 claim before Watcher.visit(watcher, _) {
   last read_baseline returned baseline and identical(watcher.baseline, baseline)

@@ -5,8 +5,8 @@ import system
 import tasks
 import unix { Change, Watch }
 import server/scenarios {
-  CommandResult, HostProcess, main_host, read_file_bytes, run_command, start_command, wait,
-  write_file,
+  CommandResult, HostProcess, main_host, read_file_bytes, run_command, set_disk_fault,
+  start_command, wait, write_file,
 }
 import ./parser { Parsers }
 import ./samples { image, zeros }
@@ -212,21 +212,24 @@ test "if one call of the disk fails, each name of a changed file gets its report
   })
 }
 
-test "several slow uploads at once get one report each, when they're complete" with scenarios {
+test "several slow uploads at once get one verdict each, when they're complete" with scenarios {
   while_watching(watching => {
     names: List<Text> = ["a", "b", "c"]
+    pause = each(500ms, 800ms, 1s)  // So they take 3 s, 4.8 s or 6 s.
     as_publisher(() => {
       _ = tasks.map(names, name => {
         file = io.create_new("pub/{name}", none)
         for piece in approved().chunks(50) {
           file.add(piece)
-          _ = tasks.sleep(1s)
+          _ = tasks.sleep(pause)
         }
 
         file.close()
       })
     })
 
+    meanwhile = if pause == 1s { names.map(name => unfinished(name)).join("") } else { "" }
+    expect watching.output_after(0s) == meanwhile
     expect watching.output_after(1m).lines().sorted() == (ok("a") + ok("b") + ok("c")).lines()
   })
 }
@@ -317,6 +320,96 @@ test "a file that's written without a pause is said to be so after 5 s, once" wi
     file.close()
     expect watching.output_after(300ms) == lines([Version.drifted.report(name)])
     expect watching.output_after(5m) == ""
+  }))
+}
+
+test "an upload that's closed just within 5 s gets its verdict alone" with scenarios {
+  while_watching(watching => as_publisher(() => {
+    file = io.open_to_write("pub/good")
+    expect watching.output_while_padding(file, 4) == ""
+    file.add(zeros(1))
+    expect watching.output_after(950ms) == ""
+    file.close()
+    expect watching.output_after(5m) == ok("good")
+  }))
+}
+
+test "a pause gets a whole image its verdict, and the next write starts the 5 s afresh"
+    with scenarios {
+  while_watching(watching => as_publisher(() => {
+    file = io.open_to_write("pub/good")
+    for _ in 0..2 {
+      expect watching.output_while_padding(file, 4) == ""
+      expect watching.output_while_padding(file, 20) == unfinished("good")
+      expect watching.output_after(1100ms) == ok("good")
+    }
+  }))
+}
+
+test "a file that leaves within 5 s isn't said to be unfinished under its old name" with scenarios {
+  while_watching(watching => as_publisher(() => {
+    io.make_folders("pub/eu")
+    _ = watching.output_after(1s)
+    file = io.open_to_write("pub/eu/image")
+    file.add(approved())
+    expect watching.output_while_padding(file, 4) + watching.output_after(500ms) == ""
+    file.add(zeros(1))
+    match each("remove", "rename", "rename its folder") {
+      "remove" => io.remove("pub/eu/image")
+      "rename" => io.rename("pub/eu/image", "aside")
+      else => io.rename("pub/eu", "aside")
+    }
+
+    expect watching.output_while_padding(file, 9) == ""
+  }))
+}
+
+test "a new file under the same name has its own 5 s, and its own report" with scenarios {
+  while_watching(watching => as_publisher(() => {
+    for _ in 0..2 {
+      io.remove("pub/good")
+      abandoned = io.open_to_write("pub/good")
+      expect watching.output_while_padding(abandoned, 4) == ""
+      io.remove("pub/good")
+      abandoned.close()
+      file = io.open_to_write("pub/good")
+      expect watching.output_while_padding(file, 4) == ""
+      expect watching.output_while_padding(file, 4) == unfinished("good")
+      io.remove("pub/good")
+    }
+  }))
+}
+
+test "a file isn't called unfinished just because the watcher was held up" with scenarios {
+  while_watching(watching => as_publisher(() => {
+    file = io.open_to_write("pub/good")
+    expect watching.output_while_padding(file, 1) == ""
+    io.save("pub/other", approved())
+    set_disk_fault(:stalled("pub/other"))
+    expect watching.output_after(1s) == ""
+    if each(true, false) {
+      file.add(zeros(1))
+      file.close()
+    }
+
+    expect watching.output_after(9s) == ""
+    set_disk_fault(:ok)
+    expect watching.output_after(5m) == ok("other") + ok("good")
+  }))
+}
+
+test "the other names of a file that keeps being written don't wait for a sweep" with scenarios {
+  while_watching(watching => as_publisher(() => {
+    Step.link(:good, :other).run()
+    _ = watching.output_after(5s)
+    file = io.open_to_write("pub/good")
+    file.resize(0)
+    expect watching.output_while_padding(file, 8) == unfinished("good") + unfinished("other")
+    expect watching.output_while_padding(file, 70) == ""
+
+    file.write_at(0, approved())
+    file.close()
+    expect watching.output_after(5m) == ok("good") + ok("other")
   }))
 }
 

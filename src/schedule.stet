@@ -23,7 +23,7 @@ pub type Schedule { visits: Map<Text, Visit> = Map() }
 
 pub fn Schedule.plans(self, name: Str) -> Bool { @visits.has(name) }
 
-pub spec fn Schedule.is_due(self, name: Str, time: MonotonicTime) -> Bool {
+pub fn Schedule.is_due(self, name: Str, time: MonotonicTime) -> Bool {
   @visits.get(name) is some(visit) and visit.due <= time
 }
 

@@ -10,6 +10,7 @@ import ./reports { Problem, Verdict }
 import ./schedule { Schedule }
 import ./sections { Manifest, compare }
 import ./tree { Stamp, join }
+import ./unreported { Unreported }
 
 // Even with visits due, the watch gets this long to tell us which files are being written.
 const shortest_wait = 10ms
@@ -29,6 +30,7 @@ pub data Watcher {
   baseline: Manifest,
   parser: Parser,
   schedule: Schedule = Schedule.new(),
+  unreported: Unreported = Unreported.new(),
   obstacles: Map<Text, Text> = Map(),  // What was last said of each path that's to be tried again.
   stamps: Map<Text, Stamp> = Map(),    // How each path was just before its last check.
   next_sweep: MonotonicTime = MonotonicTime.distant_past(),
@@ -58,10 +60,80 @@ pub fn Watcher.run(edit self) {
   @schedule.request("", Clock.monotonic())
   while not tasks.is_canceled() {
     if @top_has_moved(watched) { fail FolderGone {} }
+    @report_overdue(Clock.monotonic())
     @visit_due(Clock.monotonic())
     if @next_sweep <= Clock.monotonic() { @sweep() }
     @note_next_changes(edit watch)
   }
+}
+
+fn Watcher.report_overdue(edit self, now: MonotonicTime) {
+  // It looks at each file that's overdue, and at no other.
+  claim every name: Text {
+    if succeeds and (old @unreported).is_overdue(name, now) {
+      Watcher.report_if_unfinished(name: name) returned _
+    }
+  }
+
+  claim before Watcher.report_if_unfinished(_, name, _) { (old @unreported).is_overdue(name, now) }
+  claim @schedule.keeps_the_visits_of(old @schedule)
+
+  overdue = @unreported.overdue(now)
+  for name in overdue { @report_if_unfinished(name, now) }
+}
+
+// Says that an overdue file is still being written, if it is. The writing may have just ended, or
+// the watcher may have been held up, and then the visit that's planned gives the only report.
+fn Watcher.report_if_unfinished(edit self, name: Str, now: MonotonicTime) {
+  // That line is all that it prints. It never repeats it, and the verdict's visit stays planned.
+  claim before io.write_stdout(data) { data == reports.line(name, unchecked(still_open)).bytes }
+  claim io.write_stdout.calls.size <= 1
+  claim never uses Stdout except [io.write_stdout]
+  claim every path: Text {
+    if (old self).has_called_unfinished(path) { @has_called_unfinished(path) }
+  }
+
+  claim if (old self).has_called_unfinished(name) { io.write_stdout never called }
+  claim if succeeds and io.write_stdout called { @has_called_unfinished(name) }
+  claim @schedule.keeps_the_visits_of(old @schedule)
+
+  // It's printed exactly when the file is found to be open for writing, or to have changed again.
+  claim if succeeds and last tree.stamp_of returned some(stamp) and not stamp.is_folder {
+    (io.write_stdout called)
+      == (Unreported.is_still_changing(name: name) returned true
+        or io.Folder.is_open_for_writing(path: name) returned true)
+  }
+
+  // The file stays overdue until that has been said, unless it can't be found.
+  claim every path: Text {
+    @unreported.keeps_the_deadline(path, old @unreported)
+      or (path == name and @has_called_unfinished(name))
+      or (path == name and tree.stamp_of(name: name) returned none and @schedule.plans(name))
+  }
+
+  if @has_called_unfinished(name) {
+    @unreported.forget(name)
+    return
+  }
+
+  top = io.Folder.open_to_read(@top)
+  stamp = tree.stamp_of(top, name) else {
+    // It has gone, or can't be looked at. A visit can tell which, and no write may put that off.
+    @unreported.forget(name)
+    @schedule.note_finished(name, now)
+    return
+  }
+
+  // Linux doesn't say whether another user's file is open, so there it takes one more write.
+  is_unfinished = @unreported.is_still_changing(name, stamp)
+    or (not @schedule.is_due(name, now)
+      and (top.is_open_for_writing(name) catch _ { none }) == true)
+  if stamp.is_folder or not is_unfinished { return }
+
+  io.write_stdout(reports.line(name, unchecked(still_open)))
+  @obstacles[name] = still_open
+  @unreported.forget(name)
+  @sweep_for_other_names(stamp)
 }
 
 fn Watcher.visit_due(edit self, now: MonotonicTime) {
@@ -89,7 +161,8 @@ fn Watcher.note_next_changes(edit self, edit watch: TreeWatch) {
   claim if succeeds { TreeWatch.next.calls.size == 1 }
   claim @schedule.keeps_the_visits_of(old @schedule)
 
-  deadline = min(@schedule.next_due() else @next_sweep, @next_sweep)
+  next_visit = @schedule.next_due() else @next_sweep
+  deadline = min(min(next_visit, @unreported.next_deadline() else @next_sweep), @next_sweep)
   changes = next_changes(edit watch, deadline)
   for done, change in changes {
     invariant every i in 0..done { is_followed_up(changes[i], @schedule) }
@@ -152,6 +225,17 @@ fn Watcher.note(edit self, change: Change) {
     }
   }
 
+  // A write gives the file a deadline, and no event moves one while that file keeps its name.
+  claim if is_news_of_a_file(change) and change.kind is not :metadata_changed {
+    @unreported.has(system.decode_file_name(change.name))
+  }
+
+  claim every path: Text {
+    @unreported.keeps_the_deadline(path, old @unreported)
+      or (path == system.decode_file_name(change.name)
+        and change.kind is :created | :moved_here | :removed | :moved_away)
+  }
+
   name = system.decode_file_name(change.name)
   now = Clock.monotonic()
 
@@ -165,6 +249,11 @@ fn Watcher.note(edit self, change: Change) {
   is_same_file = change.kind is not (:created | :moved_here | :removed | :moved_away)
   is_same_upload = is_same_file and @has_called_unfinished(name)
   if is_file and not is_same_upload { _ = @obstacles.swap_remove(name) }
+
+  if not is_same_file { @unreported.forget(name) }
+  if is_file and change.kind is :created | :written | :closed_after_write | :moved_here {
+    @unreported.note_change(name, now)
+  }
 
   match change.kind {
     :created | :written => if is_file { @schedule.note_writing(name, now) }
@@ -215,12 +304,18 @@ fn Watcher.visit(edit self, name: Str) {
     match finding {
       :nothing => true
       :changing => @schedule.plans(name)
+        and @unreported.has(name)
+        and @unreported.keeps_the_deadline(name, old @unreported)
       :folder(names) => every child in names { @schedule.plans(join(name, child)) }
       :file(verdict) => io.printed() == reports.line(name, verdict)
       :obstacle(reason) => @schedule.plans(name)
         and ((old @obstacles).get(name) == reason
           or io.printed() == reports.line(name, unchecked(reason)))
     }
+  }
+
+  claim every other: Text {
+    other == name or @unreported.keeps_the_deadline(other, old @unreported)
   }
 
   // It only remembers a reason for this path, and only one that it has just found to hold.
@@ -270,7 +365,9 @@ fn Watcher.visit(edit self, name: Str) {
     :nothing => {}
     :changing => {
       if last_obstacle == still_open { @obstacles[name] = still_open }
-      @schedule.note_writing(name, Clock.monotonic())
+      now = Clock.monotonic()
+      @unreported.note_change(name, now)
+      @schedule.note_writing(name, now)
     }
     :folder(names) => for child in names { @schedule.request(join(name, child), Clock.monotonic()) }
     :file(verdict) => io.write_stdout(reports.line(name, verdict))
@@ -281,20 +378,26 @@ fn Watcher.visit(edit self, name: Str) {
     }
   }
 
+  if finding is not :changing { @unreported.forget(name) }
   if finding is :file(_) | :obstacle(_) and stamp is some(reported) {
     @stamps[name] = reported
-
-    // Whatever happened to this name happened to the file's others, which needn't wait for a sweep.
-    if reported.links > 1 and not reported.is_folder { @next_sweep = Clock.monotonic() }
+    @sweep_for_other_names(reported)
   }
 }
 
-// Plans a visit to each path that isn't as it was at its last check.
+// Whatever happened to one name happened to the file's others, which needn't wait for a sweep.
+fn Watcher.sweep_for_other_names(edit self, stamp: Stamp) {
+  if stamp.links > 1 and not stamp.is_folder { @next_sweep = Clock.monotonic() }
+}
+
+// Plans a visit and a deadline for each path that isn't as it was at its last check.
 fn Watcher.sweep(edit self) {
   claim last tree.survey(top: old @top) returned found and every name, stamp in found {
-    @schedule.plans(name) or (stamp is some(current) and (old @stamps).get(name) == current)
+    (@schedule.plans(name) and @unreported.has(name))
+      or (stamp is some(current) and (old @stamps).get(name) == current)
   }
 
+  claim every name: Text { @unreported.keeps_the_deadline(name, old @unreported) }
   claim @schedule.keeps_the_visits_of(old @schedule)
   claim every name, stamp in @stamps { (old @stamps).get(name) == stamp }
 
@@ -302,7 +405,10 @@ fn Watcher.sweep(edit self) {
   found = tree.survey(@top, folder => not @schedule.plans(folder) and not @is_too_deep(folder))
   now = Clock.monotonic()
   for name, stamp in found {
-    if stamp is none or stamp != @stamps.get(name) { @schedule.note_difference(name, now) }
+    if stamp is none or stamp != @stamps.get(name) {
+      @unreported.note_change(name, now)
+      @schedule.note_difference(name, now)
+    }
   }
 
   @stamps.retain((name, _) => found.has(name))

@@ -1,5 +1,6 @@
 #!/usr/bin/env python3
 """Keeps writing to several images at once, and expects no old report to stand meanwhile."""
+import os
 import threading
 import time
 from concurrent.futures import ThreadPoolExecutor
@@ -50,6 +51,7 @@ def next_reports(watcher, count):
 published = ["padded.img", "reopened.img", "upload.img"]
 for name in published:
     write(f"pub/{name}", APPROVED)
+os.link("pub/reopened.img", "pub/alias.img")  # No event tells of a write to this name.
 writers = {
     "new.img": upload_slowly,
     "padded.img": pad_while_open,
@@ -58,7 +60,7 @@ writers = {
 }
 
 with watching() as watcher, ThreadPoolExecutor(len(writers)) as pool:
-    for name in published:
+    for name in ["alias.img", *published]:
         watcher.expect(name, "ok")
 
     upload_in_3_seconds("pub/short.img")
@@ -73,6 +75,9 @@ with watching() as watcher, ThreadPoolExecutor(len(writers)) as pool:
         assert reports == {name: UNFINISHED for name in writers}, reports
         assert time.monotonic() - start < 15  # The tests in src/ have the exact times.
 
+        watcher.expect("alias.img", **UNFINISHED)
+        assert 10 <= time.monotonic() - start < 25  # Its 5 s start at the sweep.
+
         time.sleep(7)
         assert watcher.lines.empty(), watcher.next_report()
     finally:
@@ -80,5 +85,6 @@ with watching() as watcher, ThreadPoolExecutor(len(writers)) as pool:
 
     for upload in uploads:
         upload.result()
-    reports = next_reports(watcher, len(writers))
-    assert reports == {name: {"status": "drift", **DRIFT} for name in writers}, reports
+    names = [*writers, "alias.img"]
+    reports = next_reports(watcher, len(names))
+    assert reports == {name: {"status": "drift", **DRIFT} for name in names}, reports
