@@ -334,6 +334,22 @@ test "an upload that's closed just within 5 s gets its verdict alone" with scena
   }))
 }
 
+test "a short upload gets its verdict alone, even if it starts with a close or a new folder"
+    with scenarios {
+  while_watching(watching => as_publisher(() => {
+    (folder, name) = each(("staged", "eu/image"), ("pub", "image"))
+    io.make_folders("./{folder}")
+    io.open_to_write("./{folder}/image").close()
+    file = io.open_to_write("./{folder}/image")
+    if folder == "staged" { io.rename("staged", "pub/eu") }
+    expect watching.output_while_padding(file, 3) == ""
+
+    file.write_at(0, approved())
+    file.close()
+    expect watching.output_after(5m) == ok(name)
+  }))
+}
+
 test "a pause gets a whole image its verdict, and the next write starts the 5 s afresh"
     with scenarios {
   while_watching(watching => as_publisher(() => {
