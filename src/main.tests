@@ -761,7 +761,7 @@ test "whatever fails, a changed file isn't called ok, and gets its report in the
 }
 
 // What an uploader may do to its file, over and over. A write opens the file if it isn't open.
-type Act = write | write_and_close | set_mode
+type Act = write | write_and_close | reopen_and_write | set_mode
 type Ticks = Int where 1 <= it <= 30
 type Repeats = Int where 1 <= it <= 8
 data Stretch { act: Act, repeats: Repeats, gap: Ticks }
@@ -770,20 +770,32 @@ type Stretches = List<Stretch> where it.size <= 4
 const tick = 100ms
 
 // What an operator knows of the file "good", who reads the reports at every tick.
-type Operator { last_report: Text = ok("good"), stale_since: MonotonicTime? = none }
+type Operator {
+  last_report: Text = ok("good"),
+  stale_since: MonotonicTime? = none,
+  last_write: MonotonicTime = MonotonicTime.distant_past(),
+}
 
-fn Operator.note_write(edit self) { @stale_since = @stale_since else Clock.monotonic() }
+fn Operator.note_write(edit self) {
+  @last_write = Clock.monotonic()
+  @stale_since = @stale_since else @last_write
+}
 
 fn Operator.read(edit self, output: Str, longest_wait: Duration) {
+  now = Clock.monotonic()
   for line in output.lines() {
     report = "{line}\n"
-    expect not (report == unfinished("good") and report == @last_report)
+    if report == unfinished("good") {
+      expect report != @last_report
+      expect now - @last_write >= 2s or (@stale_since is some(since) and now - since >= 5s)
+    }
+
     @last_report = report
     @stale_since = none
   }
 
   if @stale_since is some(since) and @last_report != unfinished("good") {
-    expect Clock.monotonic() - since <= longest_wait
+    expect now - since <= longest_wait
   }
 }
 
@@ -794,7 +806,7 @@ fn give_to_another_user(path: Path) {
   expect io.is_open_for_writing(path) is none
 }
 
-test "however a file is written, no report stands for long or repeats, and the last one is true" (
+test "however a file is written, its reports are timely and not repeated, and the last is true" (
   stretches: Stretches,
   starts_whole: Bool,
   is_ours: Bool,
@@ -817,10 +829,11 @@ test "however a file is written, no report stands for long or repeats, and the l
         if stretch.act is :set_mode {
           if is_ours { file_details.chmod("pub/good", 0o644) }
         } else {
+          if stretch.act is :reopen_and_write { file = none }
           open = file.take() else io.open_to_write("pub/good")
           open.add(zeros(1))
           operator.note_write()
-          if stretch.act is :write { file = open }
+          if stretch.act is not :write_and_close { file = open }
         }
 
         for _ in 0..stretch.gap { operator.read(watching.output_after(tick), longest_wait) }
