@@ -25,5 +25,5 @@
 - An upload is unbroken until its file gets another kind of report, or is removed, renamed or replaced. A writer that has stopped but keeps a malformed file open counts as stalled, so its verdict waits for the close.
 - After it reports on a file that has several names, the watcher sweeps at once. What a sweep finds is checked 2 s later.
 - A change to a file's mode, times or number of hard links gets each of its names a new report. If the system drops events, every file gets one. A name that's removed gets none, and "it's still being written" isn't repeated.
-- A file or folder that can't be read is reported as `unchecked` once, and tried again every 30 s. So is a file that the parser doesn't answer for within a minute or can't be restarted for, and one that looks malformed while it's still open for writing. Linux only tells that last fact to the file's owner and to root, so for other users a stalled upload is `malformed` until it's complete.
+- A file or folder that can't be read is reported as `unchecked` once, and tried again every 30 s. So is a file that the parser doesn't answer for within a minute or can't be restarted for, and one that looks malformed while it's still open for writing, once the watcher has seen it go 2 s without a write. Linux only tells that last fact to the file's owner and to root, so for other users a stalled upload is `malformed` until it's complete.
 - In a report, each byte `b` of a file's name that isn't UTF-8 is the character U+10FE00 + `b`.

@@ -5,7 +5,7 @@ const settle_time = 200ms
 
 // A file that hasn't been closed is looked at once it has been left alone for this long. There may
 // never be a close, as for a hard link.
-const quiet_time = 2s
+pub const quiet_time = 2s
 
 // No event says that a failing disk or a busy parser has recovered.
 const retry_time = 30s

@@ -1,10 +1,12 @@
 // The files that have changed since their last report, and how long each may go without another.
+import ./schedule { quiet_time }
 import ./tree { Stamp }
 
 const patience = 5s
 
 data Wait {
   deadline: MonotonicTime,
+  last_change: MonotonicTime,
   overdue_stamp: Stamp? = none,  // How the file was when it was first found to be overdue.
 }
 
@@ -27,12 +29,17 @@ pub spec fn Unreported.keeps_the_deadline(self, name: Str, before: Unreported) -
 
 pub fn Unreported.has(self, name: Str) -> Bool { @waits.has(name) }
 
+pub fn Unreported.has_stalled(self, name: Str, now: MonotonicTime) -> Bool {
+  @waits.get(name) is some(wait) and now - wait.last_change >= quiet_time
+}
+
 pub fn Unreported.note_change(edit self, name: Str, now: MonotonicTime) {
   claim @has(name)
   claim (old self).has(name)
     or every time: MonotonicTime { @is_overdue(name, time) == (now + 5s <= time) }
 
-  if not @waits.has(name) { @waits[name] = Wait { deadline: now + patience } }
+  edit wait = @waits.get_or_insert(name, Wait { deadline: now + patience, last_change: now })
+  wait.last_change = now
 }
 
 pub fn Unreported.forget(edit self, name: Str) {

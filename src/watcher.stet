@@ -406,7 +406,8 @@ fn Watcher.sweep(edit self) {
   now = Clock.monotonic()
   for name, stamp in found {
     if stamp is none or stamp != @stamps.get(name) {
-      @unreported.note_change(name, now)
+      // If it's known to have changed, this may be the same change.
+      if not @unreported.has(name) { @unreported.note_change(name, now) }
       @schedule.note_difference(name, now)
     }
   }
@@ -429,6 +430,8 @@ fn Watcher.inspect(self, top: io.Folder, name: Str) -> Finding {
     io.Folder.stat failed io.Error { reason: :changed, .. }
       or io.Folder.list_names failed io.Error { reason: :changed, .. }
       or Watcher.inspect_file failed io.Error { reason: :changed, .. }
+      or (io.Folder.is_open_for_writing(path: name) returned true
+        and Unreported.has_stalled(name: name) returned false)
   }
 
   // A regular file is read, if it can be opened.
@@ -471,9 +474,10 @@ fn Watcher.inspect(self, top: io.Folder, name: Str) -> Finding {
 fn Watcher.inspect_file(self, top: io.Folder, name: Str) -> Finding {
   reading = images.examine(@parser, top.open(name))
 
-  // An upload that has stalled isn't a bad image. If the system can't tell, the verdict stands.
+  // An unfinished upload isn't a bad image. If the system can't tell, the verdict stands.
   if reading is :malformed(_) and top.is_open_for_writing(name) == true {
-    return :obstacle(still_open)
+    has_stalled = @has_called_unfinished(name) or @unreported.has_stalled(name, Clock.monotonic())
+    return if has_stalled { :obstacle(still_open) } else { :changing }
   }
 
   :file(reports.judge(@baseline, reading))
