@@ -88,3 +88,17 @@ with watching() as watcher, ThreadPoolExecutor(len(writers)) as pool:
     names = [*writers, "alias.img"]
     reports = next_reports(watcher, len(names))
     assert reports == {name: {"status": "drift", **DRIFT} for name in names}, reports
+
+    # This one would take minutes to read to its end, and is closed nearly all the time.
+    with open("pub/upload.img", "r+b") as file:
+        file.write(APPROVED)
+        file.truncate(1 << 39)
+    start = time.monotonic()
+    while watcher.lines.empty():
+        assert time.monotonic() - start < 15, "its old report still stands"
+        with open("pub/upload.img", "ab") as file:
+            file.write(b"\0")
+        time.sleep(0.9)
+    watcher.expect("upload.img", **UNFINISHED)
+    os.truncate("pub/upload.img", len(APPROVED))
+    watcher.expect("upload.img", "ok")
