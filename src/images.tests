@@ -142,6 +142,26 @@ test "a file that changes while it's read gives no verdict" {
   )
 }
 
+test "once a file has changed, no more of its sections or padding is read" {
+  long = "x".repeat(3 * chunk_size)
+  bytes = each(image([("a", long)]), image([("a", "1")], gap: long.size), image([]) + zeros(99))
+  Fs.files["image"] = bytes
+  file = io.open("image")
+  parser = Parser.new()
+  added = zeros(each(0, 1))
+  _ = tasks.sleep(1s)  // A write in the same tick would leave the time as it was.
+
+  // The change comes while the first task waits for the parser.
+  _ = tasks.all(
+    () => {
+      expect examine(parser, file) fails io.Error { reason: :changed, .. }
+    },
+    () => { _ = Fs.write("image", bytes + added) },
+  )
+
+  expect Disk.read_at.calls.size == 1  // That one is for the table.
+}
+
 // Stands in for a parser whose process is down for a while. Each call takes a second.
 type FailingParser { down_until: MonotonicTime }
 
