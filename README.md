@@ -40,7 +40,7 @@ If the file isn't open for writing when the 5 s are up, or Linux won't say, as f
 ## Limits
 - **Every check reads the whole file.** Each section is hashed, and an image that disagrees with its own table is `malformed`.
 - **An image that names a section twice gets no comparison at all,** not even of its other sections.
-- **One large image holds up the others,** since files are checked one at a time. Padding is read too, at about 2 GB/s even where the file is sparse, so a terabyte of it takes some 8 minutes.
+- **One large image holds up the others,** since files are checked one at a time. Padding is read too, at about 2 GB/s even where the file is sparse, so a terabyte of it takes some 8 minutes. That delays every report, "it's still being written" too. A check is given up as soon as its own file changes.
 - **A change with no event waits up to 30 s for the sweep.** A sweep asks the disk about every file, which may be slow on a network disk. It can't tell a new mode or a new or removed hard link from a write, so those get each of a file's names another report.
 - **A change with no event can be missed** if it leaves the file's size, times and identity as they were: a write in the same clock tick as the one before it, or a write through a memory mapping that's still open.
 - **A parser that hangs, and doesn't crash, isn't replaced.** Each file then waits a minute and is `unchecked`, until the parser goes on or its process is killed.

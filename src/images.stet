@@ -112,8 +112,9 @@ pub fn examine(parser: Parser, file: io.File) -> Reading {
 }
 
 fn read_manifest(parser: Parser, file: io.File) -> Manifest {
+  at_start = file.stat()
   file_size = file.size()
-  head = read_range(file, 0, min(file_size, max_head_size))
+  head = read_range(file, at_start, 0, min(file_size, max_head_size))
 
   // An earlier file or a signal may have caused a crash, so a fresh parser gets a try too. One that
   // can't be started would seem to crash, which would be no fault of the file's.
@@ -123,7 +124,7 @@ fn read_manifest(parser: Parser, file: io.File) -> Manifest {
   }
 
   manifest = Manifest.of(layout.sections) catch repeated { fail Flaw.repeated_name(repeated.name) }
-  verify_contents(file, file_size, layout)
+  verify_contents(file, at_start, file_size, layout)
   manifest
 }
 
@@ -162,7 +163,7 @@ fn is_running(parser: Parser) -> Bool {
 
 // Checks that the table tells the truth about the rest of the file. No byte is read twice, so a
 // crafted table can't multiply the work.
-fn verify_contents(file: io.File, file_size: Size, layout: Layout) {
+fn verify_contents(file: io.File, at_start: io.Stat, file_size: Size, layout: Layout) {
   proved require has_distinct_names(layout.sections) and layout.table_end <= file_size
   proved require every section in layout.sections { section.offset + section.size <= file_size }
   claim every contents: List<u8> {
@@ -202,18 +203,18 @@ fn verify_contents(file: io.File, file_size: Size, layout: Layout) {
     // An empty section has no bytes, so it may be anywhere.
     if section.size > 0 {
       if section.offset < verified_to { fail Flaw.overlap(section.name) }
-      verify_padding(file, verified_to, section.offset)
+      verify_padding(file, at_start, verified_to, section.offset)
       verified_to = section.offset + section.size
     }
 
-    digest = digest_of(file, section.offset, section.offset + section.size)
+    digest = digest_of(file, at_start, section.offset, section.offset + section.size)
     if digest != section.digest { fail Flaw.wrong_digest(section.name) }
   }
 
-  verify_padding(file, verified_to, file_size)
+  verify_padding(file, at_start, verified_to, file_size)
 }
 
-fn verify_padding(file: io.File, start: Size, end: Size) {
+fn verify_padding(file: io.File, at_start: io.Stat, start: Size, end: Size) {
   claim every contents: List<u8> {
     if io.holds(file.name, contents) and end <= contents.size {
       (if succeeds {
@@ -226,12 +227,12 @@ fn verify_padding(file: io.File, start: Size, end: Size) {
   }
 
   for offset in start..end by chunk_size {
-    chunk = read_range(file, offset, min(chunk_size, end - offset))
+    chunk = read_range(file, at_start, offset, min(chunk_size, end - offset))
     if chunk.find_where(byte => byte != 0) is some(at) { fail Flaw.stray_byte(offset + at) }
   }
 }
 
-fn digest_of(file: io.File, start: Size, end: Size) -> Digest {
+fn digest_of(file: io.File, at_start: io.Stat, start: Size, end: Size) -> Digest {
   proved require start <= end
   claim every contents: List<u8> {
     if succeeds and io.holds(file.name, contents) and end <= contents.size {
@@ -249,7 +250,7 @@ fn digest_of(file: io.File, start: Size, end: Size) -> Digest {
       }
     }
 
-    chunk = read_range(file, offset, min(chunk_size, end - offset))
+    chunk = read_range(file, at_start, offset, min(chunk_size, end - offset))
     hash.add(chunk)
     offset += chunk.size
     spec hashed += chunk
@@ -258,6 +259,8 @@ fn digest_of(file: io.File, start: Size, end: Size) -> Digest {
   hash.digest()
 }
 
-fn read_range(file: io.File, offset: Size, size: Size) -> List<u8> {
+// Gives up as soon as the file has changed, since reading the rest of a large one can take minutes.
+fn read_range(file: io.File, at_start: io.Stat, offset: Size, size: Size) -> List<u8> {
+  if file.stat() != at_start { fail file.error(:changed) }
   file.read_exact(offset, size) else fail file.error(:changed)
 }

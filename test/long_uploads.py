@@ -1,6 +1,7 @@
 #!/usr/bin/env python3
 """Keeps writing to several images at once, and expects no old report to stand meanwhile."""
 import os
+import shutil
 import threading
 import time
 from concurrent.futures import ThreadPoolExecutor
@@ -85,20 +86,32 @@ with watching() as watcher, ThreadPoolExecutor(len(writers)) as pool:
 
     for upload in uploads:
         upload.result()
-    names = [*writers, "alias.img"]
-    reports = next_reports(watcher, len(names))
-    assert reports == {name: {"status": "drift", **DRIFT} for name in names}, reports
 
-    # This one would take minutes to read to its end, and is closed nearly all the time.
-    with open("pub/upload.img", "r+b") as file:
-        file.write(APPROVED)
+    # The reopened file's last write may fall between the reading of events and a check that's due.
+    # Its event then leads to one more check.
+    waiting = {*writers, "alias.img"}
+    while waiting:
+        report = watcher.next_report()
+        name = report.pop("image")
+        assert report == {"status": "drift", **DRIFT}, (name, report)
+        assert name in waiting or name == "reopened.img", name
+        waiting.discard(name)
+shutil.rmtree("pub")
+
+# This one would take minutes to read to its end, and is closed nearly all the time.
+write("pub/huge.img", APPROVED)
+with watching() as watcher:
+    watcher.expect("huge.img", "ok")
+    with open("pub/huge.img", "r+b") as file:
         file.truncate(1 << 39)
+
     start = time.monotonic()
     while watcher.lines.empty():
         assert time.monotonic() - start < 15, "its old report still stands"
-        with open("pub/upload.img", "ab") as file:
+        with open("pub/huge.img", "ab") as file:
             file.write(b"\0")
         time.sleep(0.9)
-    watcher.expect("upload.img", **UNFINISHED)
-    os.truncate("pub/upload.img", len(APPROVED))
-    watcher.expect("upload.img", "ok")
+    watcher.expect("huge.img", **UNFINISHED)
+
+    os.truncate("pub/huge.img", len(APPROVED))
+    watcher.expect("huge.img", "ok")
