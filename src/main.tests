@@ -543,8 +543,13 @@ test "it doesn't start without a sound baseline and a folder" with scenarios {
     write_file("twice", image([("boot", "1"), ("boot", "1")]))
     expect run_command("twice pub")
       == refusal(2, "can't use the baseline: the section boot is named twice")
+    write_file("short", concat(["FLEETIMG", [1, 0]]))
+    expect run_command("short pub") == refusal(2, "can't use the baseline: the header is cut short")
     expect run_command("x pub") == refusal(2, `can't use the baseline: "x": no such file or folder`)
     expect run_command("base x") == refusal(1, `"x": no such file or folder`)
+    expect run_command("base pub/good") == refusal(1, `"pub/good": it isn't a folder`)
+    write_file("empty", image([]) + zeros(4))
+    expect run_command("empty gone") == refusal(1, `"gone": no such file or folder`)
     expect run_command("base").exit_code == 2
   })
 }
