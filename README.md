@@ -35,7 +35,7 @@ A file is checked once it's closed, or after a pause of 2 s. If it has changed, 
 
 An upload that stalls while it's incomplete gets the same line. It's said once, however long the writing lasts, and the verdict follows when the writing stops. After any other report, the next change starts the 5 s afresh. For a change with no event, they count from the sweep that finds it.
 
-If the file isn't open for writing when the 5 s are up, or Linux won't say, as for another user's file, the line comes at the next write. That's within 2 s, or else the file is checked. A small file that's closed after each write can be checked each time, so it gets those verdicts instead.
+If the file is closed when the 5 s are up, the upload may have ended, so the line waits for the next write. If the file is checked first, it gets its verdict alone. A small file that's closed after each write can be checked each time, so it gets those verdicts instead.
 
 ## Limits
 - **Every check reads the whole file.** Each section is hashed, and an image that disagrees with its own table is `malformed`.

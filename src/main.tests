@@ -786,7 +786,7 @@ fn Operator.note_write(edit self) {
   @stale_since = @stale_since else @last_write
 }
 
-fn Operator.read(edit self, output: Str, longest_wait: Duration) {
+fn Operator.read(edit self, output: Str) {
   now = Clock.monotonic()
   for line in output.lines() {
     report = "{line}\n"
@@ -800,7 +800,7 @@ fn Operator.read(edit self, output: Str, longest_wait: Duration) {
   }
 
   if @stale_since is some(since) and @last_report != unfinished("good") {
-    expect now - since <= longest_wait
+    expect now - since <= 5s + 200ms + tick  // It may have just been closed.
   }
 }
 
@@ -820,8 +820,6 @@ test "however a file is written, its reports are timely and not repeated, and th
     if not is_ours { give_to_another_user("pub/good") }
     _ = watching.output_after(1s)
 
-    // If it can't tell that the file is open, it takes the next write, or a pause of 2 s.
-    longest_wait = 5s + tick + if is_ours { 200ms } else { 2s }
     bytes = Version.drifted.bytes()
     var operator = Operator {}, file: io.File? = io.open_to_write("pub/good")
     if file is some(open) {
@@ -841,14 +839,14 @@ test "however a file is written, its reports are timely and not repeated, and th
           if stretch.act is not :write_and_close { file = open }
         }
 
-        for _ in 0..stretch.gap { operator.read(watching.output_after(tick), longest_wait) }
+        for _ in 0..stretch.gap { operator.read(watching.output_after(tick)) }
       }
     }
 
     open = file.take() else io.open_to_write("pub/good")
     open.write_at(0, bytes)
     open.close()
-    operator.read(watching.output_after(300ms), longest_wait)
+    operator.read(watching.output_after(300ms))
     expect operator.last_report == lines([Version.drifted.report("good")])
   }))
 }

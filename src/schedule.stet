@@ -23,7 +23,12 @@ pub type Schedule { visits: Map<Text, Visit> = Map() }
 
 pub fn Schedule.plans(self, name: Str) -> Bool { @visits.has(name) }
 
-pub fn Schedule.is_due(self, name: Str, time: MonotonicTime) -> Bool {
+// Whether the file has changed within the last 2 s, and no close has been seen since.
+pub fn Schedule.is_waiting_for_quiet(self, name: Str, now: MonotonicTime) -> Bool {
+  @visits.get(name) is some(visit) and visit.cause == :being_written and now < visit.due
+}
+
+pub spec fn Schedule.is_due(self, name: Str, time: MonotonicTime) -> Bool {
   @visits.get(name) is some(visit) and visit.due <= time
 }
 

@@ -97,11 +97,12 @@ fn Watcher.report_if_unfinished(edit self, name: Str, now: MonotonicTime) {
   claim if succeeds and io.write_stdout called { @has_called_unfinished(name) }
   claim @schedule.keeps_the_visits_of(old @schedule)
 
-  // It's printed exactly when the file is found to be open for writing, or to have changed again.
+  // It's printed exactly when the file has changed again, or was just written and may be open.
   claim if succeeds and last tree.stamp_of returned some(stamp) and not stamp.is_folder {
     (io.write_stdout called)
       == (Unreported.is_still_changing(name: name) returned true
-        or io.Folder.is_open_for_writing(path: name) returned true)
+        or ((old @schedule).is_waiting_for_quiet(name, now)
+          and not (io.Folder.is_open_for_writing(path: name) returned false)))
   }
 
   // The file stays overdue until that has been said, unless it can't be found.
@@ -124,10 +125,10 @@ fn Watcher.report_if_unfinished(edit self, name: Str, now: MonotonicTime) {
     return
   }
 
-  // Linux doesn't say whether another user's file is open, so there it takes one more write.
+  // Linux doesn't say whether another user's file is open, so there the events have to do.
   is_unfinished = @unreported.is_still_changing(name, stamp)
-    or (not @schedule.is_due(name, now)
-      and (top.is_open_for_writing(name) catch _ { none }) == true)
+    or (@schedule.is_waiting_for_quiet(name, now)
+      and (top.is_open_for_writing(name) catch _ { none }) != false)
   if stamp.is_folder or not is_unfinished { return }
 
   io.write_stdout(reports.line(name, unchecked(still_open)))
