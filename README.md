@@ -68,7 +68,13 @@ If the file is closed when the 5 s are up, the upload may have ended, so the lin
 - An event that a file was created, written, closed, moved in or given a new mode leaves a visit planned to that path. No event cancels a visit.
 - A sweep leaves a visit planned to each file that it finds, unless the file has the size, times and identity that it had just before its last check.
 - Each round makes every visit that's due, and keeps the rest.
-- A visit prints a report, or plans another visit to the path or one to each name in the folder, unless the system says that the path has gone. If it can't check a file for now, it says so, unless it has already given that reason.
+- A visit prints a report, or plans another visit to the path or one to each name in the folder, unless the system says that the path has gone. If it can't check a file for now, it says so, unless it has already given that reason or the file is changing. An incomplete file that's open counts as changing until it stalls.
+
+**Files that keep changing.** These proofs are about one step too, with the same limits.
+- An event that a file was written, a sweep that finds it changed, and a visit that finds it changing each leave it with a deadline. A new deadline is 5 s after the time that it's set from.
+- No event, sweep or spoiled check moves a deadline, except that a file's arrival or departure ends the one for its name.
+- Each file that's past its deadline is looked at. If it's found, and isn't already known to be unfinished, it's said to be still being written exactly when it has changed since the first such look, or has had a write in the last 2 s and may be open. That cancels no visit.
+- Once it has recorded that line for a file, no event but an arrival or a departure under that name makes it forget, and neither that look nor a visit prints the line again while it remembers.
 
 ## What's checked at run time
 Every section range from the parser is checked to lie inside the file, on every call. If one doesn't, the whole answer is thrown away and the file is `unchecked`.
@@ -76,7 +82,8 @@ Every section range from the parser is checked to lie inside the file, on every 
 ## What's only tested
 - The C parser, which is compared with a plain one on damaged files. That includes that zero padding doesn't change the table that it gives.
 - Recovering from a crash of the parser, or from a time when it can't be started.
-- Noticing that a file changed while it was read.
+- Noticing that a file changed while it was read, and giving up the check then.
+- That the steps above add up to the right reports at the right times: a file that keeps being written loses its old report in about 5 s, is called unfinished only then or after a stall, and ends with its true verdict. A generated test reads the reports while it writes, closes and reopens a file, as its owner and as another user.
 - Writing the JSON, and joining a folder's path to a name in it.
 - That the system's events arrive, that a sweep finds every file and reads its size, times and identity, and that the rounds and sweeps go on and start on time. Generated tests publish, rewrite, link and move files, with and without events, and expect the last report on each to be true.
 - Noticing a folder that's too deep to watch, or that the published folder's path has come to lead elsewhere.

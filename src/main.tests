@@ -414,6 +414,17 @@ test "a file isn't called unfinished just because the watcher was held up" with 
   }))
 }
 
+test "a file that keeps being written loses its report even if it can't be looked at"
+    with scenarios {
+  while_watching(watching => as_publisher(() => {
+    file = io.open_to_write("pub/good")
+    main_host().edit_disk(disk => disk.denied = ["pub/good"])
+    expect watching.output_while_padding(file, 6) == lines([
+      `{"status":"unchecked","image":"good","reason":"it can't be read: access is denied"}`,
+    ])
+  }))
+}
+
 test "the other names of a file that keeps being written don't wait for a sweep" with scenarios {
   while_watching(watching => as_publisher(() => {
     Step.link(:good, :other).run()
