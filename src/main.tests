@@ -350,6 +350,19 @@ test "a short upload gets its verdict alone, even if it starts with a close or a
   }))
 }
 
+test "a file that's reopened just within 5 s needs no more writes to be called unfinished"
+    with scenarios {
+  while_watching(watching => as_publisher(() => {
+    file = io.open_to_write("pub/good")
+    file.resize(0)
+    expect watching.output_while_padding(file, 4) + watching.output_after(900ms) == ""
+    file.close()
+    reopened = io.open_to_write("pub/good")
+    expect watching.output_after(300ms) == unfinished("good")
+    reopened.close()
+  }))
+}
+
 test "a pause gets a whole image its verdict, and the next write starts the 5 s afresh"
     with scenarios {
   while_watching(watching => as_publisher(() => {
@@ -785,16 +798,28 @@ type Stretches = List<Stretch> where it.size <= 4
 
 const tick = 100ms
 
-// What an operator knows of the file "good", who reads the reports at every tick.
+// What an operator knows of the file "good", who reads the reports at every tick. A report may have
+// been decided just before the write that starts its tick, or just after.
 type Operator {
   last_report: Text = ok("good"),
-  stale_since: MonotonicTime? = none,
-  last_write: MonotonicTime = MonotonicTime.distant_past(),
+  stale_since: MonotonicTime? = none,  // The first write that the last report can't have covered.
+  maybe_stale_since: MonotonicTime? = none,  // The first that it may not have.
+  last_write: MonotonicTime? = none,
+  write_in_this_tick: MonotonicTime? = none,
+  stalled_in_this_tick: Bool = false,
+}
+
+fn Operator.has_stalled(self) -> Bool {
+  @stalled_in_this_tick or (@last_write is some(time) and Clock.monotonic() - time >= 2s)
 }
 
 fn Operator.note_write(edit self) {
-  @last_write = Clock.monotonic()
-  @stale_since = @stale_since else @last_write
+  now = Clock.monotonic()
+  @stalled_in_this_tick = @has_stalled()
+  @last_write = now
+  @write_in_this_tick = now
+  @stale_since = @stale_since else now
+  @maybe_stale_since = @maybe_stale_since else now
 }
 
 fn Operator.read(edit self, output: Str) {
@@ -803,16 +828,20 @@ fn Operator.read(edit self, output: Str) {
     report = "{line}\n"
     if report == unfinished("good") {
       expect report != @last_report
-      expect now - @last_write >= 2s or (@stale_since is some(since) and now - since >= 5s)
+      expect @has_stalled() or (@maybe_stale_since is some(since) and now - since >= 5s)
     }
 
     @last_report = report
     @stale_since = none
+    @maybe_stale_since = @write_in_this_tick
   }
 
   if @stale_since is some(since) and @last_report != unfinished("good") {
     expect now - since <= 5s + 200ms + tick  // It may have just been closed.
   }
+
+  @write_in_this_tick = none
+  @stalled_in_this_tick = false
 }
 
 // Linux then won't say whether the file is open for writing.

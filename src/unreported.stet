@@ -70,13 +70,9 @@ pub fn Unreported.is_still_changing(edit self, name: Str, stamp: Stamp) -> Bool 
   wait.overdue_stamp != stamp
 }
 
-// This leaves out the files that have been found to be overdue, which wait for their next change.
+// It's in the past while a file is overdue, so that the watcher keeps looking at that file.
 pub fn Unreported.next_deadline(self) -> MonotonicTime? {
-  claim every _, wait in @waits {
-    wait.overdue_stamp is not none or (result is some(first) and first <= wait.deadline)
-  }
+  claim every _, wait in @waits { result is some(first) and first <= wait.deadline }
 
-  @waits
-    .filter_map((_, wait) => if wait.overdue_stamp is none { wait.deadline } else { none })
-    .min()
+  @waits.map((_, wait) => wait.deadline).min()
 }
