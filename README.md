@@ -68,12 +68,12 @@ If the file is closed when the 5 s are up, the upload may have ended, so the lin
 - An event that a file was created, written, closed, moved in or given a new mode leaves a visit planned to that path. No event cancels a visit.
 - A sweep leaves a visit planned to each file that it finds, unless the file has the size, times and identity that it had just before its last check.
 - Each round makes every visit that's due, and keeps the rest.
-- A visit prints a report, or plans another visit to the path or one to each name in the folder, unless the system says that the path has gone. If it can't check a file for now, it says so, unless it has already given that reason or the file is changing. An incomplete file that's open counts as changing until it stalls.
+- A visit prints a report, or plans another visit to the path or one to each name in the folder, unless the system says that the path has gone. If it can't check a file for now, it says so, unless it has already given that reason or the file changed while it was read, or is open and wasn't found to have stalled.
 
-**Files that keep changing.** These proofs are about one step too, with the same limits.
+**Files that keep changing.** These proofs are about one step too, with the same limits. Telling from the events whether a file is in the middle of a write, or has stalled, is only tested.
 - An event that a file was written, a sweep that finds it changed, and a visit that finds it changing each leave it with a deadline. A new deadline is 5 s after the time that it's set from.
 - No event, sweep or spoiled check moves a deadline, except that a file's arrival or departure ends the one for its name.
-- Each file that's past its deadline is looked at. If it's found, and isn't already known to be unfinished, it's said to be still being written exactly when it has changed since the first such look, or has had a write in the last 2 s and may be open. That cancels no visit.
+- Each file that's past its deadline is looked at. If it's found, and isn't already known to be unfinished, it's said to be still being written exactly when it has changed since the first such look, or is taken to be in the middle of a write and may be open. That cancels no visit.
 - Once it has recorded that line for a file, no event but an arrival or a departure under that name makes it forget, and neither that look nor a visit prints the line again while it remembers.
 
 ## What's checked at run time
