@@ -1,8 +1,7 @@
 # Notes
 
 ## Open questions
-- **Is there one baseline, or one for each image?** For now there's one: an approved image, which every published image is compared with.
-- **Should a name be reported if its file is removed and made again every few seconds, without ever being finished?** For now it isn't, and its last report stands meanwhile. A file that's removed within 5 s gets no report, and each new file has its own 5 s.
+- **Is an image "being written" if only its number of hard links has changed?** Linking a published image into the approved folder does that. For now it isn't, so it gets its new line in seconds, without being read again. A write that also kept its size and its time of modification would be noticed by the next sweep, and not before that line.
 
 ## Rules that must always hold
 1. Two images that differ only in the order of their sections, or in trailing zero padding, never produce a drift report.
@@ -14,10 +13,19 @@
 7. However long someone keeps writing to an image, its old report is replaced within seconds.
 8. Once the writing has stopped, the last report on the image is its true verdict, and never "still being written".
 9. One unbroken upload is said to be still being written once at most.
+10. With an approved folder, an image is reported `ok` exactly when it's sound and matches a usable baseline of its own, and the line names that baseline.
+11. Once both folders have stopped changing, the last report on each published file is the line that `--once` would print.
+12. When an approved file is added, changed or removed, each image whose line would now differ gets the new line within seconds, however large the published images are, and no other gets one. An image that has been removed gets no line, and one that's being written waits for its own verdict.
 
 ## Other rules that a user would notice
-- The owner has decided that the container's layout is the one in FORMAT.md, and that each limit under "Limits" in README.md stays: sections are hashed, an image that names a section twice gets no comparison, the sweep runs every 30 s and may repeat a report, one large image may hold up the others, a hung parser isn't replaced, and the watcher exits when it can't open the top folder or that path leads elsewhere.
-- The baseline is read once, at the start. Restart the watcher to approve another.
+- The owner has decided that the container's layout is the one in FORMAT.md, and that each limit under "Limits" in README.md stays: sections are hashed, an image that names a section twice gets no comparison, the sweep runs every 30 s and may repeat a report, one large image may hold up the others, a hung parser isn't replaced, a name that's removed and made again every few seconds may keep its old report, and the watcher exits when it can't open the top folder or that path leads elsewhere.
+- An approved file keeps what it approved until it would get a new report, were it published. So a new one doesn't count, even as a file in its folder, until it has been read or called unfinished.
+- A removed approved file is withdrawn 0.4 s later, so that renaming or replacing it causes no lines in between.
+- Nothing below an approved folder that can't be read is usable. Such a folder doesn't count as a file in the folder above, unless the system won't even say that it's a folder.
+- A tie between baselines goes by the bytes of their names on the disk. `--once` sorts by the UTF-8 of `image`, which only gives another order if a name isn't UTF-8.
+- Whether one folder is inside the other goes by where the two paths lead. A link in one of them to the other is just a file that isn't regular.
+- `--once` follows the approved folder while it runs, and prints all of its lines at the end, or none if it exits with 1 or 2 before that. A folder that can't be read gets a line too.
+- `--once` goes by names: a file that replaces one from the start is checked in its place, and doesn't get a fresh 5 s. The same goes for the first reading of the approved folder. So a name that's made again and again can't hold up either.
 - The parser crashes on a section name that has no terminator. A file is blamed for a crash only if it crashes a fresh parser too. Crashes are also logged on standard error.
 - A malformed image's report gives the first fault that was found.
 - Every file is checked, whatever its name. Symbolic links aren't followed: such a link, a pipe or a device is `unchecked`, and so is a folder whose path is over 4,000 bytes, which is too long to watch.
