@@ -4,6 +4,7 @@ import io
 import reopen
 import system
 import ./images { ParserFault }
+import ./listener { Listener }
 import ./parser { Parser }
 import ./sections { Manifest }
 import ./watcher { FolderGone, Watcher }
@@ -16,12 +17,13 @@ data Options {
 
 Options is cli.Cli { baseline as "BASELINE", folder as "FOLDER" }
 
-// Every report comes from one of two functions, whose claims say what they may print. Every visit
-// compares with the baseline that was read at the start.
-claim never uses Stdout except [Watcher.visit, Watcher.report_if_unfinished, cli.read, cli.report]
+// Every report comes from a listener, which only hears from two functions, whose claims say what
+// they may tell it. It compares with the baseline that was read at the start.
+claim never uses Stdout except [Listener.hear, cli.read, cli.report]
+claim never uses Listener.hear except [Watcher.visit, Watcher.report_if_unfinished]
 
-claim before Watcher.visit(watcher, _) {
-  last read_baseline returned baseline and identical(watcher.baseline, baseline)
+claim before Listener.hear(hearer, _, _) {
+  last read_baseline returned baseline and identical(hearer, Listener.printer(baseline))
 }
 
 type BadBaseline { reason: Text }
@@ -55,7 +57,7 @@ fn main() -> u8 {
     return report_error(2, "can't use the baseline: {e.reason}")
   }
 
-  var watcher = Watcher { top: options.folder.path(), baseline, parser }
+  var watcher = Watcher { top: options.folder.path(), listener: :printer(baseline), parser }
   watcher.run() catch failure {
     return match failure {
       FolderGone(_) => report_error(1, "the published folder was removed or moved")

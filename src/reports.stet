@@ -1,8 +1,18 @@
 // What the watcher says about one file.
 import format
 import json { Json }
-import ./images { Reading }
+import ./images { Flaw, Reading }
 import ./sections { Drift, Manifest, compare }
+
+// What came of checking a file, before it's compared with anything.
+pub type Outcome = sound(Manifest) | malformed(Flaw) | unchecked(reason: Text)
+
+pub fn Outcome.of(take reading: Reading) -> Outcome {
+  match take reading {
+    :sound(manifest) => :sound(manifest)
+    :malformed(flaw) => :malformed(flaw)
+  }
+}
 
 pub data Problem { reason: Text }
 
@@ -11,8 +21,9 @@ pub type Verdict = ok | drift(Drift) | malformed(Problem) | unchecked(Problem)
 
 pub Verdict is Json { tag = :member("status") }
 
-pub fn judge(baseline: Manifest, reading: Reading) -> Verdict {
-  claim match reading {
+pub fn judge(baseline: Manifest, outcome: Outcome) -> Verdict {
+  claim match outcome {
+    :unchecked(reason) => result == :unchecked(Problem { reason })
     :malformed(_) => result is :malformed(_)
     :sound(image) => if image.matches(baseline) {
       result == :ok
@@ -21,7 +32,8 @@ pub fn judge(baseline: Manifest, reading: Reading) -> Verdict {
     }
   }
 
-  match reading {
+  match outcome {
+    :unchecked(reason) => :unchecked(Problem { reason })
     :malformed(flaw) => :malformed(Problem { reason: "{flaw}" })
     :sound(image) => {
       drift = compare(baseline, image)

@@ -1,14 +1,14 @@
-// Watches the published folder, and prints a report on each file that's new or has changed.
+// Watches a folder, and tells its listener about each file that's new or has changed.
 import file_watch { TreeWatch }
 import io
 import system
 import tasks
 import unix { Change }
 import ./images { ParserFault }
+import ./listener { Listener }
 import ./parser { Parser }
-import ./reports { Problem, Verdict }
+import ./reports { Outcome }
 import ./schedule { Schedule }
-import ./sections { Manifest, compare }
 import ./tree { Stamp, join }
 import ./unreported { Unreported }
 
@@ -27,7 +27,7 @@ const still_open = "it's still being written"
 
 pub data Watcher {
   top: Path,
-  baseline: Manifest,
+  listener: Listener,
   parser: Parser,
   schedule: Schedule = Schedule.new(),
   unreported: Unreported = Unreported.new(),
@@ -43,7 +43,7 @@ type Finding =
   | nothing
   | changing
   | folder(names: List<Text>)
-  | file(Verdict)
+  | file(Outcome)
   | obstacle(reason: Text)  // It can't be checked now, but that may pass.
 
 // Runs until the folder can't be watched or a report can't be printed.
@@ -85,21 +85,23 @@ fn Watcher.report_overdue(edit self, now: MonotonicTime) {
 // Says that an overdue file is still being written, if it is. The writing may have just ended, or
 // the watcher may have been held up, and then the visit that's planned gives the only report.
 fn Watcher.report_if_unfinished(edit self, name: Str, now: MonotonicTime) {
-  // That line is all that it prints. It never repeats it, and the verdict's visit stays planned.
-  claim before io.write_stdout(data) { data == reports.line(name, unchecked(still_open)).bytes }
-  claim io.write_stdout.calls.size <= 1
-  claim never uses Stdout except [io.write_stdout]
+  // That's all that it says. It never repeats it, and the verdict's visit stays planned.
+  claim before Listener.hear(_, subject, outcome) {
+    subject == name and outcome == :unchecked(still_open)
+  }
+
+  claim Listener.hear.calls.size <= 1
   claim every path: Text {
     if (old self).has_called_unfinished(path) { @has_called_unfinished(path) }
   }
 
-  claim if (old self).has_called_unfinished(name) { io.write_stdout never called }
-  claim if succeeds and io.write_stdout called { @has_called_unfinished(name) }
+  claim if (old self).has_called_unfinished(name) { Listener.hear never called }
+  claim if succeeds and Listener.hear called { @has_called_unfinished(name) }
   claim @schedule.keeps_the_visits_of(old @schedule)
 
-  // It's printed exactly when the file has changed again, or was just written and may be open.
+  // It's said exactly when the file has changed again, or was just written and may be open.
   claim if succeeds and last tree.stamp_of returned some(stamp) and not stamp.is_folder {
-    (io.write_stdout called)
+    (Listener.hear called)
       == (Unreported.is_still_changing(name: name) returned true
         or ((old @schedule).is_waiting_for_quiet(name, now)
           and not (io.Folder.is_open_for_writing(path: name) returned false)))
@@ -131,7 +133,7 @@ fn Watcher.report_if_unfinished(edit self, name: Str, now: MonotonicTime) {
       and (top.is_open_for_writing(name) catch _ { none }) != false)
   if stamp.is_folder or not is_unfinished { return }
 
-  io.write_stdout(reports.line(name, unchecked(still_open)))
+  @listener.hear(name, :unchecked(still_open))
   @obstacles[name] = still_open
   @unreported.forget(name)
   @sweep_for_other_names(stamp)
@@ -272,14 +274,10 @@ fn Watcher.note(edit self, change: Change) {
 }
 
 fn Watcher.visit(edit self, name: Str) {
-  // A file is never called ok unless this visit opened it, found it sound, and it has the
-  // baseline's digests. Drift is only reported of a sound file too, and is the true drift.
-  claim before reports.line(subject, verdict) {
-    subject == name and match verdict {
-      :ok => last images.examine returned :sound(image) and image.matches(old @baseline)
-      :drift(drift) => last images.examine returned :sound(image)
-        and not image.matches(old @baseline)
-        and drift == compare(old @baseline, image)
+  // A file is never called sound or malformed unless this visit opened it and found it so.
+  claim before Listener.hear(_, subject, outcome) {
+    subject == name and match outcome {
+      :sound(image) => last images.examine returned :sound(found) and identical(found, image)
       :malformed(_) => last images.examine returned :malformed(_)
       :unchecked(_) => true
     }
@@ -293,25 +291,22 @@ fn Watcher.visit(edit self, name: Str) {
     any io.Folder.open_to_read(path) returned top { path == old @top and top.name == folder.name }
   }
 
-  // Nothing is printed but that one line.
-  claim before io.write_stdout(data) { last reports.line returned line and data == line.bytes }
-  claim io.write_stdout.calls.size <= 1
-  claim never uses Stdout except [io.write_stdout]
+  claim Listener.hear.calls.size <= 1
 
   // Whatever it finds, it reports or plans the visits that will, and it cancels none.
   claim @schedule.keeps_the_visits_of(old @schedule)
   claim if succeeds { Watcher.inspect(name: name) returned _ }
-  claim if succeeds and last Watcher.inspect returned finding {
-    match finding {
+  claim after Watcher.inspect returned finding {
+    fails or match finding {
       :nothing => true
       :changing => @schedule.plans(name)
         and @unreported.has(name)
         and @unreported.keeps_the_deadline(name, old @unreported)
       :folder(names) => every child in names { @schedule.plans(join(name, child)) }
-      :file(verdict) => io.printed() == reports.line(name, verdict)
+      :file(outcome) => any Listener.hear(_, _, heard) returned _ { identical(heard, outcome) }
       :obstacle(reason) => @schedule.plans(name)
         and ((old @obstacles).get(name) == reason
-          or io.printed() == reports.line(name, unchecked(reason)))
+          or any Listener.hear(_, _, heard) returned _ { heard == :unchecked(reason) })
     }
   }
 
@@ -338,7 +333,7 @@ fn Watcher.visit(edit self, name: Str) {
         @has_called_unfinished(path)
       } else if last Watcher.inspect returned finding
           and (finding == :changing or finding == :obstacle(still_open)) {
-        @has_called_unfinished(path) and io.write_stdout never called
+        @has_called_unfinished(path) and Listener.hear never called
       }
     }
   }
@@ -371,9 +366,9 @@ fn Watcher.visit(edit self, name: Str) {
       @schedule.note_writing(name, now)
     }
     :folder(names) => for child in names { @schedule.request(join(name, child), Clock.monotonic()) }
-    :file(verdict) => io.write_stdout(reports.line(name, verdict))
+    :file(outcome) => @listener.hear(name, outcome)
     :obstacle(reason) => {
-      if last_obstacle != reason { io.write_stdout(reports.line(name, unchecked(reason))) }
+      if last_obstacle != reason { @listener.hear(name, :unchecked(reason)) }
       @obstacles[name] = reason
       @schedule.retry_later(name, Clock.monotonic())
     }
@@ -443,7 +438,7 @@ fn Watcher.inspect(self, top: io.Folder, name: Str) -> Finding {
 
   // A file that was read gets its verdict, unless it looks malformed and may be half written.
   claim after images.examine returned reading {
-    result == :file(reports.judge(@baseline, reading))
+    (result is :file(outcome) and identical(outcome, Outcome.of(reading)))
       or (reading is :malformed(_)
         and (io.Folder.is_open_for_writing(path: name) returned true
           or io.Folder.is_open_for_writing failed _))
@@ -455,10 +450,10 @@ fn Watcher.inspect(self, top: io.Folder, name: Str) -> Finding {
   {
     stat = top.stat(name) else return :nothing
     match stat.kind {
-      :folder if @is_too_deep(name) => Finding.file(unchecked("its path is too long to watch"))
+      :folder if @is_too_deep(name) => Finding.file(:unchecked("its path is too long to watch"))
       :folder => Finding.folder(top.list_names(name))
       :file => @inspect_file(top, name)
-      else => Finding.file(unchecked("it isn't a regular file"))
+      else => Finding.file(:unchecked("it isn't a regular file"))
     }
   } catch failure {
     match failure {
@@ -467,7 +462,7 @@ fn Watcher.inspect(self, top: io.Folder, name: Str) -> Finding {
       io.Error { reason: :changed, .. } => Finding.changing
       io.Error(e) => Finding.obstacle("it can't be read: {e.reason}")
       ParserFault(:no_answer) => Finding.obstacle(ParserFault.no_answer.message)
-      ParserFault(fault) => Finding.file(unchecked(fault.message))
+      ParserFault(fault) => Finding.file(:unchecked(fault.message))
     }
   }
 }
@@ -481,7 +476,7 @@ fn Watcher.inspect_file(self, top: io.Folder, name: Str) -> Finding {
     return if has_stalled { :obstacle(still_open) } else { :changing }
   }
 
-  :file(reports.judge(@baseline, reading))
+  :file(Outcome.of(reading))
 }
 
 // Whether the last report on the file is that it's still being written.
@@ -490,5 +485,3 @@ fn Watcher.has_called_unfinished(self, name: Str) -> Bool { @obstacles.get(name)
 fn Watcher.is_too_deep(self, folder: Str) -> Bool {
   @top.display().size + folder.size > longest_folder_path
 }
-
-fn unchecked(reason: Str) -> Verdict { :unchecked(Problem { reason }) }
