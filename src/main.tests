@@ -890,3 +890,111 @@ test "however a file is written, its reports are timely and not repeated, and th
     expect operator.last_report == lines([Version.drifted.report("good")])
   }))
 }
+
+fn printing(exit_code: Int, each_line: [Str]) -> CommandResult {
+  CommandResult { exit_code, stdout: lines(each_line) }
+}
+
+test "--once prints a line for each file, in the order of their bytes" with scenarios {
+  with_machine(() => {
+    write_file("pub/a/b", Version.rearranged.bytes())
+    expect run_command("--once base pub")
+      == CommandResult { exit_code: 0, stdout: ok("a/b") + ok("good") }
+
+    write_file("pub/a.img", Version.drifted.bytes())
+    write_file("pub/Z", Version.repeated.bytes())
+    write_file("pub/é", approved())
+    expect run_command("--once base pub") == printing(3, [
+      Version.repeated.report("Z"),
+      Version.drifted.report("a.img"),
+      Version.approved.report("a/b"),
+      Version.approved.report("good"),
+      Version.approved.report("é"),
+    ])
+  })
+}
+
+test "--once doesn't pass a folder with no files, or one that hides some" with scenarios {
+  with_machine(() => {
+    as_publisher(() => io.make_folders("empty/eu"))
+    expect run_command("--once base empty") == printing(3, [])
+
+    write_file("pub/eu/image", approved())
+    as_publisher(() => file_details.chmod("pub/eu", 0o200))
+    expect run_command("--once base pub") == printing(3, [
+      `{"status":"unchecked","image":"eu","reason":"it can't be read: access is denied"}`,
+      Version.approved.report("good"),
+    ])
+  })
+}
+
+test "--once exits with 1 and 2 as the watcher does" with scenarios {
+  with_machine(() => {
+    expect run_command("--once x pub")
+      == refusal(2, `can't use the baseline: "x": no such file or folder`)
+    expect run_command("--once base x") == refusal(1, `"x": no such file or folder`)
+    expect run_command("--once base pub/good") == refusal(1, `"pub/good": it isn't a folder`)
+
+    process = start_command("--once base pub")
+    process.close_output()
+    expect process.wait_for_exit(1s) == 1
+  })
+}
+
+// Runs a test on --once, which has been waiting for a second for the empty, open file "slow".
+fn while_checking_once(scene: fn(edit Watching, take io.File) fails io.Error) {
+  with_machine(() => as_publisher(() => {
+    file = io.open_to_write("pub/slow")
+    var watching = Watching { process: start_command("--once base pub") }
+    expect watching.output_while_padding(file, 1) == ""
+    scene(edit watching, file)
+  }))
+}
+
+test "--once isn't held up by an upload that stalls or never ends" with scenarios {
+  while_checking_once((watching, file) => {
+    output = match each("stalls", "never ends") {
+      "stalls" => watching.output_after(1500ms)
+      else => watching.output_while_padding(file, 5)
+    }
+
+    expect output == ok("good") + unfinished("slow")
+    expect watching.process.exit_code() == 3
+  })
+}
+
+test "--once waits for a short upload, and ignores later files and changes" with scenarios {
+  while_checking_once((watching, file) => {
+    Step.replace(:good, :drifted).run()
+    Step.replace(:in_eu, :drifted).run()
+    late = io.open_to_write("pub/late")
+    expect watching.output_while_padding(file, 2) == ""
+
+    file.write_at(0, approved())
+    file.close()
+    expect watching.output_after(300ms) == ok("good") + ok("slow")
+    expect watching.process.exit_code() == 0
+    late.close()
+  })
+}
+
+test "--once has no line for a file that goes before it's checked" with scenarios {
+  while_checking_once((watching, _) => {
+    io.rename("pub/slow", "pub/renamed")
+    expect watching.output_after(2s) == ok("good")
+    expect watching.process.exit_code() == 0
+  })
+}
+
+test "--once isn't held up by a name that's made again and again" with scenarios {
+  while_checking_once((watching, _) => {
+    var output = ""
+    for _ in 0..5 {
+      io.remove("pub/slow")
+      output += watching.output_while_padding(io.open_to_write("pub/slow"), 1)
+    }
+
+    expect output == ok("good") + unfinished("slow")
+    expect watching.process.exit_code() == 3
+  })
+}

@@ -33,6 +33,7 @@ pub data Watcher {
   unreported: Unreported = Unreported.new(),
   obstacles: Map<Text, Text> = Map(),  // What was last said of each path that's to be tried again.
   stamps: Map<Text, Stamp> = Map(),    // How each path was just before its last check.
+  awaited: Set<Text> = Set(),          // The paths that it has to get through to have caught up.
   next_sweep: MonotonicTime = MonotonicTime.distant_past(),
 }
 
@@ -46,7 +47,21 @@ type Finding =
   | file(Outcome)
   | obstacle(reason: Text)  // It can't be checked now, but that may pass.
 
-// Runs until the folder can't be watched or a report can't be printed.
+// Has it wait for each file that's there now, and each folder that can't be listed.
+pub fn Watcher.await_whole_tree(edit self) {
+  claim last tree.survey(top: old @top) returned found
+    and every name, _ in found { @awaited.has(name) and @schedule.plans(name) }
+
+  found = tree.survey(@top, folder => not @is_too_deep(folder))
+  now = Clock.monotonic()
+  for name, _ in found {
+    @awaited.add(name)
+    @schedule.request(name, now)
+  }
+}
+
+// Runs until the folder can't be watched or a report can't be printed, or for a collector, until
+// it has caught up.
 pub fn Watcher.run(edit self) {
   // The whole tree is looked at first, once it's being watched.
   claim before Watcher.visit_due(watcher, _) {
@@ -62,6 +77,7 @@ pub fn Watcher.run(edit self) {
     if @top_has_moved(watched) { fail FolderGone {} }
     @report_overdue(Clock.monotonic())
     @visit_due(Clock.monotonic())
+    if @listener is :collector(..) and @awaited.is_empty() { return }
     if @next_sweep <= Clock.monotonic() { @sweep() }
     @note_next_changes(edit watch)
   }
@@ -110,11 +126,11 @@ fn Watcher.report_if_unfinished(edit self, name: Str, now: MonotonicTime) {
   // The file stays overdue until that has been said, unless it can't be found.
   claim every path: Text {
     @unreported.keeps_the_deadline(path, old @unreported)
-      or (path == name and @has_called_unfinished(name))
+      or (path == name and (@has_called_unfinished(name) or not (old self).follows(name)))
       or (path == name and tree.stamp_of(name: name) returned none and @schedule.plans(name))
   }
 
-  if @has_called_unfinished(name) {
+  if @has_called_unfinished(name) or not @follows(name) {
     @unreported.forget(name)
     return
   }
@@ -136,6 +152,7 @@ fn Watcher.report_if_unfinished(edit self, name: Str, now: MonotonicTime) {
   @listener.hear(name, :unchecked(still_open))
   @obstacles[name] = still_open
   @unreported.forget(name)
+  @awaited.swap_remove(name)
   @sweep_for_other_names(stamp)
 }
 
@@ -253,7 +270,8 @@ fn Watcher.note(edit self, change: Change) {
   is_same_upload = is_same_file and @has_called_unfinished(name)
   if is_file and not is_same_upload { _ = @obstacles.swap_remove(name) }
 
-  if not is_same_file { @unreported.forget(name) }
+  // An awaited name keeps its deadline, or making it again and again would prolong the wait.
+  if not is_same_file and not @awaited.has(name) { @unreported.forget(name) }
   if is_file and change.kind is :created | :written | :closed_after_write | :moved_here {
     @unreported.note_change(name, now)
   }
@@ -365,7 +383,11 @@ fn Watcher.visit(edit self, name: Str) {
       @unreported.note_change(name, now)
       @schedule.note_writing(name, now)
     }
-    :folder(names) => for child in names { @schedule.request(join(name, child), Clock.monotonic()) }
+    :folder(names) => for child in names {
+      path = join(name, child)
+      @schedule.request(path, Clock.monotonic())
+      if @awaited.has(name) { @awaited.add(path) }
+    }
     :file(outcome) => @listener.hear(name, outcome)
     :obstacle(reason) => {
       if last_obstacle != reason { @listener.hear(name, :unchecked(reason)) }
@@ -374,7 +396,11 @@ fn Watcher.visit(edit self, name: Str) {
     }
   }
 
-  if finding is not :changing { @unreported.forget(name) }
+  if finding is not :changing {
+    @unreported.forget(name)
+    @awaited.swap_remove(name)
+  }
+
   if finding is :file(_) | :obstacle(_) and stamp is some(reported) {
     @stamps[name] = reported
     @sweep_for_other_names(reported)
@@ -414,8 +440,9 @@ fn Watcher.sweep(edit self) {
 
 // `name` is a path below the top folder, or "" for the top itself.
 fn Watcher.inspect(self, top: io.Folder, name: Str) -> Finding {
-  // A path is only passed over if it has gone, or put off without a word if it's changing.
-  claim if result is :nothing {
+  // A path that's followed is only passed over if it has gone, or put off if it's changing.
+  claim if not @follows(name) { result is :nothing }
+  claim if result is :nothing and @follows(name) {
     io.Folder.stat(path: name) returned none
       or io.Folder.stat failed io.Error { reason: :missing | :not_folder | :link, .. }
       or io.Folder.list_names failed io.Error { reason: :missing | :not_folder | :link, .. }
@@ -431,7 +458,7 @@ fn Watcher.inspect(self, top: io.Folder, name: Str) -> Finding {
   }
 
   // A regular file is read, if it can be opened.
-  claim io.Folder.stat(path: name) called
+  claim if @follows(name) { io.Folder.stat(path: name) called }
   claim after io.Folder.stat returned some(stat) {
     stat.kind != :file or images.examine called or io.Folder.open failed _
   }
@@ -446,6 +473,8 @@ fn Watcher.inspect(self, top: io.Folder, name: Str) -> Finding {
 
   // A folder's listing is passed on whole.
   claim if result is :folder(names) { io.Folder.list_names(path: name) returned names }
+
+  if not @follows(name) { return :nothing }
 
   {
     stat = top.stat(name) else return :nothing
@@ -477,6 +506,11 @@ fn Watcher.inspect_file(self, top: io.Folder, name: Str) -> Finding {
   }
 
   :file(Outcome.of(reading))
+}
+
+// A collector only wants the first word on each path that's awaited.
+fn Watcher.follows(self, name: Str) -> Bool {
+  @listener is not :collector(..) or @awaited.has(name)
 }
 
 // Whether the last report on the file is that it's still being written.
