@@ -94,6 +94,15 @@ pub fn compare(baseline: Manifest, image: Manifest) -> Drift {
   }
 }
 
+// Counts the names that `compare` would list, without making the lists.
+pub fn distance(baseline: Manifest, image: Manifest) -> Int {
+  claim result >= 0 and (result == 0) == image.matches(baseline)
+
+  added_or_changed = image.digests.count((name, digest) => baseline.digests.get(name) != digest)
+  removed = baseline.digests.count((name, _) => not image.digests.has(name))
+  added_or_changed + removed
+}
+
 fn Manifest.names_not_in(self, other: Manifest) -> List<Text> {
   claim every name: Text {
     result.has(name) == (@digests.has(name) and not other.digests.has(name))

@@ -54,3 +54,20 @@ pub fn survey(top: Path, enter: fn(Str) -> Bool) -> Map<Text, Stamp?> {
 pub fn join(folder: Str, name: Str) -> Text {
   if folder == "" { name } else { "{folder}/{name}" }
 }
+
+// Whether `path` is in the folder, at any depth.
+pub fn is_below(path: Str, folder: Str) -> Bool {
+  folder == "" or (path.starts_with(folder) and path.get(folder.size) == '/')
+}
+
+pub fn parent(path: Str) -> Str { path[..path.find_last('/') else 0] }
+
+// Returns the top first.
+pub fn folders_above(path: Str) -> List<Str> {
+  var folders: List<Str> = [""]
+  for at in 1..path.size {
+    if path[at] == '/' { folders.push(path[..at]) }
+  }
+
+  folders
+}

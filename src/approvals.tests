@@ -1,0 +1,68 @@
+import ./sections { Section }
+
+// Each letter is a section, whose digest depends on its case.
+fn manifest(letters: Str) -> Manifest {
+  sections = letters.bytes.map(letter => {
+    Section { name: "{Char(letter.lower_ascii())}", offset: 0, size: 0, digest: [letter; 32] }
+  })
+
+  Manifest.of(sections) catch _ { panic("a letter is repeated") }
+}
+
+fn approving(files: [(Str, Str)]) -> Approvals {
+  var approvals = Approvals.new()
+  for (path, letters) in files { approvals.add_file(path, manifest(letters)) }
+  approvals
+}
+
+fn Approvals.choice(self, name: Str, letters: Str) -> Text? {
+  @compare_with_closest(name, manifest(letters))?.baseline
+}
+
+test "only the nearest folder with any file applies, even if another has a match" {
+  approvals = approving([("any", "a"), ("web/1", "b"), ("web/eu/1", "c"), ("db/old/1", "a")])
+  expect approvals.choice("web/eu/image", "a") == "web/eu/1"
+  expect approvals.choice("web/eu/west/image", "a") == "web/eu/1"
+  expect approvals.choice("web/us/image", "a") == "web/1"
+  expect approvals.choice("web/eu", "c") == "web/1"
+  expect approvals.choice(each("image", "db/image", "web2/image", "we/image"), "b") == "any"
+  expect approving([("web/1", "a")]).choice(each("image", "db/image"), "a") is none
+}
+
+test "the closest baseline has the fewest sections added, removed and changed, in all" {
+  approvals = approving([("1", "abcd"), ("2", "ABc"), ("3", "a"), ("4", "abcdef")])
+  expect approvals.compare_with_closest("image", manifest("abc"))
+    == Comparison { baseline: "1", drift: Drift { removed: ["d"] } }
+  expect approvals.choice("image", "Abc") == "2"
+  expect approvals.choice("image", "") == "3"
+  expect approving([("1", "Ab"), ("2", "")]).choice("image", "ab") == "1"
+}
+
+test "a tie goes to the name that sorts last by bytes, whenever it was added" {
+  not_utf8 = system.decode_file_name([0x80])
+  (first, last) = each(("10", "9"), ("Z", "a"), ("42", "42b"), (not_utf8[..], "é"))
+  files = [(first, "a"), (last, "a")]
+  expect approving(each(files[..], files.reversed()[..])).choice("image", each("a", "b")) == last
+}
+
+test "an unusable file approves nothing, and keeps the folder above from applying" {
+  var approvals = approving([("any", "a")])
+  approvals.add_file("web/9", none)
+  expect approvals.choice("web/image", "a") is none
+
+  approvals.add_file("web/1", manifest("b"))
+  expect approvals.choice("web/image", "a") == "web/1"
+
+  for path in ["web/1", "web/9"] { approvals.remove(path) }
+  expect approvals.choice("web/image", "a") == "any"
+}
+
+test "a folder that can't be read approves nothing, and doesn't affect the one above" {
+  var approvals = approving([("any", "a"), ("web/eu/1", "a"), ("web/eu/west/1", "a")])
+  approvals.add_unreadable_folder("web/eu")
+  expect approvals.choice(each("web/eu/image", "web/eu/west/image"), "a") is none
+  expect approvals.choice("web/image", "a") == "any"
+
+  approvals.remove("web/eu")
+  expect approvals.choice("web/eu/image", "a") == "web/eu/1"
+}
