@@ -40,7 +40,11 @@ pub fn Approvals.add_file(edit self, path: Str, take manifest: Manifest?) {
   @folders.get_or_insert(parent(path), Map())[path] = manifest
 }
 
-pub fn Approvals.add_unreadable_folder(edit self, path: Str) { @unreadable_folders.add(path) }
+// If it isn't known whether the path is a folder, it counts as both, which approves the least.
+pub fn Approvals.add_unchecked(edit self, path: Str, is_folder: Bool?) {
+  if is_folder != false { @unreadable_folders.add(path) }
+  if is_folder != true { @add_file(path, none) }
+}
 
 // Forgets the file or the unreadable folder at `path`, but nothing below it.
 pub fn Approvals.remove(edit self, path: Str) {

@@ -59,10 +59,16 @@ test "an unusable file approves nothing, and keeps the folder above from applyin
 
 test "a folder that can't be read approves nothing, and doesn't affect the one above" {
   var approvals = approving([("any", "a"), ("web/eu/1", "a"), ("web/eu/west/1", "a")])
-  approvals.add_unreadable_folder("web/eu")
+  approvals.add_unchecked("web/eu", is_folder: true)
   expect approvals.choice(each("web/eu/image", "web/eu/west/image"), "a") is none
   expect approvals.choice("web/image", "a") == "any"
 
   approvals.remove("web/eu")
   expect approvals.choice("web/eu/image", "a") == "web/eu/1"
+}
+
+test "what may be a file or a folder approves nothing as either" {
+  var approvals = approving([("any", "a"), ("db/1", "a")])
+  for path in ["web/eu", "db/eu"] { approvals.add_unchecked(path, is_folder: none) }
+  expect approvals.choice(each("web/image", "db/eu/image"), "a") is none
 }

@@ -3,17 +3,18 @@ import cli
 import io
 import reopen
 import system
+import ./approvals { Approvals }
 import ./images { ParserFault }
 import ./listener { Listener }
 import ./parser { Parser }
-import ./reports { Verdict }
+import ./reports { Baselines, Report }
 import ./sections { Manifest }
 import ./watcher { FolderGone, Watcher }
 
 // Watches a folder of images, and prints a line of JSON about each new or changed one.
 data Options {
   once: Bool,  // check the files that are there now, and exit with 0 if all are ok, or else 3
-  baseline: cli.File,  // the approved image
+  baseline: cli.File,  // the approved image, or a folder of them
   folder: cli.File,  // where images are published
 }
 
@@ -24,10 +25,10 @@ Options is cli.Cli { baseline as "BASELINE", folder as "FOLDER" }
 claim never uses Stdout except [Listener.hear, print_all, cli.read, cli.report]
 claim never uses Listener.hear except [Watcher.visit, Watcher.report_if_unfinished]
 
-claim before Listener.hear(hearer, _, _) {
-  last read_baseline returned baseline
-    and hearer is :printer(used) | :collector(used, _)
-    and identical(used, baseline)
+claim before Listener.hear(hearer, _, _, _) {
+  if hearer is :printer(:single(used)) | :collector(:single(used), _) {
+    last read_baseline returned baseline and identical(used, baseline)
+  }
 }
 
 type BadBaseline { reason: Text }
@@ -50,40 +51,66 @@ fn read_baseline(parser: Parser, path: Path) -> Manifest {
   }
 }
 
-fn report_error(exit_code: u8, message: Str) -> u8 {
-  io.report(exit_code, "digest-watcher: {system.unquoted_line(message)}")
+fn read_approved_folder(parser: Parser, top: Path, published: Path) -> Approvals {
+  _ = io.Folder.open_to_read(top) catch e { fail BadBaseline { reason: "{e}" } }
+
+  // Otherwise publishing an image could approve it.
+  if io.is_within(top, published) or io.is_within(published, top) {
+    fail BadBaseline { reason: "the two folders are the same, or one is inside the other" }
+  }
+
+  listener = Listener.approver(Approvals.new())
+  var watcher = Watcher { top, listener, parser, awaited: Set.of([""]) }
+  watcher.run()
+  :approver(approvals) = watcher.listener else panic("a listener keeps its kind")
+  approvals
 }
 
 // Prints the lines of --once, and returns its exit code.
-fn print_all(verdicts: Map<Text, Verdict>) -> u8 {
+fn print_all(reports: Map<Text, Report>) -> u8 {
   claim if succeeds {
     result
-      == if verdicts.size > 0 and every _, verdict in verdicts { verdict == :ok } { 0 } else { 3 }
+      == if reports.size > 0 and (every _, report in reports { report.verdict == :ok }) {
+        0
+      } else {
+        3
+      }
   }
 
-  names = verdicts.keys().sorted()
-  for name in names { io.write_stdout(reports.line(name, verdicts[name])) }
-  if not verdicts.is_empty() and verdicts.all((_, verdict) => verdict is :ok) { 0 } else { 3 }
+  names = reports.keys().sorted()
+  for name in names { io.write_stdout(reports[name].line()) }
+  if not reports.is_empty() and reports.all((_, report) => report.verdict is :ok) { 0 } else { 3 }
 }
 
-fn check(options: Options, take baseline: Manifest, take parser: Parser) -> u8 {
-  listener: Listener = if options.once { :collector(baseline, Map()) } else { :printer(baseline) }
-  var watcher = Watcher { top: options.folder.path(), listener, parser }
+fn check(options: Options, parser: Parser) -> u8 {
+  (approved, top) = (options.baseline.path(), options.folder.path())
+  baselines: Baselines = if (io.stat(approved) catch _ { none })?.kind == :folder {
+    :folder(read_approved_folder(parser, approved, top))
+  } else {
+    :single(read_baseline(parser, approved))
+  }
+
+  listener: Listener = if options.once { :collector(baselines, Map()) } else { :printer(baselines) }
+  var watcher = Watcher { top, listener, parser }
   if options.once { watcher.await_whole_tree() }
   watcher.run()
-  if watcher.listener is :collector(_, verdicts) { print_all(verdicts) } else { 0 }
+  if watcher.listener is :collector(_, reports) { print_all(reports) } else { 0 }
+}
+
+fn report_error(exit_code: u8, message: Str) -> u8 {
+  io.report(exit_code, "digest-watcher: {system.unquoted_line(message)}")
 }
 
 fn main() -> u8 {
   options = cli.read<Options>("digest-watcher") catch e { return cli.report(e) }
   parser = reopen.after_crash(() => Parser.new())
-  baseline = read_baseline(parser, options.baseline.path()) catch e {
-    return report_error(2, "can't use the baseline: {e.reason}")
-  }
-
-  check(options, baseline, parser) catch failure {
+  check(options, parser) catch failure {
     match failure {
-      FolderGone(_) => report_error(1, "the published folder was removed or moved")
+      BadBaseline(e) => report_error(2, "can't use the baseline: {e.reason}")
+      FolderGone(e) => {
+        folder = if e.is_approved { "approved" } else { "published" }
+        report_error(1, "the {folder} folder was removed or moved")
+      }
       io.Error(e) => report_error(1, "{e}")
     }
   }

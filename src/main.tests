@@ -998,3 +998,201 @@ test "--once isn't held up by a name that's made again and again" with scenarios
     expect watching.process.exit_code() == 3
   })
 }
+
+// Returns an image whose sections are given as in "boot=a root=b".
+fn packed(sections: Str) -> List<u8> {
+  image(sections.words().map(word => (word.cut('=').0, word.cut('=').1 else "")))
+}
+
+// Runs a test on a machine with the folders "approved" and "pub", and these images.
+fn with_images(images: [(Str, Str)], scene: fn()) {
+  scenarios.run(main, autostart: false, () => {
+    as_publisher(() => {
+      io.make_folders("approved")
+      io.make_folders("pub")
+    })
+
+    for (path, sections) in images { write_file(path, packed(sections)) }
+    scene()
+  })
+}
+
+fn matched(name: Str, baseline: Str) -> Text {
+  `{"status":"ok","image":"` + name + `","baseline":"` + baseline + "\"}\n"
+}
+
+fn root_changed(name: Str, baseline: Str) -> Text {
+  `{"status":"drift","image":"`
+    + name
+    + `","baseline":"`
+    + baseline
+    + `","added":[],"removed":[],"changed":["root"]}`
+    + "\n"
+}
+
+fn no_baseline(name: Str) -> Text {
+  `{"status":"unchecked","image":"` + name + `","reason":"no usable baseline applies"}` + "\n"
+}
+
+fn unusable(name: Str, reason: Str) -> Text {
+  "digest-watcher: can't use the baseline {name}: {reason}\n"
+}
+
+fn check_once() -> CommandResult { run_command("--once approved pub") }
+
+test "each image is ok if it matches any baseline of its own" with scenarios {
+  images = [
+    ("approved/any.img", "root=d"),
+    ("approved/web/41.img", "boot=a root=a"),
+    ("approved/web/42.img", "boot=a root=b"),
+    ("approved/db/7.img", "root=c"),
+    ("pub/web/eu/b.img", "boot=a root=b"),
+    ("pub/db/a.img", "root=c"),
+    ("pub/web2/a.img", "root=d"),
+  ]
+
+  with_images(images, () => {
+    write_file("approved/web/42b.img", packed("root=b boot=a") + zeros(3))
+    write_file("pub/web/a.img", packed("root=a boot=a") + zeros(9))
+    stdout = matched("db/a.img", "db/7.img")
+      + matched("web/a.img", "web/41.img")
+      + matched("web/eu/b.img", "web/42b.img")
+      + matched("web2/a.img", "any.img")
+    expect check_once() == CommandResult { exit_code: 0, stdout }
+  })
+}
+
+test "drift is from the closest baseline, or the last of those that tie" with scenarios {
+  images = [
+    ("approved/web/10.img", "boot=a kernel=a root=a"),
+    ("approved/web/9.img", "boot=a kernel=b root=b"),
+    ("pub/web/near.img", "kernel=a root=a debug=c"),
+    ("pub/web/tie.img", "boot=a kernel=a root=b"),
+  ]
+
+  with_images(images, () => {
+    expect check_once() == printing(3, [
+      `{"status":"drift","image":"web/near.img","baseline":"web/10.img","added":["debug"],"removed":["boot"],"changed":[]}`,
+      `{"status":"drift","image":"web/tie.img","baseline":"web/9.img","added":[],"removed":[],"changed":["kernel"]}`,
+    ])
+  })
+}
+
+test "a match in another folder doesn't make an image ok" with scenarios {
+  images = [
+    ("approved/any.img", "root=d"),
+    ("approved/web/41.img", "root=a"),
+    ("approved/web/eu/41.img", "root=b"),
+    ("approved/db/old/7.img", "root=c"),
+    ("pub/web/a.img", "root=d"),
+    ("pub/web/eu/a.img", "root=a"),
+    ("pub/db/a.img", "root=c"),
+  ]
+
+  with_images(images, () => {
+    stdout = root_changed("db/a.img", "any.img")
+      + root_changed("web/a.img", "web/41.img")
+      + root_changed("web/eu/a.img", "web/eu/41.img")
+    expect check_once() == CommandResult { exit_code: 3, stdout }
+  })
+}
+
+test "an unusable file is named, and keeps the folder above from applying" with scenarios {
+  images = [
+    ("approved/boot.img", "boot=a"),
+    ("approved/web/twice.img", "boot=a boot=a"),
+    ("pub/a.img", "boot=a"),
+    ("pub/web/a.img", "boot=a"),
+    ("pub/web/twice.img", "boot=a boot=a"),
+  ]
+
+  with_images(images, () => {
+    expect check_once() == CommandResult {
+      exit_code: 3,
+      stdout: matched("a.img", "boot.img")
+        + no_baseline("web/a.img")
+        + lines([Version.repeated.report("web/twice.img")]),
+      stderr: unusable("web/twice.img", "the section boot is named twice"),
+    }
+  })
+}
+
+test "an unusable file doesn't spoil the others in its folder" with scenarios {
+  with_images([("approved/web/41.img", "root=a"), ("pub/web/a.img", "root=a")], () => {
+    write_file("approved/web/README", "Approved web images, by version.\n")
+    as_publisher(() => file_details.make_symlink("41.img", "approved/web/latest"))
+    expect check_once() == CommandResult {
+      exit_code: 0,
+      stdout: matched("web/a.img", "web/41.img"),
+      stderr: unusable("web/README", "it isn't a fleet image")
+        + unusable("web/latest", "it isn't a regular file"),
+    }
+  })
+}
+
+test "with no baseline above it, a sound image is unchecked, and another is malformed"
+    with scenarios {
+  images = [("approved/web/41.img", "root=a"), ("pub/a.img", "root=a"), ("pub/db/a.img", "root=a")]
+  with_images(images, () => {
+    write_file("pub/db/a.txt", "These are the db images.\n")
+    stdout = no_baseline("a.img")
+      + no_baseline("db/a.img")
+      + lines([`{"status":"malformed","image":"db/a.txt","reason":"it isn't a fleet image"}`])
+    expect check_once() == CommandResult { exit_code: 3, stdout }
+  })
+}
+
+test "an approved folder that can't be read approves nothing" with scenarios {
+  images = [
+    ("approved/any", "root=a"),
+    ("approved/web/eu/1", "root=a"),
+    ("pub/web/a", "root=a"),
+    ("pub/web/eu/a", "root=a"),
+    ("pub/web/eu/west/a", "root=a"),
+  ]
+
+  with_images(images, () => {
+    as_publisher(() => file_details.chmod("approved/web/eu", 0o200))
+    expect check_once() == CommandResult {
+      exit_code: 3,
+      stdout: matched("web/a", "any") + no_baseline("web/eu/a") + no_baseline("web/eu/west/a"),
+      stderr: unusable("web/eu", "it can't be read: access is denied"),
+    }
+
+    as_publisher(() => file_details.chmod("approved", 0o200))
+    expect check_once() == refusal(2, `can't use the baseline: "approved": access is denied`)
+  })
+}
+
+test "neither folder may be inside the other, even by way of a link" with scenarios {
+  images = [("pub/approved/41.img", "root=a"), ("pub/a.img", "root=a"), ("pub2/a.img", "root=a")]
+  with_images(images, () => {
+    as_publisher(() => file_details.make_symlink("pub/approved", "link"))
+    folders = each("pub/approved ./pub", "pub pub/approved", "pub pub/", "link pub", "pub link")
+    expect run_command(each("", "--once ") + folders) == refusal(
+      2,
+      "can't use the baseline: the two folders are the same, or one is inside the other",
+    )
+
+    expect run_command("--once pub pub2").exit_code == 0
+    expect run_command("--once pub/a.img pub").exit_code == 0
+    expect run_command("pub gone") == refusal(1, `"gone": no such file or folder`)
+  })
+}
+
+test "the first report waits for an approved file's upload, but not for ever" with scenarios {
+  with_images([("approved/any", "root=b"), ("pub/web/a", "root=a")], () => as_publisher(() => {
+    io.make_folders("approved/web")
+    file = io.open_to_write("approved/web/1")
+    var watching = Watching { process: start_command("approved pub") }
+    expect watching.output_while_padding(file, 4) == ""
+    if each(true, false) {
+      file.write_at(0, packed("root=a"))
+      file.close()
+      expect watching.output_after(300ms) == matched("web/a", "web/1")
+    } else {
+      expect watching.output_while_padding(file, 2) == no_baseline("web/a")
+      expect watching.process.stderr() == unusable("web/1", "it's still being written")
+    }
+  }))
+}

@@ -1,6 +1,7 @@
 // What the watcher says about one file.
 import format
 import json { Json }
+import ./approvals { Approvals }
 import ./images { Flaw, Reading }
 import ./sections { Drift, Manifest, compare }
 
@@ -21,30 +22,56 @@ pub type Verdict = ok | drift(Drift) | malformed(Problem) | unchecked(Problem)
 
 pub Verdict is Json { tag = :member("status") }
 
-pub fn judge(baseline: Manifest, outcome: Outcome) -> Verdict {
+// `baseline` is the path of the approved file that the image was compared with, if it's in a
+// folder.
+pub data Report { image: Text, baseline: Text? = none, verdict: Verdict }
+
+pub type Baselines = single(Manifest) | folder(Approvals)
+
+pub fn judge(baselines: Baselines, name: Str, outcome: Outcome) -> Report {
+  claim result.image == name
   claim match outcome {
-    :unchecked(reason) => result == :unchecked(Problem { reason })
-    :malformed(_) => result is :malformed(_)
-    :sound(image) => if image.matches(baseline) {
-      result == :ok
-    } else {
-      result == :drift(compare(baseline, image))
+    :unchecked(reason) => result == unchecked(name, reason)
+    :malformed(_) => result.verdict is :malformed(_) and result.baseline is none
+    :sound(image) => if baselines is :single(baseline) {
+      result.baseline is none and is_true_verdict(result.verdict, baseline, image)
     }
   }
 
   match outcome {
-    :unchecked(reason) => :unchecked(Problem { reason })
-    :malformed(flaw) => :malformed(Problem { reason: "{flaw}" })
-    :sound(image) => {
-      drift = compare(baseline, image)
-      if drift.is_empty() { :ok } else { :drift(drift) }
+    :unchecked(reason) => unchecked(name, reason)
+    :malformed(flaw) => Report { image: name, verdict: :malformed(Problem { reason: "{flaw}" }) }
+    :sound(image) => judge_sound(baselines, name, image)
+  }
+}
+
+spec fn is_true_verdict(verdict: Verdict, baseline: Manifest, image: Manifest) -> Bool {
+  if image.matches(baseline) { verdict == :ok } else { verdict == :drift(compare(baseline, image)) }
+}
+
+pub fn judge_sound(baselines: Baselines, name: Str, image: Manifest) -> Report {
+  match baselines {
+    :single(baseline) => Report { image: name, verdict: verdict_on(compare(baseline, image)) }
+    :folder(approvals) => {
+      closest = approvals.compare_with_closest(name, image)
+        else return unchecked(name, "no usable baseline applies")
+
+      Report { image: name, baseline: closest.baseline, verdict: verdict_on(closest.drift) }
     }
   }
 }
 
-data Report is Json { image: Text, verdict: format.Flat<Verdict> }
+fn verdict_on(take drift: Drift) -> Verdict {
+  if drift.is_empty() { :ok } else { :drift(drift) }
+}
+
+fn unchecked(name: Str, reason: Str) -> Report {
+  Report { image: name, verdict: :unchecked(Problem { reason }) }
+}
+
+data Line is Json { image: Text, baseline: Text?, verdict: format.Flat<Verdict> }
 
 // It's JSON, so that no name of a file or a section can break the line or forge another.
-pub fn line(image: Str, verdict: Verdict) -> Text {
-  json.encode(Report { image, verdict: format.Flat(verdict) }) + "\n"
+pub fn Report.line(self) -> Text {
+  json.encode(Line { image: @image, baseline: @baseline, verdict: format.Flat(@verdict) }) + "\n"
 }

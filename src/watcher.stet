@@ -28,7 +28,7 @@ const still_open = "it's still being written"
 pub data Watcher {
   top: Path,
   listener: Listener,
-  parser: Parser,
+  parser: read Parser,
   schedule: Schedule = Schedule.new(),
   unreported: Unreported = Unreported.new(),
   obstacles: Map<Text, Text> = Map(),  // What was last said of each path that's to be tried again.
@@ -37,7 +37,7 @@ pub data Watcher {
   next_sweep: MonotonicTime = MonotonicTime.distant_past(),
 }
 
-pub data FolderGone {}
+pub data FolderGone { is_approved: Bool }
 
 // What was found at a path.
 type Finding =
@@ -74,10 +74,10 @@ pub fn Watcher.run(edit self) {
   var watch = file_watch.watch_tree(@top, [])
   @schedule.request("", Clock.monotonic())
   while not tasks.is_canceled() {
-    if @top_has_moved(watched) { fail FolderGone {} }
+    if @top_has_moved(watched) { fail @gone() }
     @report_overdue(Clock.monotonic())
     @visit_due(Clock.monotonic())
-    if @listener is :collector(..) and @awaited.is_empty() { return }
+    if @listener is not :printer(_) and @awaited.is_empty() { return }
     if @next_sweep <= Clock.monotonic() { @sweep() }
     @note_next_changes(edit watch)
   }
@@ -102,7 +102,7 @@ fn Watcher.report_overdue(edit self, now: MonotonicTime) {
 // the watcher may have been held up, and then the visit that's planned gives the only report.
 fn Watcher.report_if_unfinished(edit self, name: Str, now: MonotonicTime) {
   // That's all that it says. It never repeats it, and the verdict's visit stays planned.
-  claim before Listener.hear(_, subject, outcome) {
+  claim before Listener.hear(_, subject, outcome, _) {
     subject == name and outcome == :unchecked(still_open)
   }
 
@@ -149,7 +149,7 @@ fn Watcher.report_if_unfinished(edit self, name: Str, now: MonotonicTime) {
       and (top.is_open_for_writing(name) catch _ { none }) != false)
   if stamp.is_folder or not is_unfinished { return }
 
-  @listener.hear(name, :unchecked(still_open))
+  @listener.hear(name, :unchecked(still_open), stamp)
   @obstacles[name] = still_open
   @unreported.forget(name)
   @awaited.swap_remove(name)
@@ -190,6 +190,8 @@ fn Watcher.note_next_changes(edit self, edit watch: TreeWatch) {
     @note(change)
   }
 }
+
+fn Watcher.gone(self) -> FolderGone { FolderGone { is_approved: @listener is :approver(_) } }
 
 fn Watcher.top_has_moved(self, watched: io.Stat?) -> Bool {
   // A failing disk says nothing either way, and the next round asks again.
@@ -287,13 +289,13 @@ fn Watcher.note(edit self, change: Change) {
       @obstacles.retain((_, reason) => reason == still_open)
       @schedule.request("", now)
     }
-    :watch_ended => fail FolderGone {}
+    :watch_ended => fail @gone()
   }
 }
 
 fn Watcher.visit(edit self, name: Str) {
   // A file is never called sound or malformed unless this visit opened it and found it so.
-  claim before Listener.hear(_, subject, outcome) {
+  claim before Listener.hear(_, subject, outcome, _) {
     subject == name and match outcome {
       :sound(image) => last images.examine returned :sound(found) and identical(found, image)
       :malformed(_) => last images.examine returned :malformed(_)
@@ -321,10 +323,10 @@ fn Watcher.visit(edit self, name: Str) {
         and @unreported.has(name)
         and @unreported.keeps_the_deadline(name, old @unreported)
       :folder(names) => every child in names { @schedule.plans(join(name, child)) }
-      :file(outcome) => any Listener.hear(_, _, heard) returned _ { identical(heard, outcome) }
+      :file(outcome) => any Listener.hear(_, _, heard, _) returned _ { identical(heard, outcome) }
       :obstacle(reason) => @schedule.plans(name)
         and ((old @obstacles).get(name) == reason
-          or any Listener.hear(_, _, heard) returned _ { heard == :unchecked(reason) })
+          or any Listener.hear(_, _, heard, _) returned _ { heard == :unchecked(reason) })
     }
   }
 
@@ -388,9 +390,9 @@ fn Watcher.visit(edit self, name: Str) {
       @schedule.request(path, Clock.monotonic())
       if @awaited.has(name) { @awaited.add(path) }
     }
-    :file(outcome) => @listener.hear(name, outcome)
+    :file(outcome) => @listener.hear(name, outcome, stamp)
     :obstacle(reason) => {
-      if last_obstacle != reason { @listener.hear(name, :unchecked(reason)) }
+      if last_obstacle != reason { @listener.hear(name, :unchecked(reason), stamp) }
       @obstacles[name] = reason
       @schedule.retry_later(name, Clock.monotonic())
     }
