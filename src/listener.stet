@@ -2,39 +2,32 @@
 import io
 import system
 import ./approvals { Approvals }
-import ./reports { Baselines, Outcome, Report, judge }
+import ./ledger { Ledger }
+import ./reports { Outcome, Report }
 import ./tree { Stamp }
 
 pub type Listener =
-  | printer(Baselines)
-  | collector(Baselines, reports: Map<Text, Report>)  // For --once.
-  | approver(Approvals)                               // For the approved folder.
+  | printer
+  | collector(reports: Map<Text, Report>)  // For --once.
+  | approver(Approver)
+
+// Gathers what's found in the approved folder, which takes effect once its watcher has caught up.
+pub data Approver { published: Path, draft: Approvals = Approvals.new(), has_news: Bool = true }
 
 // `stamp` is how the path was just before it was checked.
 pub fn Listener.hear(edit self, name: Str, outcome: Outcome, stamp: Stamp?) {
-  // It prints the one true line.
-  claim before io.write_stdout(data) {
-    (old self) is :printer(baselines) and data == judge(baselines, name, outcome).line().bytes
-  }
-
-  claim io.write_stdout.calls.size == if (old self) is :printer(_) { 1 } else { 0 }
+  claim io.write_stdout.calls.size == if (old self) is :printer { 1 } else { 0 }
   claim never uses Stdout except [io.write_stdout]
 
   match edit self {
-    :printer(baselines) => io.write_stdout(judge(baselines, name, outcome).line())
-    :collector(baselines, reports) => reports[name] = judge(baselines, name, outcome)
-    :approver(approvals) => {
-      approvals.remove(name)
+    :printer => io.write_stdout(Ledger.record(name, outcome, stamp).line())
+    :collector(reports) => reports[name] = Ledger.judge(name, outcome)
+    :approver(approver) => {
+      approver.note(name, outcome, stamp)
       match outcome {
-        :sound(manifest) => approvals.add_file(name, manifest)
-        :malformed(flaw) => {
-          approvals.add_file(name, none)
-          log_unusable(name, "{flaw}")
-        }
-        :unchecked(reason) => {
-          approvals.add_unchecked(name, stamp?.is_folder)
-          log_unusable(name, reason)
-        }
+        :sound(_) => {}
+        :malformed(flaw) => log_unusable(name, "{flaw}")
+        :unchecked(reason) => log_unusable(name, reason)
       }
     }
   }
@@ -42,4 +35,25 @@ pub fn Listener.hear(edit self, name: Str, outcome: Outcome, stamp: Stamp?) {
 
 fn log_unusable(name: Str, reason: Str) {
   Log.line("digest-watcher: can't use the baseline {name}: {system.unquoted_line(reason)}")
+}
+
+fn Approver.note(edit self, name: Str, outcome: Outcome, stamp: Stamp?) {
+  @has_news = true
+  @draft.remove(name)
+  match outcome {
+    :sound(manifest) => @draft.add_file(name, manifest)
+    :malformed(_) => @draft.add_file(name, none)
+    :unchecked(_) => @draft.add_unchecked(name, stamp?.is_folder)
+  }
+}
+
+// Puts the draft into effect, and prints each line that now differs. A file that can't be looked
+// at stays outdated, and is tried again at the next call.
+pub fn Approver.apply(edit self) {
+  if replace(edit @has_news, false) { Ledger.approve(@draft) }
+
+  for name in Ledger.outdated_names() {
+    stamp = tree.stamp_of(io.Folder.open_to_read(@published), name) else continue
+    if Ledger.revise(name, stamp) is some(report) { io.write_stdout(report.line()) }
+  }
 }

@@ -3,11 +3,12 @@ import cli
 import io
 import reopen
 import system
-import ./approvals { Approvals }
+import tasks
 import ./images { ParserFault }
-import ./listener { Listener }
+import ./ledger { Book, Ledger }
+import ./listener { Approver, Listener }
 import ./parser { Parser }
-import ./reports { Baselines, Report }
+import ./reports { Report }
 import ./sections { Manifest }
 import ./watcher { FolderGone, Watcher }
 
@@ -20,15 +21,14 @@ data Options {
 
 Options is cli.Cli { baseline as "BASELINE", folder as "FOLDER" }
 
-// Every report comes from a listener, which only hears from two functions, whose claims say what
-// they may tell it. It compares with the baseline that was read at the start.
-claim never uses Stdout except [Listener.hear, print_all, cli.read, cli.report]
+// Every report comes from one of three functions, whose claims say what they may print. A listener
+// only hears from two, whose claims say what they may tell it.
+claim never uses Stdout except [Listener.hear, Approver.apply, print_all, cli.read, cli.report]
 claim never uses Listener.hear except [Watcher.visit, Watcher.report_if_unfinished]
 
-claim before Listener.hear(hearer, _, _, _) {
-  if hearer is :printer(:single(used)) | :collector(:single(used), _) {
-    last read_baseline returned baseline and identical(used, baseline)
-  }
+// A single baseline is the one that was read at the start.
+claim before Book.for_file(used) {
+  last read_baseline returned baseline and identical(used, baseline)
 }
 
 type BadBaseline { reason: Text }
@@ -51,19 +51,22 @@ fn read_baseline(parser: Parser, path: Path) -> Manifest {
   }
 }
 
-fn read_approved_folder(parser: Parser, top: Path, published: Path) -> Approvals {
-  _ = io.Folder.open_to_read(top) catch e { fail BadBaseline { reason: "{e}" } }
+fn check_approved_folder(approved: Path, published: Path) {
+  _ = io.Folder.open_to_read(approved) catch e { fail BadBaseline { reason: "{e}" } }
 
   // Otherwise publishing an image could approve it.
-  if io.is_within(top, published) or io.is_within(published, top) {
+  if io.is_within(approved, published) or io.is_within(published, approved) {
     fail BadBaseline { reason: "the two folders are the same, or one is inside the other" }
   }
+}
 
-  listener = Listener.approver(Approvals.new())
+// Only returns once it's canceled.
+fn follow_approved(parser: Parser, top: Path, published: Path) {
+  listener = Listener.approver(Approver { published })
   var watcher = Watcher { top, listener, parser, awaited: Set.of([""]) }
-  watcher.run()
-  :approver(approvals) = watcher.listener else panic("a listener keeps its kind")
-  approvals
+  watcher.run() catch failure {
+    if not tasks.is_canceled() { fail failure }
+  }
 }
 
 // Prints the lines of --once, and returns its exit code.
@@ -82,19 +85,37 @@ fn print_all(reports: Map<Text, Report>) -> u8 {
   if not reports.is_empty() and reports.all((_, report) => report.verdict is :ok) { 0 } else { 3 }
 }
 
+// Only returns with --once, and gives its exit code.
+fn follow_published(parser: Parser, top: Path, once: Bool) -> u8 {
+  var watcher = Watcher { top, listener: if once { :collector(Map()) } else { :printer }, parser }
+  if once { watcher.await_whole_tree() }
+  if not ledger.wait_for_baselines() { fail io.error(top, :canceled) }
+
+  watcher.run()
+  :collector(reports) = watcher.listener else panic("only a collector's watcher finishes")
+  print_all(reports)
+}
+
 fn check(options: Options, parser: Parser) -> u8 {
-  (approved, top) = (options.baseline.path(), options.folder.path())
-  baselines: Baselines = if (io.stat(approved) catch _ { none })?.kind == :folder {
-    :folder(read_approved_folder(parser, approved, top))
-  } else {
-    :single(read_baseline(parser, approved))
+  (baseline, published) = (options.baseline.path(), options.folder.path())
+  if (io.stat(baseline) catch _ { none })?.kind != :folder {
+    book = Book.for_file(read_baseline(parser, baseline))
+    return with Ledger = book { follow_published(parser, published, options.once) }
   }
 
-  listener: Listener = if options.once { :collector(baselines, Map()) } else { :printer(baselines) }
-  var watcher = Watcher { top, listener, parser }
-  if options.once { watcher.await_whole_tree() }
-  watcher.run()
-  if watcher.listener is :collector(_, reports) { print_all(reports) } else { 0 }
+  check_approved_folder(baseline, published)
+  with Ledger = Book.for_folder() {
+    (exit_code, _) = tasks.all(
+      () => {
+        code = follow_published(parser, published, options.once)
+        tasks.cancel_siblings()
+        code
+      },
+      () => follow_approved(parser, baseline, published),
+    )
+
+    exit_code
+  }
 }
 
 fn report_error(exit_code: u8, message: Str) -> u8 {

@@ -1196,3 +1196,126 @@ test "the first report waits for an approved file's upload, but not for ever" wi
     }
   }))
 }
+
+// Runs a test on a watcher that has reported on these images.
+fn while_approving(scene: fn(edit Watching) fails io.Error) {
+  images = [
+    ("approved/any", "root=any"),
+    ("approved/web/41", "root=41"),
+    ("pub/db/a", "root=any"),
+    ("pub/web/new", "root=42"),
+    ("pub/web/old", "root=41"),
+  ]
+
+  with_images(images, () => as_publisher(() => {
+    var watching = Watching { process: start_command("approved pub") }
+    expect watching.output_after(1s)
+      == matched("db/a", "any") + root_changed("web/new", "web/41") + matched("web/old", "web/41")
+    scene(edit watching)
+  }))
+}
+
+// Writes in place, as `cp` does.
+fn copy_over(path: Path, bytes: [u8], taking: Duration = 0s) {
+  file = io.open_to_write(path)
+  file.resize(0)
+  _ = tasks.sleep(taking)
+  file.add(bytes)
+  file.close()
+}
+
+test "an approval gets a new line for just the images whose line differs, unread" with scenarios {
+  while_approving(watching => {
+    parsed = Parsers.parse.calls.size
+    copy_over("approved/web/42", packed("root=42"))
+    expect watching.output_after(300ms) == matched("web/new", "web/42")
+    expect Parsers.parse.calls.size == parsed + 1
+
+    copy_over("approved/web/40", packed("root=41"))
+    expect watching.output_after(1m) == ""
+
+    copy_over("approved/web/42", packed("root=43"))
+    expect watching.output_after(300ms) == root_changed("web/new", "web/42")
+
+    io.make_folders("approved/db")
+    copy_over("approved/db/README", "Nothing is approved yet.")
+    expect watching.output_after(300ms) == no_baseline("db/a")
+    expect watching.output_after(5m) == ""
+    expect watching.process.stderr() == unusable("db/README", "it isn't a fleet image")
+  })
+}
+
+test "quickly copying over an approved file causes no lines in between" with scenarios {
+  while_approving(watching => {
+    copy_over("approved/web/41", packed("root=41"), taking: each(0s, 300ms, 1900ms))
+    expect watching.output_after(1m) == "" and watching.process.stderr() == ""
+  })
+}
+
+test "an approved file that keeps being written is unusable after 5 s" with scenarios {
+  while_approving(watching => {
+    file = io.open_to_write("approved/web/41")
+    expect watching.output_while_padding(file, 4) == ""
+    expect watching.output_while_padding(file, 2) == no_baseline("web/new") + no_baseline("web/old")
+
+    // It holds up no other approval, even if the whole folder has to be read again.
+    Watch.read.answer_next(:ok([Change { id: -1, kind: :events_lost }]))
+    _ = watching.output_while_padding(file, 40)
+    copy_over("approved/any", packed("root=other"))
+    expect watching.output_while_padding(file, 1) == root_changed("db/a", "any")
+
+    file.close()
+    expect watching.output_after(300ms)
+      == root_changed("web/new", "web/41") + matched("web/old", "web/41")
+    expect watching.process.stderr() == unusable("web/41", "it's still being written")
+  })
+}
+
+test "an approval gets no line for an image that has gone" with scenarios {
+  while_approving(watching => {
+    if each(true, false) { io.remove("pub/web/new") } else { io.rename("pub/web", "aside") }
+    copy_over("approved/web/42", packed("root=42"))
+    expect watching.output_after(5m) == ""
+  })
+}
+
+test "an image that's being written waits for its own verdict, whatever is approved"
+    with scenarios {
+  while_approving(watching => {
+    file = io.open_to_write("pub/web/new")
+    seconds = each(1, 9)
+    meanwhile = if seconds > 5 { unfinished("web/new") } else { "" }
+    expect watching.output_while_padding(file, seconds) == meanwhile
+
+    copy_over("approved/web/42", packed("root=42"))
+    expect watching.output_while_padding(file, 2) == ""
+    file.close()
+    expect watching.output_after(5m) == matched("web/new", "web/42")
+  })
+}
+
+test "an image that was altered with no event isn't approved for what it was" with scenarios {
+  while_approving(watching => {
+    main_host().edit_disk(disk => disk.write_file("pub/web/new", packed("root=43")))
+    copy_over("approved/web/42", packed("root=42"))
+    expect watching.output_after(5m) == root_changed("web/new", "web/42")
+  })
+}
+
+test "it stops if the approved folder goes away" with scenarios {
+  while_approving(watching => {
+    if each(true, false) { io.remove_tree("approved") } else { io.rename("approved", "aside") }
+    expect watching.process.wait_for_exit(1s) == 1 and watching.output_after(0s) == ""
+    expect watching.process.stderr() == "digest-watcher: the approved folder was removed or moved\n"
+  })
+}
+
+test "--once prints nothing if the approved folder goes while it waits" with scenarios {
+  with_images([("approved/any", "root=a"), ("pub/a", "root=a")], () => as_publisher(() => {
+    file = io.open_to_write("pub/slow")
+    var watching = Watching { process: start_command("--once approved pub") }
+    expect watching.output_while_padding(file, 1) == ""
+    io.rename("approved", "aside")
+    expect watching.output_after(1s) == "" and watching.process.exit_code() == 1
+  }))
+}

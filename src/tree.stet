@@ -15,6 +15,12 @@ pub data Stamp {
   changed: FileTime,
 }
 
+// A new or removed hard link also moves `changed`, as when an image is approved by linking to it.
+pub fn Stamp.is_unwritten_since(self, earlier: Stamp) -> Bool {
+  self == earlier
+    or (@links != earlier.links and self == Stamp { ..earlier, links: @links, changed: @changed })
+}
+
 // It's none if the path has gone, or can't be looked at.
 pub fn stamp_of(top: io.Folder, name: Str) -> Stamp? {
   file = try (file_details.metadata_in(top, name) catch _ { none })

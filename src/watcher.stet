@@ -73,11 +73,19 @@ pub fn Watcher.run(edit self) {
   // The watch starts before the first listing, so that no file can arrive between the two.
   var watch = file_watch.watch_tree(@top, [])
   @schedule.request("", Clock.monotonic())
-  while not tasks.is_canceled() {
+  loop {
+    @fail_if_canceled()
     if @top_has_moved(watched) { fail @gone() }
     @report_overdue(Clock.monotonic())
     @visit_due(Clock.monotonic())
-    if @listener is not :printer(_) and @awaited.is_empty() { return }
+    if @awaited.is_empty() {
+      match edit @listener {
+        :printer => {}
+        :collector(_) => return
+        :approver(approver) => approver.apply()
+      }
+    }
+
     if @next_sweep <= Clock.monotonic() { @sweep() }
     @note_next_changes(edit watch)
   }
@@ -184,11 +192,16 @@ fn Watcher.note_next_changes(edit self, edit watch: TreeWatch) {
   next_visit = @schedule.next_due() else @next_sweep
   deadline = min(min(next_visit, @unreported.next_deadline() else @next_sweep), @next_sweep)
   changes = next_changes(edit watch, deadline)
+  now = Clock.monotonic()  // So files that arrive together are visited in the same round.
   for done, change in changes {
     invariant every i in 0..done { is_followed_up(changes[i], @schedule) }
 
-    @note(change)
+    @note(change, now)
   }
+}
+
+fn Watcher.fail_if_canceled(self) {
+  if tasks.is_canceled() { fail io.error(@top, :canceled) }
 }
 
 fn Watcher.gone(self) -> FolderGone { FolderGone { is_approved: @listener is :approver(_) } }
@@ -222,7 +235,7 @@ spec fn is_followed_up(change: Change, schedule: Schedule) -> Bool {
   }
 }
 
-fn Watcher.note(edit self, change: Change) {
+fn Watcher.note(edit self, change: Change, now: MonotonicTime) {
   claim fails == (change.kind is :watch_ended)
   claim is_followed_up(change, @schedule)
   claim @schedule.keeps_the_visits_of(old @schedule)
@@ -259,7 +272,6 @@ fn Watcher.note(edit self, change: Change) {
   }
 
   name = system.decode_file_name(change.name)
-  now = Clock.monotonic()
 
   // When a folder arrives, the watch reports each file in it, so only one that's too deep to watch
   // needs a visit.
@@ -377,6 +389,7 @@ fn Watcher.visit(edit self, name: Str) {
   top = io.Folder.open_to_read(@top)
   stamp = tree.stamp_of(top, name)
   finding = @inspect(top, name)
+  @fail_if_canceled()  // A check that was cut short says nothing of the file.
   match finding {
     :nothing => {}
     :changing => {
@@ -388,7 +401,10 @@ fn Watcher.visit(edit self, name: Str) {
     :folder(names) => for child in names {
       path = join(name, child)
       @schedule.request(path, Clock.monotonic())
-      if @awaited.has(name) { @awaited.add(path) }
+
+      // Until all of a folder's files are known, the wrong baselines could apply.
+      is_needed = @listener is not :printer and not @has_called_unfinished(path)
+      if is_needed { @awaited.add(path) }
     }
     :file(outcome) => @listener.hear(name, outcome, stamp)
     :obstacle(reason) => {
@@ -511,9 +527,7 @@ fn Watcher.inspect_file(self, top: io.Folder, name: Str) -> Finding {
 }
 
 // A collector only wants the first word on each path that's awaited.
-fn Watcher.follows(self, name: Str) -> Bool {
-  @listener is not :collector(..) or @awaited.has(name)
-}
+fn Watcher.follows(self, name: Str) -> Bool { @listener is not :collector(_) or @awaited.has(name) }
 
 // Whether the last report on the file is that it's still being written.
 fn Watcher.has_called_unfinished(self, name: Str) -> Bool { @obstacles.get(name) == still_open }
