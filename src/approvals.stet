@@ -56,6 +56,11 @@ pub fn Approvals.remove(edit self, path: Str) {
   if not files.is_empty() { @folders[folder] = files }
 }
 
+// Returns each file, and each folder that can't be read.
+pub fn Approvals.paths(self) -> List<Text> {
+  @folders.map((_, files) => files.keys()).join([]) + @unreadable_folders.keys()
+}
+
 // Compares the image that's published as `name` with the closest of its usable baselines.
 pub fn Approvals.compare_with_closest(self, name: Str, image: Manifest) -> Comparison? {
   above = folders_above(name)

@@ -8,7 +8,16 @@ import ./tree { Stamp }
 
 const became_ready = tasks.Notify.new()
 
-pub shared port Ledger = Book { is_ready, judge, record, approve, outdated_names, revise }
+pub shared port Ledger = Book {
+  is_ready,
+  judge,
+  record,
+  forget,
+  names,
+  approve,
+  outdated_names,
+  revise,
+}
 
 data SoundImage { manifest: Manifest, stamp: Stamp, last_report: Report }
 
@@ -55,6 +64,8 @@ fn Book.forget(edit self, name: Str) {
   _ = @images.swap_remove(name)
   @outdated.swap_remove(name)
 }
+
+fn Book.names(self) -> List<Text> { @images.keys() }
 
 fn Book.approve(edit self, take approvals: Approvals) {
   baselines = Baselines.folder(approvals)

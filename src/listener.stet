@@ -33,13 +33,41 @@ pub fn Listener.hear(edit self, name: Str, outcome: Outcome, stamp: Stamp?) {
   }
 }
 
+// The path still can't be checked, for the reason that was last given. That's not said again, but
+// the stamp may now tell whether it's a folder.
+pub fn Listener.hear_again(edit self, name: Str, reason: Str, stamp: Stamp?) {
+  if edit self is :approver(approver) { approver.note(name, :unchecked(reason), stamp) }
+}
+
+// The path has gone, or is a folder that could be listed.
+pub fn Listener.forget(edit self, name: Str) {
+  match edit self {
+    :printer => Ledger.forget(name)
+    :collector(_) => {}
+    :approver(approver) => approver.forget(name)
+  }
+}
+
+// Returns the paths that it has to be told of if they go.
+pub fn Listener.remembered(self) -> List<Text> {
+  match self {
+    :printer => Ledger.names()
+    :collector(_) => []
+    :approver(approver) => approver.draft.paths()
+  }
+}
+
 fn log_unusable(name: Str, reason: Str) {
   Log.line("digest-watcher: can't use the baseline {name}: {system.unquoted_line(reason)}")
 }
 
-fn Approver.note(edit self, name: Str, outcome: Outcome, stamp: Stamp?) {
+fn Approver.forget(edit self, name: Str) {
   @has_news = true
   @draft.remove(name)
+}
+
+fn Approver.note(edit self, name: Str, outcome: Outcome, stamp: Stamp?) {
+  @forget(name)
   match outcome {
     :sound(manifest) => @draft.add_file(name, manifest)
     :malformed(_) => @draft.add_file(name, none)

@@ -1260,7 +1260,7 @@ test "an approved file that keeps being written is unusable after 5 s" with scen
 
     // It holds up no other approval, even if the whole folder has to be read again.
     Watch.read.answer_next(:ok([Change { id: -1, kind: :events_lost }]))
-    _ = watching.output_while_padding(file, 40)
+    expect watching.output_while_padding(file, 40) == ""
     copy_over("approved/any", packed("root=other"))
     expect watching.output_while_padding(file, 1) == root_changed("db/a", "any")
 
@@ -1318,4 +1318,102 @@ test "--once prints nothing if the approved folder goes while it waits" with sce
     io.rename("approved", "aside")
     expect watching.output_after(1s) == "" and watching.process.exit_code() == 1
   }))
+}
+
+test "a withdrawal falls back on the other baselines, and then on the folder above" with scenarios {
+  while_approving(watching => {
+    copy_over("approved/web/42", packed("root=42"))
+    expect watching.output_after(1s) == matched("web/new", "web/42")
+
+    io.remove("approved/web/41")
+    expect watching.output_after(500ms) == root_changed("web/old", "web/42")
+
+    match each("remove", "rename", "remove its folder", "rename its folder") {
+      "remove" => io.remove("approved/web/42")
+      "rename" => io.rename("approved/web/42", "aside")
+      "remove its folder" => io.remove_tree("approved/web")
+      else => io.rename("approved/web", "aside")
+    }
+
+    expect watching.output_after(500ms)
+      == root_changed("web/new", "any") + root_changed("web/old", "any")
+
+    io.remove("approved/any")
+    expect watching.output_after(1s)
+      == no_baseline("db/a") + no_baseline("web/new") + no_baseline("web/old")
+    expect watching.output_after(5m) == ""
+  })
+}
+
+test "replacing or renaming what's approved causes no lines in between" with scenarios {
+  while_approving(watching => {
+    io.remove("approved/web/41")
+    _ = tasks.sleep(100ms)
+    copy_over("approved/web/41", packed("root=41"), taking: each(0s, 1s))
+    expect watching.output_after(1m) == ""
+
+    io.make_folders("staged")
+    io.save("staged/41", packed("root=41"))
+    io.rename("approved/web", "aside")
+    _ = tasks.sleep(100ms)
+    io.rename("staged", "approved/web")
+    expect watching.output_after(1m) == ""
+
+    io.rename("approved/web/41", "approved/web/40")
+    expect watching.output_after(1m)
+      == root_changed("web/new", "web/40") + matched("web/old", "web/40")
+  })
+}
+
+test "a withdrawal with no event is noticed by the sweep" with scenarios {
+  while_approving(watching => {
+    main_host().edit_disk(disk => _ = disk.files.swap_remove("approved/web/41"))
+    expect watching.output_after(25s) == ""
+    expect watching.output_after(8s)
+      == root_changed("web/new", "any") + root_changed("web/old", "any")
+  })
+}
+
+test "an approved folder that closes and opens again never lets the one above apply"
+    with scenarios {
+  while_approving(watching => {
+    io.make_folders("staged/eu")
+    io.save("staged/eu/1", packed("root=1"))
+    file_details.chmod("staged", 0o200)
+    io.rename("staged", "approved/db")
+    file_details.chmod("approved/web", 0o200)
+    expect watching.output_after(5m)
+      == no_baseline("db/a") + no_baseline("web/new") + no_baseline("web/old")
+
+    io.make_folders("pub/db/eu")
+    io.save("pub/db/eu/a", packed("root=any"))
+    expect watching.output_after(1s) == no_baseline("db/eu/a")
+
+    file_details.chmod("approved/db", 0o755)
+    expect watching.output_after(1s) == matched("db/a", "any") + root_changed("db/eu/a", "db/eu/1")
+    file_details.chmod("approved/web", 0o755)
+    expect watching.output_after(1s)
+      == root_changed("web/new", "web/41") + matched("web/old", "web/41")
+    expect watching.output_after(5m) == ""
+  })
+}
+
+test "an image that can't be looked at when its baseline goes doesn't stay ok" with scenarios {
+  while_approving(watching => {
+    main_host().edit_disk(disk => disk.denied = ["pub/db"])
+    io.remove("approved/any")
+    _ = watching.output_after(each(1s, 1m))
+    main_host().edit_disk(disk => disk.denied = [])
+    expect last_report_on("db/a", watching.output_after(1m)) == no_baseline("db/a").trim()
+  })
+}
+
+test "approving an image by a hard link to it takes effect at once, as does undoing that"
+    with scenarios {
+  while_approving(watching => {
+    file_details.make_hard_link("pub/web/new", "approved/web/42")
+    expect watching.output_after(3s) == matched("web/new", "web/42")
+    io.remove("approved/web/42")
+    expect watching.output_after(1s) == root_changed("web/new", "web/41")
+  })
 }

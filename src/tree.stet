@@ -36,8 +36,9 @@ pub fn stamp_of(top: io.Folder, name: Str) -> Stamp? {
 }
 
 // Returns each path below `top` with its stamp, except for the folders that were listed. It lists
-// those that `enter` accepts, and one that can't be listed has no stamp. "" is the top itself.
-pub fn survey(top: Path, enter: fn(Str) -> Bool) -> Map<Text, Stamp?> {
+// those that `enter` accepts, and one that can't be listed has no stamp. "" is the top itself. The
+// `known` paths are returned in any case, with no stamp if they've gone.
+pub fn survey(top: Path, known: [Text], enter: fn(Str) -> Bool) -> Map<Text, Stamp?> {
   opened = io.Folder.open_to_read(top) catch _ { return Map.of_pairs([("", none)]) }
   var found = Map<Text, Stamp?>(), names: List<Text> = [""]
   while names.pop() is some(name) {
@@ -52,6 +53,10 @@ pub fn survey(top: Path, enter: fn(Str) -> Bool) -> Map<Text, Stamp?> {
     } else {
       found[name] = stamp
     }
+  }
+
+  for name in known {
+    if not found.has(name) { found[name] = stamp_of(opened, name) }
   }
 
   found

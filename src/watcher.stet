@@ -9,7 +9,7 @@ import ./listener { Listener }
 import ./parser { Parser }
 import ./reports { Outcome }
 import ./schedule { Schedule }
-import ./tree { Stamp, join }
+import ./tree { Stamp, is_below, join }
 import ./unreported { Unreported }
 
 // Even with visits due, the watch gets this long to tell us which files are being written.
@@ -52,7 +52,7 @@ pub fn Watcher.await_whole_tree(edit self) {
   claim last tree.survey(top: old @top) returned found
     and every name, _ in found { @awaited.has(name) and @schedule.plans(name) }
 
-  found = tree.survey(@top, folder => not @is_too_deep(folder))
+  found = tree.survey(@top, [], folder => not @is_too_deep(folder))
   now = Clock.monotonic()
   for name, _ in found {
     @awaited.add(name)
@@ -197,6 +197,7 @@ fn Watcher.note_next_changes(edit self, edit watch: TreeWatch) {
     invariant every i in 0..done { is_followed_up(changes[i], @schedule) }
 
     @note(change, now)
+    if @listener is :approver(_) { @note_withdrawals(change, now) }
   }
 }
 
@@ -305,6 +306,28 @@ fn Watcher.note(edit self, change: Change, now: MonotonicTime) {
   }
 }
 
+// A published file that goes gets no report, but an approved one has to stop applying. So does a
+// folder that couldn't be read, once it can.
+fn Watcher.note_withdrawals(edit self, change: Change, now: MonotonicTime) {
+  claim @schedule.keeps_the_visits_of(old @schedule)
+  claim if change.kind is :removed | :moved_away and not change.is_folder {
+    @schedule.plans(system.decode_file_name(change.name))
+  }
+
+  name = system.decode_file_name(change.name)
+  has_gone = change.kind is :removed | :moved_away
+  if change.kind is :events_lost {
+    @next_sweep = now
+  } else if change.is_folder and has_gone {
+    known = @listener.remembered().filter(path => path == name or is_below(path, name))
+    for path in known { @schedule.note_removal(path, now) }
+  } else if has_gone {
+    @schedule.note_removal(name, now)
+  } else if change.is_folder and @obstacles.has(name) {
+    @schedule.request(name, now)
+  }
+}
+
 fn Watcher.visit(edit self, name: Str) {
   // A file is never called sound or malformed unless this visit opened it and found it so.
   claim before Listener.hear(_, subject, outcome, _) {
@@ -408,12 +431,18 @@ fn Watcher.visit(edit self, name: Str) {
     }
     :file(outcome) => @listener.hear(name, outcome, stamp)
     :obstacle(reason) => {
-      if last_obstacle != reason { @listener.hear(name, :unchecked(reason), stamp) }
+      if last_obstacle == reason {
+        @listener.hear_again(name, reason, stamp)
+      } else {
+        @listener.hear(name, :unchecked(reason), stamp)
+      }
+
       @obstacles[name] = reason
       @schedule.retry_later(name, Clock.monotonic())
     }
   }
 
+  if finding is :nothing | :folder(_) { @listener.forget(name) }
   if finding is not :changing {
     @unreported.forget(name)
     @awaited.swap_remove(name)
@@ -442,7 +471,9 @@ fn Watcher.sweep(edit self) {
   claim every name, stamp in @stamps { (old @stamps).get(name) == stamp }
 
   // A visit to a folder leads to one to everything in it.
-  found = tree.survey(@top, folder => not @schedule.plans(folder) and not @is_too_deep(folder))
+  known = @listener.remembered()
+  found =
+    tree.survey(@top, known, folder => not @schedule.plans(folder) and not @is_too_deep(folder))
   now = Clock.monotonic()
   for name, stamp in found {
     if stamp is none or stamp != @stamps.get(name) {
