@@ -15,7 +15,7 @@ pub data Comparison { baseline: Text, drift: Drift }
 
 pub fn Approvals.new() -> Approvals { Approvals {} }
 
-pub spec fn Approvals.has_file(self, path: Str) -> Bool {
+pub fn Approvals.has_file(self, path: Str) -> Bool {
   @folders.get(parent(path)) is some(files) and files.has(path)
 }
 

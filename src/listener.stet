@@ -4,7 +4,8 @@ import system
 import ./approvals { Approvals }
 import ./ledger { Ledger }
 import ./reports { Outcome, Report }
-import ./tree { Stamp }
+import ./tree { Stamp, parent }
+import ./unreported { Unreported }
 
 pub type Listener =
   | printer
@@ -40,11 +41,11 @@ pub fn Listener.hear_again(edit self, name: Str, reason: Str, stamp: Stamp?) {
 }
 
 // The path has gone, or is a folder that could be listed.
-pub fn Listener.forget(edit self, name: Str) {
+pub fn Listener.forget(edit self, name: Str, unreported: Unreported) {
   match edit self {
     :printer => Ledger.forget(name)
     :collector(_) => {}
-    :approver(approver) => approver.forget(name)
+    :approver(approver) => approver.withdraw(name, unreported)
   }
 }
 
@@ -61,13 +62,23 @@ fn log_unusable(name: Str, reason: Str) {
   Log.line("digest-watcher: can't use the baseline {name}: {system.unquoted_line(reason)}")
 }
 
-fn Approver.forget(edit self, name: Str) {
+fn Approver.withdraw(edit self, name: Str, unreported: Unreported) {
+  // The folder isn't left empty if another file is arriving there, so the one above mustn't apply.
+  if @draft.has_file(name) {
+    for other in unreported.names() {
+      if parent(other) == parent(name) and not @draft.has_file(other) {
+        @draft.add_file(other, none)
+      }
+    }
+  }
+
   @has_news = true
   @draft.remove(name)
 }
 
 fn Approver.note(edit self, name: Str, outcome: Outcome, stamp: Stamp?) {
-  @forget(name)
+  @has_news = true
+  @draft.remove(name)
   match outcome {
     :sound(manifest) => @draft.add_file(name, manifest)
     :malformed(_) => @draft.add_file(name, none)

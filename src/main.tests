@@ -1417,3 +1417,16 @@ test "approving an image by a hard link to it takes effect at once, as does undo
     expect watching.output_after(1s) == root_changed("web/new", "web/41")
   })
 }
+
+test "the folder above doesn't apply while a withdrawn file's successor arrives" with scenarios {
+  while_approving(watching => {
+    copy_over("pub/web/old", packed("root=any"))
+    expect watching.output_after(1s) == root_changed("web/old", "web/41")
+
+    io.remove("approved/web/41")
+    copy_over("approved/web/42", packed("root=42"), taking: 1s)
+    expect watching.output_after(0s) == no_baseline("web/new") + no_baseline("web/old")
+    expect watching.output_after(1m)
+      == matched("web/new", "web/42") + root_changed("web/old", "web/42")
+  })
+}

@@ -29,6 +29,8 @@ pub spec fn Unreported.keeps_the_deadline(self, name: Str, before: Unreported) -
 
 pub fn Unreported.has(self, name: Str) -> Bool { @waits.has(name) }
 
+pub fn Unreported.names(self) -> List<Text> { @waits.keys() }
+
 pub fn Unreported.has_stalled(self, name: Str, now: MonotonicTime) -> Bool {
   @waits.get(name) is some(wait) and now - wait.last_change >= quiet_time
 }

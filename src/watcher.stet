@@ -442,7 +442,7 @@ fn Watcher.visit(edit self, name: Str) {
     }
   }
 
-  if finding is :nothing | :folder(_) { @listener.forget(name) }
+  if finding is :nothing | :folder(_) { @listener.forget(name, @unreported) }
   if finding is not :changing {
     @unreported.forget(name)
     @awaited.swap_remove(name)
