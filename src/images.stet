@@ -1,12 +1,17 @@
 // Reads an image's manifest from an open file.
 import io
 import runtime
+import semaphore { Semaphore }
 import sha256 { Sha256, sha256_of }
 import tasks
 import ./parser { Damage, Layout, Parser, max_head_size }
 import ./sections { Digest, Manifest, Section, has_distinct_names }
 
 const chunk_size = 1 << 18
+
+// A crash ends every call that's in progress, so files take turns, or the wrong one could be
+// blamed.
+pub shared port ParserTurns = Semaphore
 
 // What's wrong with a malformed image.
 pub type Flaw =
@@ -118,9 +123,13 @@ fn read_manifest(parser: Parser, file: io.File) -> Manifest {
 
   // An earlier file or a signal may have caused a crash, so a fresh parser gets a try too. One that
   // can't be started would seem to crash, which would be no fault of the file's.
-  layout = parse(parser, head, file_size) catch ParserFault(:crashed) {
-    if not is_running(parser) { fail ParserFault.no_answer }
-    parse(parser, head, file_size)
+  layout = semaphore.with_permit(ParserTurns, () => {
+    parse(parser, head, file_size) catch ParserFault(:crashed) {
+      if not is_running(parser) { fail ParserFault.no_answer }
+      parse(parser, head, file_size)
+    }
+  }) catch tasks.CancelReason(_) {
+    fail ParserFault.no_answer
   }
 
   manifest = Manifest.of(layout.sections) catch repeated { fail Flaw.repeated_name(repeated.name) }

@@ -7,7 +7,7 @@ import ./parser { Parsers }
 import ./samples { Row, head, image, zeros }
 import ./sections { Drift, Section, compare }
 
-with Fs, Disk, FileInfo, FileControl = FakeDisk.new()
+with Fs, Disk, FileInfo, FileControl = FakeDisk.new(), ParserTurns = Semaphore.new(1)
 
 fn examine_bytes(bytes: [u8]) -> Reading {
   Fs.files["image"] = copy bytes

@@ -2,9 +2,10 @@
 import cli
 import io
 import reopen
+import semaphore { Semaphore }
 import system
 import tasks
-import ./images { ParserFault }
+import ./images { ParserFault, ParserTurns }
 import ./ledger { Book, Ledger }
 import ./listener { Approver, Listener }
 import ./parser { Parser }
@@ -125,7 +126,7 @@ fn report_error(exit_code: u8, message: Str) -> u8 {
 fn main() -> u8 {
   options = cli.read<Options>("digest-watcher") catch e { return cli.report(e) }
   parser = reopen.after_crash(() => Parser.new())
-  check(options, parser) catch failure {
+  with ParserTurns = Semaphore.new(1) { check(options, parser) } catch failure {
     match failure {
       BadBaseline(e) => report_error(2, "can't use the baseline: {e.reason}")
       FolderGone(e) => {

@@ -49,8 +49,9 @@ class Watcher:
 
 @contextlib.contextmanager
 def watching(baseline=APPROVED, program=os.environ["PROGRAM"]):
-    """Watches the folder pub, and stops the program afterward."""
-    write("base", baseline)
+    """Watches the folder pub, and stops the program afterward. With no baseline, base is a folder."""
+    if baseline is not None:
+        write("base", baseline)
     os.makedirs("pub", exist_ok=True)
     process = subprocess.Popen([program, "base", "pub"], stdout=subprocess.PIPE)
     try:
