@@ -269,7 +269,9 @@ fn digest_of(file: io.File, at_start: io.Stat, start: Size, end: Size) -> Digest
 }
 
 // Gives up as soon as the file has changed, since reading the rest of a large one can take minutes.
+// For the same reason it lets the other folder's watcher run.
 fn read_range(file: io.File, at_start: io.Stat, offset: Size, size: Size) -> List<u8> {
+  if not tasks.yield_now() { fail file.error(:canceled) }
   if file.stat() != at_start { fail file.error(:changed) }
   file.read_exact(offset, size) else fail file.error(:changed)
 }
