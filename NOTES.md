@@ -20,7 +20,7 @@
 ## Other rules that a user would notice
 - The owner has decided that the container's layout is the one in FORMAT.md, and that each limit under "Limits" in README.md stays: sections are hashed, an image that names a section twice gets no comparison, the sweep runs every 30 s and may repeat a report, one large image may hold up the others, a hung parser isn't replaced, a name that's removed and made again every few seconds may keep its old report, and the watcher exits when it can't open the top folder or that path leads elsewhere.
 - An approved file keeps what it approved until it would get a new report, were it published. So a new one doesn't count, even as a file in its folder, until it has been read or called unfinished. If another file there is withdrawn meanwhile, it counts as unusable from then on, so that the folder above doesn't apply in between.
-- A removed approved file is withdrawn 0.4 s later, so that renaming or replacing it causes no lines in between.
+- A removed approved file is looked for again after 0.2 s. What's found in the approved folder takes effect 0.2 s after that, along with all else that was found meanwhile, so that renaming or replacing a file or a folder causes no lines in between.
 - Nothing below an approved folder that can't be read is usable. Such a folder doesn't count as a file in the folder above, unless the system won't even say that it's a folder.
 - A tie between baselines goes by the bytes of their names on the disk. `--once` sorts by the UTF-8 of `image`, which only gives another order if a name isn't UTF-8.
 - Whether one folder is inside the other goes by where the two paths lead. A link in one of them to the other is just a file that isn't regular.

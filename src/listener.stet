@@ -12,8 +12,16 @@ pub type Listener =
   | collector(reports: Map<Text, Report>)  // For --once.
   | approver(Approver)
 
-// Gathers what's found in the approved folder, which takes effect once its watcher has caught up.
-pub data Approver { published: Path, draft: Approvals = Approvals.new(), has_news: Bool = true }
+// Changes to the approved folder that come this close together take effect together, so that
+// swapping one file or folder for another causes no lines in between.
+const gathering_time = 200ms
+
+// Gathers what's found in the approved folder. `due` is none while the ledger has all of it.
+pub data Approver {
+  published: Path,
+  draft: Approvals = Approvals.new(),
+  due: MonotonicTime? = MonotonicTime.distant_past(),
+}
 
 // `stamp` is how the path was just before it was checked.
 pub fn Listener.hear(edit self, name: Str, outcome: Outcome, stamp: Stamp?) {
@@ -58,6 +66,10 @@ pub fn Listener.remembered(self) -> List<Text> {
   }
 }
 
+pub fn Listener.next_due(self) -> MonotonicTime? {
+  if self is :approver(approver) { approver.due } else { none }
+}
+
 fn log_unusable(name: Str, reason: Str) {
   Log.line("digest-watcher: can't use the baseline {name}: {system.unquoted_line(reason)}")
 }
@@ -72,13 +84,11 @@ fn Approver.withdraw(edit self, name: Str, unreported: Unreported) {
     }
   }
 
-  @has_news = true
-  @draft.remove(name)
+  @clear(name)
 }
 
 fn Approver.note(edit self, name: Str, outcome: Outcome, stamp: Stamp?) {
-  @has_news = true
-  @draft.remove(name)
+  @clear(name)
   match outcome {
     :sound(manifest) => @draft.add_file(name, manifest)
     :malformed(_) => @draft.add_file(name, none)
@@ -86,10 +96,19 @@ fn Approver.note(edit self, name: Str, outcome: Outcome, stamp: Stamp?) {
   }
 }
 
-// Puts the draft into effect, and prints each line that now differs. A file that can't be looked
-// at stays outdated, and is tried again at the next call.
+fn Approver.clear(edit self, name: Str) {
+  @draft.remove(name)
+  if @due is none { @due = Clock.monotonic() + gathering_time }
+}
+
+// Puts the draft into effect if it's due, and prints each line that now differs. A file that can't
+// be looked at stays outdated, and is tried again at the next call.
 pub fn Approver.apply(edit self) {
-  if replace(edit @has_news, false) { Ledger.approve(@draft) }
+  if @due is some(due) {
+    if Clock.monotonic() < due { return }
+    Ledger.approve(@draft)
+    @due = none
+  }
 
   for name in Ledger.outdated_names() {
     stamp = tree.stamp_of(io.Folder.open_to_read(@published), name) else continue

@@ -1228,18 +1228,18 @@ test "an approval gets a new line for just the images whose line differs, unread
   while_approving(watching => {
     parsed = Parsers.parse.calls.size
     copy_over("approved/web/42", packed("root=42"))
-    expect watching.output_after(300ms) == matched("web/new", "web/42")
+    expect watching.output_after(500ms) == matched("web/new", "web/42")
     expect Parsers.parse.calls.size == parsed + 1
 
     copy_over("approved/web/40", packed("root=41"))
     expect watching.output_after(1m) == ""
 
     copy_over("approved/web/42", packed("root=43"))
-    expect watching.output_after(300ms) == root_changed("web/new", "web/42")
+    expect watching.output_after(500ms) == root_changed("web/new", "web/42")
 
     io.make_folders("approved/db")
     copy_over("approved/db/README", "Nothing is approved yet.")
-    expect watching.output_after(300ms) == no_baseline("db/a")
+    expect watching.output_after(500ms) == no_baseline("db/a")
     expect watching.output_after(5m) == ""
     expect watching.process.stderr() == unusable("db/README", "it isn't a fleet image")
   })
@@ -1265,7 +1265,7 @@ test "an approved file that keeps being written is unusable after 5 s" with scen
     expect watching.output_while_padding(file, 1) == root_changed("db/a", "any")
 
     file.close()
-    expect watching.output_after(300ms)
+    expect watching.output_after(500ms)
       == root_changed("web/new", "web/41") + matched("web/old", "web/41")
     expect watching.process.stderr() == unusable("web/41", "it's still being written")
   })
@@ -1428,5 +1428,240 @@ test "the folder above doesn't apply while a withdrawn file's successor arrives"
     expect watching.output_after(0s) == no_baseline("web/new") + no_baseline("web/old")
     expect watching.output_after(1m)
       == matched("web/new", "web/42") + root_changed("web/old", "web/42")
+  })
+}
+
+// What either folder's files may hold. The last is malformed.
+table Build | sections: Str {
+  first     | "boot=1 root=1"
+  reordered | "root=1 boot=1"
+  second    | "boot=1 root=2"
+  third     | "boot=2 root=2"
+  minimal   | "boot=1"
+  debugging | "boot=1 debug=1 root=2"
+  repeated  | "boot=1 boot=1"
+}
+
+table Side  | top: Str {
+  approved  | "approved"
+  published | "pub"
+}
+
+table Kind | folder: Str {
+  any      | ""
+  web      | "web/"
+  web_eu   | "web/eu/"
+  web2     | "web2/"
+}
+
+table Number | file: Str {
+  nine       | "9"
+  ten        | "10"
+}
+
+data Spot { kind: Kind, number: Number }
+
+fn Spot.name(self) -> Text { "{@kind.folder}{@number.file}" }
+
+fn Side.path(self, name: Str) -> Path { system.any_path("{@top}/{name}") }
+
+fn all_spots() -> List<Spot> {
+  Kind.all
+    .flat_map(kind => Number.all.map(number => Spot { kind, number }))
+    .sorted_by(spot => spot.name())
+}
+
+type Move =
+  | replace(Spot, Build)
+  | rewrite(Spot, Build, Pause)
+  | rename(Spot, Spot)
+  | remove(Spot)
+  | swap_folders
+  | remove_folder
+
+fn Move.run(self, side: Side) {
+  for folder in ["web/eu", "web2"] { io.make_folders(side.path(folder)) }
+  match self {
+    :replace(spot, build) => {
+      io.save("./staged-{side.top}", packed(build.sections))
+      io.rename("./staged-{side.top}", side.path(spot.name()))
+    }
+    :rewrite(spot, build, pause) => {
+      copy_over(side.path(spot.name()), packed(build.sections), taking: pause.time * 9 / 10)
+    }
+    :rename(from, to) => if io.exists(side.path(from.name())) {
+      io.rename(side.path(from.name()), side.path(to.name()))
+    }
+    :remove(spot) => io.remove(side.path(spot.name()))
+    :swap_folders => {
+      io.rename(side.path("web"), "./aside-{side.top}")
+      io.rename(side.path("web2"), side.path("web"))
+      io.rename("./aside-{side.top}", side.path("web2"))
+    }
+    :remove_folder => io.remove_tree(side.path("web"))
+  }
+}
+
+fn build_at(side: Side, name: Str) -> Build? {
+  bytes = try read_file_bytes("{side.top}/{name}")
+  Build.all.first_where(build => packed(build.sections) == bytes) else panic("nobody wrote that")
+}
+
+fn Build.contents(self, section: Str) -> Text? {
+  copy try @sections.words().filter_map(word => word.strip_prefix("{section}=")).first()
+}
+
+// Works out the line for a published file from the ticket's words, and what's on the disk.
+fn modeled_line(spot: Spot) -> Text? {
+  name = spot.name()
+  build = try build_at(:published, name)
+  if build is :repeated { return lines([Version.repeated.report(name)]) }
+
+  var own = List<(Text, Build)>()
+  for kind in reverse Kind.all {
+    if own.is_empty() and spot.kind.folder.starts_with(kind.folder) {
+      for file in ["10", "9"] {
+        path = "{kind.folder}{file}"
+        if build_at(:approved, path) is some(baseline) { own.push((path, baseline)) }
+      }
+    }
+  }
+
+  var line = no_baseline(name), fewest = 99
+  for (path, baseline) in own {
+    if baseline is :repeated { continue }
+    var added = List<Text>(), removed = List<Text>(), changed = List<Text>()
+    for section in ["boot", "debug", "root"] {
+      match (baseline.contents(section), build.contents(section)) {
+        (none, some(_)) => added.push("\"{section}\"")
+        (some(_), none) => removed.push("\"{section}\"")
+        (was, now) => if was != now { changed.push("\"{section}\"") }
+      }
+    }
+
+    count = added.size + removed.size + changed.size
+    if count > fewest { continue }
+    fewest = count
+    line = if count == 0 {
+      matched(name, path)
+    } else {
+      `{"status":"drift","image":"`
+        + name
+        + `","baseline":"`
+        + path
+        + `","added":[`
+        + added.join(",")
+        + `],"removed":[`
+        + removed.join(",")
+        + `],"changed":[`
+        + changed.join(",")
+        + "]}\n"
+    }
+  }
+
+  line
+}
+
+fn modeled_lines() -> List<Text> { all_spots().filter_map(spot => modeled_line(spot)) }
+
+type Files = List<(Spot, Build)> where it.size <= 8
+type Moves = List<Move> where it.size <= 4
+type Shifts = List<(Moves, Moves)> where it.size <= 2
+
+// Runs a test on a watcher that has given each of the published files its true line.
+fn with_files(approved: Files, published: Files, scene: fn(edit Watching)) {
+  with_images([], () => {
+    for (spot, build) in approved { write_file("approved/{spot.name()}", packed(build.sections)) }
+    for (spot, build) in published { write_file("pub/{spot.name()}", packed(build.sections)) }
+    var watching = Watching { process: start_command("approved pub") }
+    expect watching.output_after(3s).lines().sorted() == modeled_lines().join("").lines().sorted()
+    scene(edit watching)
+  })
+}
+
+test "each change to what's approved gets exactly the lines that differ" (
+  approved: Files,
+  published: Files,
+  moves: Moves,
+) with scenarios {
+  with_files(approved, published, watching => {
+    for move in moves {
+      before = modeled_lines()
+      as_publisher(() => move.run(:approved))
+      differing = modeled_lines().filter(line => not before.has(line))
+      expect watching.output_after(1s).lines().sorted() == differing.join("").lines().sorted()
+    }
+
+    expect watching.output_after(1m) == ""
+  })
+}
+
+test "after both folders change at once, each last report is true, and is what --once prints" (
+  approved: Files,
+  published: Files,
+  shifts: Shifts,
+) with scenarios {
+  with_files(approved, published, watching => {
+    for (approving, publishing) in shifts {
+      as_publisher(() => {
+        _ = tasks.all(
+          () => for move in approving { move.run(:approved) },
+          () => for move in publishing { move.run(:published) },
+        )
+      })
+
+      wait(3s)
+      last_reports = all_spots()
+        .filter(spot => build_at(:published, spot.name()) is not none)
+        .filter_map(spot => last_report_on(spot.name(), watching.process.stdout()))
+      expect lines(last_reports.map(line => line[..])) == modeled_lines().join("")
+    }
+
+    expected = modeled_lines()
+    passes = expected.size > 0 and expected.all(line => line.starts_with(`{"status":"ok"`))
+    once = check_once()
+    expect once.stdout == expected.join("") and once.exit_code == if passes { 0 } else { 3 }
+  })
+}
+
+test "whatever fails, no image is ok by the wrong baseline, and a withdrawal tells in the end"
+    with scenarios {
+  with_images(
+    [("approved/any", "root=1"), ("approved/web/1", "root=1"), ("pub/web/a", "root=1")],
+    () => {
+      var watching = Watching { process: start_command("approved pub") }
+      expect watching.output_after(1s) == matched("web/a", "web/1")
+      as_publisher(() => {
+        copy_over("approved/web/2", packed("root=2"))
+        io.remove("approved/web/1")
+      })
+
+      // Nothing starts the watcher again, so a fault that kills it would leave nothing to look at.
+      simulate(except: [:crash, :power_loss], () => wait(1s))
+
+      reports = watching.output_after(15m).lines().map(line => "{line}\n")
+      verdicts = reports.filter(line => not line.starts_with(`{"status":"unchecked"`))
+      expect verdicts.all(line => line == root_changed("web/a", "web/2"))
+      match watching.process.exit_code() {
+        none => { expect reports.last() == root_changed("web/a", "web/2") }
+        some(exit_code) => {
+          expect exit_code == 1
+          expect ["approved", "pub", "standard output"].any(culprit => {
+            watching.process.stderr()
+              .ends_with("digest-watcher: \"{culprit}\": the system reported an error\n")
+          })
+        }
+      }
+    },
+  )
+}
+
+test "renaming one approved file over another causes no lines in between" with scenarios {
+  while_approving(watching => {
+    copy_over("approved/web/40", packed("root=42"))
+    expect watching.output_after(1s) == matched("web/new", "web/40")
+    io.rename("approved/web/41", "approved/web/40")
+    expect watching.output_after(1m)
+      == root_changed("web/new", "web/40") + matched("web/old", "web/40")
   })
 }

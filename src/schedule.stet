@@ -3,9 +3,6 @@
 // Lets a writer that has closed a file rename it or set its mode first.
 const settle_time = 200ms
 
-// A file that takes the place of a removed one gets to settle first.
-const removal_time = settle_time * 2
-
 // A file that hasn't been closed is looked at once it has been left alone for this long. There may
 // never be a close, as for a hard link.
 pub const quiet_time = 2s
@@ -72,10 +69,10 @@ pub fn Schedule.note_finished(edit self, name: Str, now: MonotonicTime) {
 // The file may have gone. A write to a new one under its name puts off the visit.
 pub fn Schedule.note_removal(edit self, name: Str, now: MonotonicTime) {
   claim @plans(name) and @differs_only_at(name, old self)
-  claim (old self).cause_of(name) == :ready or @is_due(name, now + 400ms)
+  claim (old self).cause_of(name) == :ready or @is_due(name, now + 200ms)
 
   if @visits.get(name)?.cause == :ready { return }
-  @visits[name] = Visit { due: now + removal_time, cause: :being_written }
+  @visits[name] = Visit { due: now + settle_time, cause: :being_written }
 }
 
 // Something else calls for a look at the path, unless one is coming soon anyway.

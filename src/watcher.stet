@@ -189,8 +189,8 @@ fn Watcher.note_next_changes(edit self, edit watch: TreeWatch) {
   claim if succeeds { TreeWatch.next.calls.size == 1 }
   claim @schedule.keeps_the_visits_of(old @schedule)
 
-  next_visit = @schedule.next_due() else @next_sweep
-  deadline = min(min(next_visit, @unreported.next_deadline() else @next_sweep), @next_sweep)
+  times = [@schedule.next_due(), @unreported.next_deadline(), @listener.next_due(), @next_sweep]
+  deadline = times.filter_map(time => time).min() else @next_sweep
   changes = next_changes(edit watch, deadline)
   now = Clock.monotonic()  // So files that arrive together are visited in the same round.
   for done, change in changes {
