@@ -25,11 +25,13 @@ pub type Book {
   baselines: Baselines,
   has_baselines: Bool,
   images: Map<Text, SoundImage> = Map(),
-  outdated: Set<Text> = Set(),
+  outdated: Map<Text, Report> = Map(),  // The reports that are owed, since the baselines changed.
 }
-  // An image's last report is the one that it would get now, unless it's listed as outdated.
+  // An image is owed a report exactly when its last one isn't what it would get now.
   claim every name, image in @images {
-    @outdated.has(name) or image.last_report == judge_sound(@baselines, name, image.manifest)
+    @outdated.get(name) != image.last_report
+      and (@outdated.get(name) else image.last_report)
+        == judge_sound(@baselines, name, image.manifest)
   }
 
 pub fn Book.for_file(take baseline: Manifest) -> Book {
@@ -62,16 +64,17 @@ fn Book.record(edit self, name: Str, outcome: Outcome, stamp: Stamp?) -> Report 
 
 fn Book.forget(edit self, name: Str) {
   _ = @images.swap_remove(name)
-  @outdated.swap_remove(name)
+  _ = @outdated.swap_remove(name)
 }
 
 fn Book.names(self) -> List<Text> { @images.keys() }
 
 fn Book.approve(edit self, take approvals: Approvals) {
   baselines = Baselines.folder(approvals)
-  var outdated = Set<Text>()
+  var outdated = Map<Text, Report>()
   for name, image in @images {
-    if image.last_report != judge_sound(baselines, name, image.manifest) { outdated.add(name) }
+    report = judge_sound(baselines, name, image.manifest)
+    if report != image.last_report { outdated[name] = report }
   }
 
   @baselines = baselines
@@ -88,10 +91,8 @@ fn Book.revise(edit self, name: Str, stamp: Stamp) -> Report? {
   edit image = @images.get(name) else return none
   if not stamp.is_unwritten_since(image.stamp) { return none }
 
-  report = judge_sound(@baselines, name, image.manifest)
-  is_news = report != image.last_report
+  report = try @outdated.swap_remove(name)
   image.stamp = stamp
   image.last_report = report
-  @outdated.swap_remove(name)
-  if is_news { report } else { none }
+  report
 }
