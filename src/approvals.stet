@@ -19,11 +19,22 @@ pub fn Approvals.has_file(self, path: Str) -> Bool {
   @folders.get(parent(path)) is some(files) and files.has(path)
 }
 
-// Whether that file is usable, and has this manifest.
-pub spec fn Approvals.approves(self, path: Str, manifest: Manifest) -> Bool {
-  @folders.get(parent(path)) is some(files)
-    and files.get(path) is some(some(approved))
-    and identical(approved, manifest)
+// It's none if there's no such file, or it's unusable.
+pub spec fn Approvals.usable(self, path: Str) -> Manifest? {
+  if @folders.get(parent(path)) is some(files) and files.get(path) is some(file) {
+    file
+  } else {
+    none
+  }
+}
+
+spec fn Approvals.differs_only_at(self, path: Str, before: Approvals) -> Bool {
+  every other: Text {
+    other == path
+      or (@has_file(other) == before.has_file(other)
+        and identical(@usable(other), before.usable(other))
+        and @unreadable_folders.has(other) == before.unreadable_folders.has(other))
+  }
 }
 
 // Whether the file at `path` is in the nearest folder above the image that has any. What's in a
@@ -37,6 +48,10 @@ pub spec fn Approvals.applies(self, path: Str, image: Str) -> Bool {
 }
 
 pub fn Approvals.add_file(edit self, path: Str, take manifest: Manifest?) {
+  claim @has_file(path)
+    and identical(@usable(path), old manifest)
+    and @differs_only_at(path, old self)
+
   @folders.get_or_insert(parent(path), Map())[path] = manifest
 }
 
@@ -48,6 +63,10 @@ pub fn Approvals.add_unchecked(edit self, path: Str, is_folder: Bool?) {
 
 // Forgets the file or the unreadable folder at `path`, but nothing below it.
 pub fn Approvals.remove(edit self, path: Str) {
+  claim not @has_file(path)
+    and not @unreadable_folders.has(path)
+    and @differs_only_at(path, old self)
+
   @unreadable_folders.swap_remove(path)
 
   folder = parent(path)
@@ -63,24 +82,85 @@ pub fn Approvals.paths(self) -> List<Text> {
 
 // Compares the image that's published as `name` with the closest of its usable baselines.
 pub fn Approvals.compare_with_closest(self, name: Str, image: Manifest) -> Comparison? {
-  above = folders_above(name)
-  if above.any(folder => @unreadable_folders.has(folder)) { return none }
-  files = @folders[try above.last_where(folder => @folders.has(folder))]
-
-  var closest: Rank? = none
-  for path, file in files {
-    baseline = file else continue
-    rank = Rank { distance: distance(baseline, image), path }
-    if closest is not some(best) or rank.beats(best) { closest = rank }
+  claim if result is some(chosen) {
+    @applies(chosen.baseline, name)
+      and @usable(chosen.baseline) is some(baseline)
+      and chosen.drift == compare(baseline, image)
   }
 
-  path = (try closest).path
+  claim every path: Text {
+    if @applies(path, name) and @usable(path) is some(other) {
+      result is some(chosen)
+        and @usable(chosen.baseline) is some(baseline)
+        and is_preferred(image, chosen.baseline, baseline, path, other)
+    }
+  }
+
+  files = @folders[try @folder_for(name)]
+  path = try closest(files, image)
   Comparison { baseline: path, drift: compare(try files[path], image) }
 }
 
-data Rank { distance: Int, path: Str }
+// Returns the folder that has the image's baselines.
+fn Approvals.folder_for(self, name: Str) -> Text? {
+  claim if result is some(folder) { @folders.has(folder) }
+  claim every path: Text {
+    if @folders.has(parent(path)) { @applies(path, name) == (result == parent(path)) }
+  }
 
-fn Rank.beats(self, other: Rank) -> Bool {
+  above = folders_above(name)
+  if above.any(folder => @unreadable_folders.has(folder)) { return none }
+  copy try above.last_where(folder => @folders.has(folder))
+}
+
+// Whether the other baseline is no closer to the image, and has no later name if it's as close.
+spec fn is_preferred(
+  image: Manifest,
+  path: Str,
+  baseline: Manifest,
+  other_path: Str,
+  other: Manifest,
+) -> Bool {
+  distance(baseline, image) < distance(other, image)
+    or (distance(baseline, image) == distance(other, image)
+      and system.raw_name_bytes(path) >= system.raw_name_bytes(other_path))
+}
+
+fn closest(files: Files, image: Manifest) -> Text? {
+  claim if result is some(path) { files.get(path) is some(some(_)) }
+  claim every other_path, file in files {
+    if file is some(other) {
+      result is some(path)
+        and files.get(path) is some(some(baseline))
+        and is_preferred(image, path, baseline, other_path, other)
+    }
+  }
+
+  var best: Candidate? = none
+  for path, file in files {
+    invariant if best is some(leader) {
+      files.get(leader.path) is some(some(manifest))
+        and leader.distance == distance(manifest, image)
+    }
+
+    invariant every other_path, other_file in files {
+      if not _rest.has(other_path) and other_file is some(other) {
+        best is some(leader)
+          and not Candidate { path: other_path, distance: distance(other, image) }.beats(leader)
+      }
+    }
+
+    baseline = file else continue
+    candidate = Candidate { path, distance: distance(baseline, image) }
+    if best is not some(other) or candidate.beats(other) { best = candidate }
+  }
+
+  copy (try best).path
+}
+
+data Candidate { path: Str, distance: Int }
+
+fn Candidate.beats(self, other: Candidate) -> Bool {
   if @distance != other.distance { return @distance < other.distance }
   system.raw_name_bytes(@path) > system.raw_name_bytes(other.path)
 }

@@ -25,6 +25,30 @@ pub data Approver {
 
 // `stamp` is how the path was just before it was checked.
 pub fn Listener.hear(edit self, name: Str, outcome: Outcome, stamp: Stamp?) {
+  // A printer prints the ledger's report on just what it heard, and a collector keeps it.
+  claim before io.write_stdout(data) {
+    last Ledger.record(subject, heard, checked) returned report
+      and subject == name
+      and identical(heard, outcome)
+      and checked == stamp
+      and data == report.line().bytes
+  }
+
+  claim if self is :collector(reports) {
+    last Ledger.judge(subject, heard) returned report
+      and subject == name
+      and identical(heard, outcome)
+      and reports.get(name) == report
+  }
+
+  // An approved file is usable exactly when it was found sound.
+  claim if self is :approver(approver) {
+    match outcome {
+      :sound(manifest) => identical(approver.draft.usable(name), some(manifest))
+      else => approver.draft.usable(name) is none
+    }
+  }
+
   claim io.write_stdout.calls.size == if (old self) is :printer { 1 } else { 0 }
   claim never uses Stdout except [io.write_stdout]
 
@@ -104,13 +128,34 @@ fn Approver.clear(edit self, name: Str) {
 // Puts the draft into effect if it's due, and prints each line that now differs. A file that can't
 // be looked at stays outdated, and is tried again at the next call.
 pub fn Approver.apply(edit self) {
+  // It only prints the ledger's new report on a file that it has just looked at.
+  claim before io.write_stdout(data) {
+    last Ledger.revise returned some(report) and data == report.line().bytes
+  }
+
+  claim before Ledger.revise(name, stamp) { last tree.stamp_of(name: name) returned some(stamp) }
+  claim before Ledger.approve(approvals) { identical(approvals, old @draft) }
+  claim never uses Stdout except [io.write_stdout]
+
+  // It leaves out no file that's owed a report, unless that can't be looked at.
+  claim after Ledger.outdated_names returned names {
+    fails or every name in names {
+      Ledger.revise(name: name) returned _ or tree.stamp_of(name: name) returned none
+    }
+  }
+
+  claim after Ledger.revise returned some(report) {
+    fails or any io.write_stdout(data) returned _ { data == report.line().bytes }
+  }
+
   if @due is some(due) {
     if Clock.monotonic() < due { return }
     Ledger.approve(@draft)
     @due = none
   }
 
-  for name in Ledger.outdated_names() {
+  outdated = Ledger.outdated_names()
+  for name in outdated {
     stamp = tree.stamp_of(io.Folder.open_to_read(@published), name) else continue
     if Ledger.revise(name, stamp) is some(report) { io.write_stdout(report.line()) }
   }

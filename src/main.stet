@@ -15,9 +15,9 @@ import ./watcher { FolderGone, Watcher }
 
 // Watches a folder of images, and prints a line of JSON about each new or changed one.
 data Options {
-  once: Bool,  // check the files that are there now, and exit with 0 if all are ok, or else 3
+  once: Bool,          // check what's there now, and exit with 0 if it's all ok, or else 3
   baseline: cli.File,  // the approved image, or a folder of them
-  folder: cli.File,  // where images are published
+  folder: cli.File,    // where images are published
 }
 
 Options is cli.Cli { baseline as "BASELINE", folder as "FOLDER" }
@@ -73,12 +73,12 @@ fn follow_approved(parser: Parser, top: Path, published: Path) {
 // Prints the lines of --once, and returns its exit code.
 fn print_all(reports: Map<Text, Report>) -> u8 {
   claim if succeeds {
-    result
-      == if reports.size > 0 and (every _, report in reports { report.verdict == :ok }) {
-        0
-      } else {
-        3
-      }
+    io.printed() == reports.keys().sorted().flat_map(name => reports[name].line().bytes)
+  }
+
+  spec all_are_ok = every _, report in reports { report.verdict == :ok }
+  claim if succeeds {
+    result == if reports.size > 0 and all_are_ok { 0 } else { 3 }
   }
 
   names = reports.keys().sorted()

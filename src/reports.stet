@@ -33,9 +33,7 @@ pub fn judge(baselines: Baselines, name: Str, outcome: Outcome) -> Report {
   claim match outcome {
     :unchecked(reason) => result == unchecked(name, reason)
     :malformed(_) => result.verdict is :malformed(_) and result.baseline is none
-    :sound(image) => if baselines is :single(baseline) {
-      result.baseline is none and is_true_verdict(result.verdict, baseline, image)
-    }
+    :sound(image) => result == judge_sound(baselines, name, image)
   }
 
   match outcome {
@@ -50,6 +48,30 @@ spec fn is_true_verdict(verdict: Verdict, baseline: Manifest, image: Manifest) -
 }
 
 pub fn judge_sound(baselines: Baselines, name: Str, image: Manifest) -> Report {
+  claim result.image == name
+  claim if baselines is :single(baseline) {
+    result.baseline is none and is_true_verdict(result.verdict, baseline, image)
+  }
+
+  // The verdict is true of the baseline that's named, which is a usable one of the image's own.
+  claim if baselines is :folder(approvals) {
+    match result.baseline {
+      some(path) => approvals.applies(path, name)
+        and approvals.usable(path) is some(baseline)
+        and is_true_verdict(result.verdict, baseline, image)
+      none => result == unchecked(name, "no usable baseline applies")
+    }
+  }
+
+  // An image with such a baseline isn't left unchecked, and one that matches any of them is ok.
+  claim every path: Text {
+    if baselines is :folder(approvals)
+        and approvals.applies(path, name)
+        and approvals.usable(path) is some(baseline) {
+      result.baseline is not none and if image.matches(baseline) { result.verdict == :ok }
+    }
+  }
+
   match baselines {
     :single(baseline) => Report { image: name, verdict: verdict_on(compare(baseline, image)) }
     :folder(approvals) => {

@@ -97,10 +97,14 @@ pub fn compare(baseline: Manifest, image: Manifest) -> Drift {
 // Counts the names that `compare` would list, without making the lists.
 pub fn distance(baseline: Manifest, image: Manifest) -> Int {
   claim result >= 0 and (result == 0) == image.matches(baseline)
+  spec drift = compare(baseline, image)
+  claim result == drift.added.size + drift.removed.size + drift.changed.size
 
-  added_or_changed = image.digests.count((name, digest) => baseline.digests.get(name) != digest)
+  added = image.digests.count((name, _) => not baseline.digests.has(name))
   removed = baseline.digests.count((name, _) => not image.digests.has(name))
-  added_or_changed + removed
+  changed =
+    image.digests.count((name, own) => baseline.digests.get(name) is some(digest) and digest != own)
+  added + removed + changed
 }
 
 fn Manifest.names_not_in(self, other: Manifest) -> List<Text> {
@@ -109,6 +113,7 @@ fn Manifest.names_not_in(self, other: Manifest) -> List<Text> {
   }
 
   claim result.all_distinct(name => name) and result.is_sorted()
+  claim result.size == @digests.count((name, _) => not other.digests.has(name))
 
   @digests.keys().filter(name => not other.digests.has(name)).sorted()
 }
@@ -122,9 +127,17 @@ fn Manifest.names_changed_from(self, other: Manifest) -> List<Text> {
   }
 
   claim result.all_distinct(name => name) and result.is_sorted()
+  claim result.size
+    == @digests.count((name, own) => other.digests.get(name) is some(digest) and digest != own)
+
+  proof count_same(
+    @digests.entry_list(),
+    entry => other.digests.get(entry.key) is some(digest) and digest != entry.value,
+    entry => other.digests.get(entry.key) is some(digest) and digest != @digests.get(entry.key),
+  )
 
   @digests.keys()
-    .filter(name => other.digests.get(name) is some(digest) and digest != @digests[name])
+    .filter(name => other.digests.get(name) is some(digest) and digest != @digests.get(name))
     .sorted()
 }
 

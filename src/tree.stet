@@ -71,10 +71,26 @@ pub fn is_below(path: Str, folder: Str) -> Bool {
   folder == "" or (path.starts_with(folder) and path.get(folder.size) == '/')
 }
 
-pub fn parent(path: Str) -> Str { path[..path.find_last('/') else 0] }
+pub fn parent(path: Str) -> Str {
+  claim is_below(path, result)
+  claim every folder: Text {
+    if is_below(path, folder) { folder.size <= result.size }
+  }
+
+  path[..path.find_last('/') else 0]
+}
 
 // Returns the top first.
 pub fn folders_above(path: Str) -> List<Str> {
+  claim every folder in result { is_below(path, folder) }
+  claim every folder: Text {
+    if is_below(path, folder) { result.has(folder) }
+  }
+
+  claim every j in 0..result.size {
+    every i in 0..j { result[i].size < result[j].size }
+  }
+
   var folders: List<Str> = [""]
   for at in 1..path.size {
     if path[at] == '/' { folders.push(path[..at]) }

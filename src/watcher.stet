@@ -421,7 +421,9 @@ fn Watcher.visit(edit self, name: Str) {
       @unreported.note_change(name, now)
       @schedule.note_writing(name, now)
     }
-    :folder(names) => for child in names {
+    :folder(names) => for done, child in names {
+      invariant every i in 0..done { @schedule.plans(join(name, names[i])) }
+
       path = join(name, child)
       @schedule.request(path, Clock.monotonic())
 
