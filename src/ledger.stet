@@ -28,13 +28,18 @@ pub type Book {
   outdated: Map<Text, Report> = Map(),  // The reports that are owed, since the baselines changed.
 }
   // An image is owed a report exactly when its last one isn't what it would get now.
-  claim every name, image in @images {
-    @outdated.get(name) != image.last_report
-      and (@outdated.get(name) else image.last_report)
-        == judge_sound(@baselines, name, image.manifest)
-  }
-
+  claim every name, image in @images { is_accounted_for(name, image, @baselines, @outdated) }
   claim every method except [approve] { identical(@baselines, old @baselines) }
+
+spec fn is_accounted_for(
+  name: Str,
+  image: SoundImage,
+  baselines: Baselines,
+  outdated: Map<Text, Report>,
+) -> Bool {
+  outdated.get(name) != image.last_report
+    and (outdated.get(name) else image.last_report) == judge_sound(baselines, name, image.manifest)
+}
 
 pub fn Book.for_file(take baseline: Manifest) -> Book {
   claim identical(result.baselines, Baselines.single(old baseline))
@@ -103,6 +108,11 @@ fn Book.approve(edit self, take approvals: Approvals) {
   baselines = Baselines.folder(approvals)
   var outdated = Map<Text, Report>()
   for name, image in @images {
+    invariant every other, _ in outdated { not _rest.has(other) }
+    invariant every other, judged in @images {
+      _rest.has(other) or is_accounted_for(other, judged, baselines, outdated)
+    }
+
     report = judge_sound(baselines, name, image.manifest)
     if report != image.last_report { outdated[name] = report }
   }
