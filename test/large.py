@@ -1,8 +1,10 @@
 #!/usr/bin/env python3
 """Tries the longest table, a file of over 4 GiB, many files at once, and damaged copies."""
 import hashlib
+import json
 import os
 import random
+import subprocess
 
 import pack
 from harness import APPROVED, watching, write
@@ -40,3 +42,22 @@ with watching() as watcher:
     reports = [watcher.next_report() for _ in flips]
     assert len({report["image"] for report in reports}) == len(flips)
     assert {report["status"] for report in reports} == {"malformed", "drift"}
+
+# An approval reaches every image of that tree, and one with the longest table.
+os.remove("base")
+write("base/longest/old", pack.image([(name, "old") for name in names[:65_535]]))
+write("pub/longest/image", pack.image([(name, "new") for name in names[30_000:]]))
+sound = sorted(report["image"] for report in reports if report["status"] == "drift")
+with watching(None) as watcher:
+    for _ in range(len(flips) + 1):
+        watcher.next_report()
+
+    write("base/longest/new", pack.image([(name, "new") for name in names[30_000:]]))
+    watcher.expect("longest/image", "ok", baseline="longest/new")
+    write("base/any", APPROVED)
+    assert sorted(watcher.next_report()["image"] for _ in sound) == sound
+
+run = subprocess.run([os.environ["PROGRAM"], "--once", "base", "pub"], capture_output=True, timeout=60)
+images = [json.loads(line)["image"] for line in run.stdout.splitlines()]
+assert run.returncode == 3
+assert images == sorted(["longest/image", *(report["image"] for report in reports)])
