@@ -1,8 +1,8 @@
 # Section Digest Watcher
-Watches a folder of machine images, and reports the sections that differ from an approved baseline. It parses each image with the fleet's older C parser (legacy/), which runs in a sandboxed process and is replaced when it crashes. FORMAT.md describes the container.
+Watches a folder of machine images, and reports the sections that differ from an approved baseline, or from the closest of several. It parses each image with the fleet's older C parser (legacy/), which runs in a sandboxed process and is replaced when it crashes. FORMAT.md describes the container.
 
 ## Running it
-`stet build` writes tmp/main, which needs tmp/main.foreign beside it. Give it the approved image and the published folder. It reports on every file that's there, at any depth, and then on each one that arrives or changes, until you stop it.
+`stet build` writes tmp/main, which needs tmp/main.foreign beside it. Give it the approved image, or a folder of them, and the published folder. It reports on every file that's there, at any depth, and then on each one that arrives or changes, until you stop it.
 
     mkdir -p tmp/published
     python3 test/pack.py boot=1 kernel=2 root=3 > tmp/approved.img
@@ -24,9 +24,29 @@ Each report is a line of JSON on standard output:
 
 Send the reports outside the folder, since a log there is checked like any other file.
 
-It exits with 2 if the arguments or the baseline can't be used, and with 1 if the folder can't be watched or the reports can't be printed. It exits with 101 if its helper process, which starts each parser, is killed.
+It exits with 2 if the arguments or the baseline can't be used, and with 1 if a folder can't be watched or the reports can't be printed. It exits with 101 if its helper process, which starts each parser, is killed.
 
 Most changes raise a file event, and are checked at once. Some don't, such as a write from another machine or through another hard link. To find those, it sweeps the folder every 30 s, and checks each file whose size, times or identity have changed since its last check.
+
+### A folder of approved images
+A baseline that's a single file is read once, at the start. A folder is laid out like the published one, and is followed like it, so approving or withdrawing an image takes no restart. The baselines of `web/eu/a.img` are the files directly in the approved `web/eu`. If there are none, they're those directly in `web`, and failing that, those at the top.
+
+A sound image is compared with the usable baseline that has the fewest sections added, removed and changed, in all. A tie goes to the name that sorts last by bytes. The line names it:
+
+    {"status":"ok","image":"web/a.img","baseline":"web/41.img"}
+    {"status":"drift","image":"web/b.img","baseline":"web/42.img","added":[],"removed":[],"changed":["root"]}
+    {"status":"unchecked","image":"db/a.img","reason":"no usable baseline applies"}
+
+An approved file is unusable if a published one would be `malformed` or `unchecked`, and is then named on standard error. It approves nothing, but still keeps the folder above from applying. So does a folder that can't be read.
+
+The whole approved folder is read before the first report. When it changes, each image whose line would now differ gets the new line, without being read again, even while another image is being checked. An image that has been removed gets none, and one that has been written waits for its own verdict.
+
+It exits with 2 if the approved folder can't be opened at the start, or if the two folders are the same or one is inside the other. It exits with 1 if the approved folder is later removed or moved.
+
+### Checking once
+    tmp/main --once tmp/approved.img tmp/published
+
+This prints a line for each file that's published at the start and is still there when it's checked, sorted by `image`, and exits. Each is the first report that the watcher would give, so an endless upload is "still being written" after 5 s. It exits with 0 if there was at least one line and all were `ok`, and otherwise with 3, or with 1 or 2 as above.
 
 ### A file that's still being written
 A file is checked once it's closed, or after a pause of 2 s. If it has changed, and 5 s later still has no report because it goes on changing, this replaces its old one:
@@ -40,16 +60,24 @@ If the file is closed when the 5 s are up, the upload may have ended, so the lin
 ## Limits
 - **Every check reads the whole file.** Each section is hashed, and an image that disagrees with its own table is `malformed`.
 - **An image that names a section twice gets no comparison at all,** not even of its other sections.
-- **One large image holds up the others,** since files are checked one at a time. Padding is read too, at about 2 GB/s even where the file is sparse, so a terabyte of it takes some 8 minutes. That delays every report, "it's still being written" too. A check is given up as soon as its own file changes.
-- **A change with no event waits up to 30 s for the sweep.** A sweep asks the disk about every file, which may be slow on a network disk. It can't tell a new mode or a new or removed hard link from a write, so those get each of a file's names another report.
+- **One large image holds up the others,** since files are checked one at a time. Padding is read too, at about 2 GB/s even where the file is sparse, so a terabyte of it takes some 8 minutes. That delays every report, "it's still being written" too. A check is given up as soon as its own file changes. The approved folder is checked separately, so there a large file holds up the other approvals and withdrawals, and a large published one doesn't.
+- **A name that's removed and made again every few seconds may keep its old report,** if none of those files is ever finished. Each has its own 5 s, and one that's removed within them gets no line. An approved name that's treated that way may keep what it approved.
+- **With an approved folder, every sound image's section table stays in memory.** That's about 1 KB for a short one, and 8 MB for the longest. Each change to the approved folder compares them all again, which takes a few seconds for 100,000 images with 100 baselines each.
+- **A change with no event waits up to 30 s for the sweep.** A sweep asks the disk about every file, which may be slow on a network disk. It can't tell a new mode or a new or removed hard link from a write, so those get each of a file's names another report. If an approval changes meanwhile, such a file's new line waits for the sweep too, unless it has only gained or lost hard links.
 - **A change with no event can be missed** if it leaves the file's size, times and identity as they were: a write in the same clock tick as the one before it, or a write through a memory mapping that's still open.
 - **A parser that hangs, and doesn't crash, isn't replaced.** Each file then waits a minute and is `unchecked`, until the parser goes on or its process is killed.
-- **It exits with 1 at the first failure to open the top folder,** and when the folder's path comes to lead elsewhere, as when it's a link that is repointed. It notices that before its next round of checks, which is within 30 s if it's idle. A restart is left to whatever runs it, and checks every file.
+- **It exits with 1 at the first failure to open either top folder,** and when that folder's path comes to lead elsewhere, as when it's a link that is repointed. It notices that before its next round of checks, which is within 30 s if it's idle. A restart is left to whatever runs it, and checks every file.
 
 ## What's proved
 **Comparing two tables**
 - A name is listed as added, removed or changed exactly when it was. Each drifted name is listed once, under one kind of change, and each list is sorted.
 - Two tables have no drift exactly when they have the same names and digests, whatever their order and their offsets.
+
+**Choosing a baseline.** These proofs take the list of approved files as given.
+- The baseline that a line names is usable, and is directly in the nearest folder above the image that has any file. No folder above the image is one that can't be read.
+- No other usable file there has fewer sections added, removed and changed, or as few and a later name.
+- A sound image is `ok` exactly when it matches one of those files, and "no usable baseline applies" exactly when there's none.
+- An approved file is listed as usable, with the digests that were read, exactly when its check found it sound.
 
 **Reading an image.** These proofs stop at the C parser, and take its table as given. What they say of a file's bytes holds if the file doesn't change while it's read.
 - The parser is given the file's real size, and all of its bytes that can hold a table.
@@ -58,12 +86,14 @@ If the file is closed when the 5 s are up, the upload may have ended, so the lin
 - With any other table, and with that same exception, it's found sound exactly when each section has its SHA-256 digest, no section overlaps another or the table, and every other byte after the table is zero. With the same table, adding zeros to a sound image leaves it sound, and adding anything else doesn't.
 
 **Reporting.** These proofs stop at the function that writes a verdict as JSON.
-- `ok` is printed only for a file that was just opened under that name, found sound, and has the names and digests of the baseline. The baseline was found sound too.
+- A check gives `ok` only for a file that was just opened under that name, found sound, and has the names and digests of the baseline. A single baseline is the one that was found sound at the start.
+- When the approvals change, an image is owed a new line exactly when its last one isn't what the sections from its last check would get now. Each such file is looked at, and gets that line unless it can't be found or seems to have been written. No other line is printed then.
+- `--once` prints each report that it has gathered, sorted by name, and exits with 0 exactly when there's one and all are `ok`.
 - `drift` is printed only for a sound file that differs, and is the comparison above. `malformed` is printed only for a file that was found to be.
-- A visit reads a regular file if it can open it. A file that was read gets its verdict, unless it looks malformed and is open for writing, or asking whether it is fails.
+- A visit reads a regular file if it can open it, unless `--once` has no use for it. A file that was read gets its verdict, unless it looks malformed and is open for writing, or asking whether it is fails.
 - Apart from its help, it prints nothing but reports on standard output.
 
-**Following events.** These proofs are about one event, one sweep or one round of checks. They stop at the events that the system gives and the files that a sweep finds, and leave out the cases in which the watcher exits.
+**Following events.** These proofs are about one event, one sweep or one round of checks. They stop at the events that the system gives and the files that a sweep finds, and leave out the cases in which the watcher exits, and the paths that `--once` has no use for. They hold for both folders, but what's found in the approved one is recorded and not printed.
 - It starts by planning a look at the whole tree, and plans another if events are lost.
 - An event that a file was created, written, closed, moved in or given a new mode leaves a visit planned to that path. No event cancels a visit.
 - A sweep leaves a visit planned to each file that it finds, unless the file has the size, times and identity that it had just before its last check.
@@ -84,8 +114,12 @@ Every section range from the parser is checked to lie inside the file, on every 
 - Recovering from a crash of the parser, or from a time when it can't be started.
 - Noticing that a file changed while it was read, and giving up the check then.
 - That the steps above add up to the right reports at the right times: a file that keeps being written loses its old report in about 5 s, is called unfinished only then or after a stall, and ends with its true verdict. A generated test reads the reports while it writes, closes and reopens a file, as its owner and as another user.
+- That the list of approved files keeps up with the disk, that the lines follow in seconds, and that each file's last report is the line that `--once` prints. Generated tests change both folders at once, and compare the watcher and `--once` with a plain model.
+- Telling from its size, times and identity whether an image has been written since its check.
+- That `--once` gathers the first report on each file from the start, and that it ends.
+- Refusing folders that are inside each other, and not blaming one folder's file for a crash that the other's caused.
 - Writing the JSON, and joining a folder's path to a name in it.
 - That the system's events arrive, that a sweep finds every file and reads its size, times and identity, and that the rounds and sweeps go on and start on time. Generated tests publish, rewrite, link and move files, with and without events, and expect the last report on each to be true.
-- Noticing a folder that's too deep to watch, or that the published folder's path has come to lead elsewhere.
+- Noticing a folder that's too deep to watch, or that a top folder's path has come to lead elsewhere.
 
 The tests in src/ use the real parser and a simulated disk, which also fails. The scripts in test/ use real files, real crashes and the largest table.
