@@ -1452,6 +1452,7 @@ table Kind | folder: Str {
   web      | "web/"
   web_eu   | "web/eu/"
   web2     | "web2/"
+  web2_eu  | "web2/eu/"
 }
 
 table Number | file: Str {
@@ -1480,7 +1481,7 @@ type Move =
   | remove_folder
 
 fn Move.run(self, side: Side) {
-  for folder in ["web/eu", "web2"] { io.make_folders(side.path(folder)) }
+  for folder in ["web/eu", "web2/eu"] { io.make_folders(side.path(folder)) }
   match self {
     :replace(spot, build) => {
       io.save("./staged-{side.top}", packed(build.sections))
