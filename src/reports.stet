@@ -88,6 +88,8 @@ fn verdict_on(take drift: Drift) -> Verdict {
 }
 
 fn unchecked(name: Str, reason: Str) -> Report {
+  claim result.verdict is :unchecked(problem) and problem.reason == reason
+
   Report { image: name, verdict: :unchecked(Problem { reason }) }
 }
 

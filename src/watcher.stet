@@ -560,7 +560,11 @@ fn Watcher.inspect_file(self, top: io.Folder, name: Str) -> Finding {
 }
 
 // A collector only wants the first word on each path that's awaited.
-fn Watcher.follows(self, name: Str) -> Bool { @listener is not :collector(_) or @awaited.has(name) }
+fn Watcher.follows(self, name: Str) -> Bool {
+  claim if @listener is :printer | :approver(_) or @awaited.has(name) { result }
+
+  @listener is not :collector(_) or @awaited.has(name)
+}
 
 // Whether the last report on the file is that it's still being written.
 fn Watcher.has_called_unfinished(self, name: Str) -> Bool { @obstacles.get(name) == still_open }
