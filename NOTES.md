@@ -18,7 +18,7 @@
 12. When an approved file is added, changed or removed, each image whose line would now differ gets the new line within seconds, however large the published images are, and no other gets one. An image that has been removed gets no line, and one that's being written waits for its own verdict.
 
 ## Other rules that a user would notice
-- The owner has decided that the container's layout is the one in FORMAT.md, and that each limit under "Limits" in README.md stays: sections are hashed, an image that names a section twice gets no comparison, the sweep runs every 30 s and may repeat a report, one large image may hold up the others, a hung parser isn't replaced, a name that's removed and made again every few seconds may keep its old report, and the watcher exits when it can't open the top folder or that path leads elsewhere.
+- The owner has decided that the container's layout is the one in FORMAT.md, and that these limits under "Limits" in README.md stay: sections are hashed, an image that names a section twice gets no comparison, the sweep runs every 30 s and may repeat a report, one large image may hold up the others, a hung parser isn't replaced, a name that's removed and made again every few seconds may keep its old report, and the watcher exits when it can't open the top folder or that path leads elsewhere.
 - An approved file keeps what it approved until it would get a new report, were it published. So a new one doesn't count, even as a file in its folder, until it has been read or called unfinished. If another file there is withdrawn meanwhile, it counts as unusable from then on, so that the folder above doesn't apply in between.
 - A removed approved file is looked for again after 0.2 s. What's found in the approved folder takes effect 0.2 s after that, along with all else that was found meanwhile, so that renaming or replacing a file or a folder causes no lines in between.
 - Nothing below an approved folder that can't be read is usable. Such a folder doesn't count as a file in the folder above, unless the system won't even say that it's a folder.
@@ -29,7 +29,7 @@
 - The parser crashes on a section name that has no terminator. A file is blamed for a crash only if it crashes a fresh parser too. Crashes are also logged on standard error.
 - A malformed image's report gives the first fault that was found.
 - Every file is checked, whatever its name. Symbolic links aren't followed: such a link, a pipe or a device is `unchecked`, and so is a folder whose path is over 4,000 bytes, which is too long to watch.
-- A file is checked 0.2 s after it's closed or renamed into place, or else 2 s after its last write. Files are checked one at a time, and their reports come in no promised order.
+- A file is checked 0.2 s after it's closed or renamed into place, or else 2 s after its last write. Each folder's files are checked one at a time, and their reports come in no promised order.
 - An upload is unbroken until its file gets another kind of report, or is removed, renamed or replaced. A writer that has stopped but keeps a malformed file open counts as stalled, so its verdict waits for the close.
 - After it reports on a file that has several names, the watcher sweeps at once. What a sweep finds is checked 2 s later.
 - A change to a file's mode, times or number of hard links gets each of its names a new report. If the system drops events, every file gets one. A name that's removed gets none, and "it's still being written" isn't repeated.
