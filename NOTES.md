@@ -1,12 +1,12 @@
 # Notes
 
 ## Open questions
-- **Is an image "being written" if only its number of hard links has changed?** Linking a published image into the approved folder does that. For now it isn't, so it gets its new line in seconds, without being read again. A write that also kept its size and its time of modification would be noticed by the next sweep, and not before that line.
+- **What of a file that has two names for one section, such as both `rootfs` and `root`?** The ticket for `--rename` doesn't say. After renaming it names a section twice, so for now rule 3 applies, even if the two digests are the same: it's `malformed`, with "the section root is named twice", and it can't be a baseline. Comparing just one copy would let the other be tampered with unseen.
 
 ## Rules that must always hold
 1. Two images that differ only in the order of their sections, or in trailing zero padding, never produce a drift report.
 2. Every section that was added, removed or changed is named in the report exactly once, under one kind of change, and no other is named.
-3. An image that names a section twice is reported as malformed, and neither copy is compared.
+3. An image that names a section twice, before or after renaming, is reported as malformed, and neither copy is compared.
 4. Every section range that the parser reports lies inside the file.
 5. A file that crashes the parser doesn't stop the watcher, and the next file gets a fresh parser.
 6. Every new or changed file under the folder gets a report, and one that couldn't be checked is never reported as matching.
@@ -16,9 +16,14 @@
 10. With an approved folder, an image is reported `ok` exactly when it's sound and matches a usable baseline of its own, and the line names that baseline.
 11. Once both folders have stopped changing, the last report on each published file is the line that `--once` would print.
 12. When an approved file is added, changed or removed, each image whose line would now differ gets the new line within seconds, however large the published images are, and no other gets one. An image that has been removed gets no line, and one that's being written waits for its own verdict.
+13. An image that differs from its baseline only in having a section's old name in place of its new one, or the reverse, is `ok`, unless rule 3 applies to either file.
+14. A file that's `malformed` without `--rename` gets the same line with it.
+15. Without `--rename`, every section keeps its own name.
 
 ## Other rules that a user would notice
 - The owner has decided that the container's layout is the one in FORMAT.md, and that these limits under "Limits" in README.md stay: sections are hashed, an image that names a section twice gets no comparison, the sweep runs every 30 s and may repeat a report, one large image may hold up the others, a hung parser isn't replaced, a name that's removed and made again every few seconds may keep its old report, and the watcher exits when it can't open the top folder or that path leads elsewhere.
+- The owner has decided that an image that has only gained or lost a hard link isn't being written. So it gets its new line in seconds, without being read again. A write that also kept its size and its time of modification is noticed by the next sweep, and not before that line.
+- The argument after `--rename` is its value even if it starts with a dash, as a section's name may. The same OLD is refused a second time even with the same NEW.
 - An approved file keeps what it approved until it would get a new report, were it published. So a new one doesn't count, even as a file in its folder, until it has been read or called unfinished. If another file there is withdrawn meanwhile, it counts as unusable from then on, so that the folder above doesn't apply in between.
 - A removed approved file is looked for again after 0.2 s. What's found in the approved folder takes effect 0.2 s after that, along with all else that was found meanwhile, so that renaming or replacing a file or a folder causes no lines in between.
 - Nothing below an approved folder that can't be read is usable. Such a folder doesn't count as a file in the folder above, unless the system won't even say that it's a folder.
@@ -27,7 +32,7 @@
 - `--once` follows the approved folder while it runs, and prints all of its lines at the end, or none if it exits with 1 or 2 before that. A folder that can't be read gets a line too.
 - `--once` goes by names: a file that replaces one from the start is checked in its place, and doesn't get a fresh 5 s. The same goes for the first reading of the approved folder. So a name that's made again and again can't hold up either.
 - The parser crashes on a section name that has no terminator. A file is blamed for a crash only if it crashes a fresh parser too. Crashes are also logged on standard error.
-- A malformed image's report gives the first fault that was found.
+- A malformed image's report gives the first fault that was found. Two names that are the same after renaming are looked for last, and only that fault gives a section's new name.
 - Every file is checked, whatever its name. Symbolic links aren't followed: such a link, a pipe or a device is `unchecked`, and so is a folder whose path is over 4,000 bytes, which is too long to watch.
 - A file is checked 0.2 s after it's closed or renamed into place, or else 2 s after its last write. Each folder's files are checked one at a time, and their reports come in no promised order.
 - An upload is unbroken until its file gets another kind of report, or is removed, renamed or replaced. A writer that has stopped but keeps a malformed file open counts as stalled, so its verdict waits for the close.
