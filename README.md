@@ -31,6 +31,8 @@ Most changes raise a file event, and are checked at once. Some don't, such as a 
 ### A folder of approved images
 A baseline that's a single file is read once, at the start. A folder is laid out like the published one, and is followed like it, so approving or withdrawing an image takes no restart. The baselines of `web/eu/a.img` are the files directly in the approved `web/eu`. If there are none, they're those directly in `web`, and failing that, those at the top.
 
+**Approve an image by copying it,** as in `cp published/web/a.img approved/web/42.img`, and not by `ln`. A hard link is the same file under both names, so whoever overwrites the published image changes the approved one too, and the next sweep approves the new contents. If you've already approved one by `ln`, copy it to somewhere outside both folders, and `mv` the copy over the link.
+
 A sound image is compared with the usable baseline that has the fewest sections added, removed and changed, in all. A tie goes to the name that sorts last by bytes. The line names it:
 
     {"status":"ok","image":"web/a.img","baseline":"web/41.img"}
