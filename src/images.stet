@@ -5,6 +5,7 @@ import semaphore { Semaphore }
 import sha256 { Sha256, sha256_of }
 import tasks
 import ./parser { Damage, Layout, Parser, max_head_size }
+import ./renames { Renames }
 import ./sections { Digest, Manifest, Section, has_distinct_names }
 
 const chunk_size = 1 << 18
@@ -76,7 +77,7 @@ pub proof fn only_zeros_are_padding(contents: [u8], layout: Layout, added: [u8])
 
 // Fails with :changed if the file is written meanwhile, since a half-written file only looks
 // malformed.
-pub fn examine(parser: Parser, file: io.File) -> Reading {
+pub fn examine(parser: Parser, file: io.File, renames: Renames) -> Reading {
   // A sound reading has exactly the names and digests that the parser gave, each of them once.
   claim if succeeds and result is :sound(manifest) {
     last parse returned layout
@@ -112,7 +113,13 @@ pub fn examine(parser: Parser, file: io.File) -> Reading {
 
   file.fail_if_changed(() => {
     manifest = read_manifest(parser, file) catch Flaw(flaw) { return Reading.malformed(flaw) }
-    Reading.sound(manifest)
+
+    // This comes last, so that a file that's malformed as it stands is so for the same reason.
+    renamed = manifest.renamed(renames) catch repeated {
+      return Reading.malformed(:repeated_name(repeated.name))
+    }
+
+    Reading.sound(renamed)
   })
 }
 

@@ -9,9 +9,11 @@ import ./sections { Drift, Section, compare }
 
 with Fs, Disk, FileInfo, FileControl = FakeDisk.new(), ParserTurns = Semaphore.new(1)
 
+fn no_renames() -> Renames { Renames.parse([]) }
+
 fn examine_bytes(bytes: [u8]) -> Reading {
   Fs.files["image"] = copy bytes
-  examine(Parser.new(), io.open("image"))
+  examine(Parser.new(), io.open("image"), no_renames())
 }
 
 fn flaw_of(bytes: [u8]) -> Flaw? {
@@ -136,7 +138,7 @@ test "a file that changes while it's read gives no verdict" {
   // The second task runs while the first waits for the parser.
   _ = tasks.all(
     () => {
-      expect examine(parser, file) fails io.Error { reason: :changed, .. }
+      expect examine(parser, file, no_renames()) fails io.Error { reason: :changed, .. }
     },
     () => { _ = Fs.write("image", new_contents) },
   )
@@ -154,7 +156,7 @@ test "once a file has changed, no more of its sections or padding is read" {
   // The change comes while the first task waits for the parser.
   _ = tasks.all(
     () => {
-      expect examine(parser, file) fails io.Error { reason: :changed, .. }
+      expect examine(parser, file, no_renames()) fails io.Error { reason: :changed, .. }
     },
     () => { _ = Fs.write("image", bytes + added) },
   )
@@ -191,9 +193,9 @@ test "an outage of the parser, however long, is never blamed on the file" {
   calls_that_crash = each(0..9)
   with Parsers = FailingParser { down_until: Clock.monotonic() + 1s * calls_that_crash + 500ms } {
     if calls_that_crash <= 1 {
-      expect examine(parser, io.open("image")) is :sound(_)
+      expect examine(parser, io.open("image"), no_renames()) is :sound(_)
     } else {
-      expect examine(parser, io.open("image")) fails ParserFault.no_answer
+      expect examine(parser, io.open("image"), no_renames()) fails ParserFault.no_answer
     }
   }
 }

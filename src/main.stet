@@ -1,4 +1,4 @@
-// digest-watcher [--once] BASELINE FOLDER
+// digest-watcher [--once] [--rename OLD=NEW]... BASELINE FOLDER
 import cli
 import io
 import reopen
@@ -9,18 +9,22 @@ import ./images { ParserFault, ParserTurns }
 import ./ledger { Book, Ledger }
 import ./listener { Approver, Listener }
 import ./parser { Parser }
+import ./renames { BadRename, Renames }
 import ./reports { Report }
 import ./sections { Manifest }
 import ./watcher { FolderGone, Watcher }
 
 // Watches a folder of images, and prints a line of JSON about each new or changed one.
 data Options {
-  once: Bool,          // check what's there now, and exit with 0 if it's all ok, or else 3
-  baseline: cli.File,  // the approved image, or a folder of them
-  folder: cli.File,    // where images are published
+  once: Bool,                  // check what's there now, and exit with 0 if it's all ok, or else 3
+  renames: List<cli.AnyText>,  // count a section named OLD as named NEW, in images and baselines
+  baseline: cli.File,          // the approved image, or a folder of them
+  folder: cli.File,            // where images are published
 }
 
-Options is cli.Cli { baseline as "BASELINE", folder as "FOLDER" }
+Options is cli.Cli {
+  renames as "--rename OLD=NEW", baseline as "BASELINE", folder as "FOLDER"
+}
 
 // Every report comes from one of three functions, whose claims say what they may print. A listener
 // only hears from two, whose claims say what they may tell it.
@@ -34,12 +38,12 @@ claim before Book.for_file(used) {
 
 type BadBaseline { reason: Text }
 
-fn read_baseline(parser: Parser, path: Path) -> Manifest {
+fn read_baseline(parser: Parser, renames: Renames, path: Path) -> Manifest {
   claim if succeeds {
     last images.examine returned :sound(manifest) and identical(result, manifest)
   }
 
-  reading = images.examine(parser, io.open(path)) catch failure {
+  reading = images.examine(parser, io.open(path), renames) catch failure {
     fail match failure {
       io.Error(e) => BadBaseline { reason: "{e}" }
       ParserFault(fault) => BadBaseline { reason: fault.message }
@@ -62,9 +66,9 @@ fn check_approved_folder(approved: Path, published: Path) {
 }
 
 // Only returns once it's canceled.
-fn follow_approved(parser: Parser, top: Path, published: Path) {
+fn follow_approved(parser: Parser, renames: Renames, top: Path, published: Path) {
   listener = Listener.approver(Approver { published })
-  var watcher = Watcher { top, listener, parser, awaited: Set.of([""]) }
+  var watcher = Watcher { top, listener, parser, renames, awaited: Set.of([""]) }
   watcher.run() catch failure {
     if not tasks.is_canceled() { fail failure }
   }
@@ -87,8 +91,9 @@ fn print_all(reports: Map<Text, Report>) -> u8 {
 }
 
 // Only returns with --once, and gives its exit code.
-fn follow_published(parser: Parser, top: Path, once: Bool) -> u8 {
-  var watcher = Watcher { top, listener: if once { :collector(Map()) } else { :printer }, parser }
+fn follow_published(parser: Parser, renames: Renames, top: Path, once: Bool) -> u8 {
+  listener: Listener = if once { :collector(Map()) } else { :printer }
+  var watcher = Watcher { top, listener, parser, renames }
   if once { watcher.await_whole_tree() }
   if not ledger.wait_for_baselines() { fail io.error(top, :canceled) }
 
@@ -98,21 +103,22 @@ fn follow_published(parser: Parser, top: Path, once: Bool) -> u8 {
 }
 
 fn check(options: Options, parser: Parser) -> u8 {
+  renames = Renames.parse(options.renames.map(value => value.text()))
   (baseline, published) = (options.baseline.path(), options.folder.path())
   if (io.stat(baseline) catch _ { none })?.kind != :folder {
-    book = Book.for_file(read_baseline(parser, baseline))
-    return with Ledger = book { follow_published(parser, published, options.once) }
+    book = Book.for_file(read_baseline(parser, renames, baseline))
+    return with Ledger = book { follow_published(parser, renames, published, options.once) }
   }
 
   check_approved_folder(baseline, published)
   with Ledger = Book.for_folder() {
     (exit_code, _) = tasks.all(
       () => {
-        code = follow_published(parser, published, options.once)
+        code = follow_published(parser, renames, published, options.once)
         tasks.cancel_siblings()
         code
       },
-      () => follow_approved(parser, baseline, published),
+      () => follow_approved(parser, renames, baseline, published),
     )
 
     exit_code
@@ -124,10 +130,19 @@ fn report_error(exit_code: u8, message: Str) -> u8 {
 }
 
 fn main() -> u8 {
-  options = cli.read<Options>("digest-watcher") catch e { return cli.report(e) }
+  options = cli.read<Options>("digest-watcher") catch e {
+    // If its value was forgotten, --rename has taken BASELINE for it.
+    if e.reason is :too_few and Env.args().any(arg => arg == "--rename") {
+      return report_error(2, "expected OLD=NEW after each --rename, and then BASELINE and FOLDER")
+    }
+
+    return cli.report(e)
+  }
+
   parser = reopen.after_crash(() => Parser.new())
   with ParserTurns = Semaphore.new(1) { check(options, parser) } catch failure {
     match failure {
+      BadRename(e) => report_error(2, "can't use --rename: {e}")
       BadBaseline(e) => report_error(2, "can't use the baseline: {e.reason}")
       FolderGone(e) => {
         folder = if e.is_approved { "approved" } else { "published" }

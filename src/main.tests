@@ -1666,3 +1666,179 @@ test "renaming one approved file over another causes no lines in between" with s
       == root_changed("web/new", "web/40") + matched("web/old", "web/40")
   })
 }
+
+fn check_renaming(options: Str = "--rename rootfs=root") -> CommandResult {
+  run_command("--once {options} base pub")
+}
+
+test "a section's old name matches its new one, in the image or in the baseline" with scenarios {
+  images = [
+    ("base", each("boot=a root=b", "boot=a rootfs=b")),
+    ("pub/new.img", "root=b boot=a"),
+    ("pub/old.img", "rootfs=b boot=a"),
+  ]
+
+  with_images(images, () => {
+    expect check_renaming() == CommandResult { exit_code: 0, stdout: ok("new.img") + ok("old.img") }
+    expect read_file_bytes("pub/old.img") == packed("rootfs=b boot=a")
+  })
+}
+
+test "without --rename, the two names are different sections" with scenarios {
+  images = [("base", "root=b"), ("pub/both", "root=b rootfs=b"), ("pub/old", "rootfs=b")]
+  with_images(images, () => {
+    expect run_command("--once base pub") == printing(3, [
+      `{"status":"drift","image":"both","added":["rootfs"],"removed":[],"changed":[]}`,
+      `{"status":"drift","image":"old","added":["rootfs"],"removed":["root"],"changed":[]}`,
+    ])
+  })
+}
+
+test "drift gives the new names, and is sorted by them" with scenarios {
+  images = [
+    ("base", each("boot=a root=b", "boot=a rootfs=b")),
+    ("pub/capital.img", "boot=a Rootfs=b"),
+    ("pub/changed.img", "boot=a rootfs=c"),
+    ("pub/less.img", "boot=a"),
+    ("pub/longer.img", "boot=a rootfs2=b"),
+    ("pub/more.img", "boot=a rootfs=b initrd=c kernel=d"),
+  ]
+
+  with_images(images, () => {
+    expect run_command("--rename rootfs=root --rename initrd=ramdisk --once base pub")
+      == printing(3, [
+        `{"status":"drift","image":"capital.img","added":["Rootfs"],"removed":["root"],"changed":[]}`,
+        `{"status":"drift","image":"changed.img","added":[],"removed":[],"changed":["root"]}`,
+        `{"status":"drift","image":"less.img","added":[],"removed":["root"],"changed":[]}`,
+        `{"status":"drift","image":"longer.img","added":["rootfs2"],"removed":["root"],"changed":[]}`,
+        `{"status":"drift","image":"more.img","added":["kernel","ramdisk"],"removed":[],"changed":[]}`,
+      ])
+  })
+}
+
+test "the closest baseline is chosen after renaming" with scenarios {
+  images = [
+    ("approved/web/41.img", "boot=a root=b"),
+    ("approved/web/42.img", "boot=a rootfs=c"),
+    ("pub/web/a.img", "boot=a rootfs=b"),
+    ("pub/web/b.img", "boot=a system=c"),
+    ("pub/web/c.img", "boot=a root=d"),
+  ]
+
+  with_images(images, () => {
+    stdout = matched("web/a.img", "web/41.img")
+      + matched("web/b.img", "web/42.img")
+      + root_changed("web/c.img", "web/42.img")
+    expect run_command("--once --rename rootfs=root --rename system=root approved pub")
+      == CommandResult { exit_code: 3, stdout }
+  })
+}
+
+test "a name may have an =, a space or a leading dash" with scenarios {
+  with_images([("base", "boot=a"), ("pub/a.img", "boot=a rootfs=b")], () => {
+    expect check_renaming("--rename rootfs=root=a") == printing(3, [
+      `{"status":"drift","image":"a.img","added":["root=a"],"removed":[],"changed":[]}`,
+    ])
+
+    write_file("pub/a.img", image([("-old boot", "a")]))
+    expect check_renaming("--rename '-old boot=boot'")
+      == CommandResult { exit_code: 0, stdout: ok("a.img") }
+  })
+}
+
+test "a --rename that can't be used is refused before any report" with scenarios {
+  too_long = "rootfs=" + "r".repeat(32)
+  (options, message) = each<(Text, Text)>(
+    ("--rename rootfs", `"rootfs" isn't OLD=NEW`),
+    (
+      "--rename {too_long}",
+      "each side of \"{too_long}\" has to be 1 to 31 printable ASCII characters",
+    ),
+    ("--rename rootfs=root --rename rootfs=system", `the old name "rootfs" is given twice`),
+    ("--rename rootfs=root --rename system=rootfs", `"rootfs" is both an old name and a new one`),
+  )
+
+  with_images([("base", "root=a"), ("approved/any", "root=a"), ("pub/a.img", "root=a")], () => {
+    expect run_command("{each("", "--once ")}{options} {each("base", "approved")} pub")
+      == refusal(2, "can't use --rename: {message}")
+  })
+}
+
+test "the help describes --rename, and a forgotten value is an error that names it" with scenarios {
+  with_machine(() => {
+    expect run_command("--help").stdout.contains("--rename OLD=NEW")
+
+    forgotten =
+      run_command(each("--rename base pub", "--rename --once base pub", "base pub --rename"))
+    expect forgotten.exit_code == 2
+      and forgotten.stdout == ""
+      and forgotten.stderr.contains("rename")
+  })
+}
+
+test "a file with two names for one section is malformed, even if they agree" with scenarios {
+  both = each("root=a rootfs=a", "rootfs=a root=b", "rootfs=b root=a", "rootfs=a system=a")
+  reason = "the section root is named twice"
+  images = [
+    ("base", "root=a"),
+    ("approved/any", "root=a"),
+    ("approved/web/both", both),
+    ("pub/both", both),
+    ("pub/web/a", "root=a"),
+  ]
+
+  with_images(images, () => {
+    options = "--rename rootfs=root --rename system=root"
+    malformed = `{"status":"malformed","image":"both","reason":"` + reason + "\"}\n"
+    expect check_renaming(options)
+      == CommandResult { exit_code: 3, stdout: malformed + ok("web/a") }
+
+    // So it can't be a baseline.
+    expect run_command("{options} pub/both pub") == refusal(2, "can't use the baseline: {reason}")
+    expect run_command("--once {options} approved pub") == CommandResult {
+      exit_code: 3,
+      stdout: malformed + no_baseline("web/a"),
+      stderr: unusable("web/both", reason),
+    }
+  })
+}
+
+test "a file that's malformed without --rename gets the same line with it" with scenarios {
+  images = [
+    ("base", "boot=a rootfs=b"),
+    ("pub/old twice", "root=a rootfs=a rootfs=a"),
+    ("pub/other twice", "root=a rootfs=a boot=a boot=a"),
+  ]
+
+  with_images(images, () => {
+    var spoiled = packed(each("boot=a rootfs=b", "root=a rootfs=b"))
+    write_file("pub/stray", concat([spoiled, "x"]))
+    spoiled[spoiled.size - 1] = 'x'
+    write_file("pub/spoiled", spoiled)
+    expect check_renaming(each("", "--rename rootfs=root")) == printing(3, [
+      `{"status":"malformed","image":"old twice","reason":"the section rootfs is named twice"}`,
+      `{"status":"malformed","image":"other twice","reason":"the section boot is named twice"}`,
+      `{"status":"malformed","image":"spoiled","reason":"the section rootfs doesn't match its digest"}`,
+      `{"status":"malformed","image":"stray","reason":"byte 174 is in no section, and isn't zero"}`,
+    ])
+  })
+}
+
+test "images and baselines that arrive later are renamed too" with scenarios {
+  with_images([("base", "rootfs=41"), ("approved/41", "rootfs=41")], () => as_publisher(() => {
+    var single = Watching { process: start_command("--rename rootfs=root base pub") }
+    var folder = Watching { process: start_command("--rename rootfs=root approved pub") }
+    wait(1s)
+    copy_over("pub/a", packed("root=41"))
+    copy_over("pub/b", packed("rootfs=42"))
+    expect single.output_after(1s) == ok("a") + lines([Version.drifted.report("b")])
+    expect folder.output_after(0s) == matched("a", "41") + root_changed("b", "41")
+
+    copy_over("approved/42", packed(each("root=42", "rootfs=42")))
+    expect folder.output_after(1s) == matched("b", "42")
+
+    // A baseline that only changes to the other name changes no line.
+    copy_over("approved/41", packed("root=41"))
+    expect folder.output_after(1m) == ""
+  }))
+}

@@ -45,5 +45,7 @@ fn is_section_name(name: Str) -> Bool {
   1 <= name.size <= 31 and name.bytes.all(byte => byte is ' '..='~')
 }
 
+pub fn Renames.is_empty(self) -> Bool { @new_names.is_empty() }
+
 // Returns the name that a section counts as having.
 pub fn Renames.name_for(self, name: Str) -> Text { @new_names.get(name) else name }

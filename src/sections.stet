@@ -1,4 +1,5 @@
 // An image's sections, and how they differ from the baseline's.
+import ./renames { Renames }
 
 pub type Digest = [u8; 32]
 
@@ -34,6 +35,20 @@ pub fn Manifest.of(sections: [Section]) -> Manifest {
 
     if digests.has(section.name) { fail RepeatedName { name: section.name } }
     digests[section.name] = section.digest
+  }
+
+  Manifest { digests }
+}
+
+// Fails if two sections would then have the same name.
+pub fn Manifest.renamed(take self, renames: Renames) -> Manifest {
+  if renames.is_empty() { return self }
+
+  var digests = Map<Text, Digest>()
+  for own_name, digest in @digests {
+    name = renames.name_for(own_name)
+    if digests.has(name) { fail RepeatedName { name } }
+    digests[name] = digest
   }
 
   Manifest { digests }

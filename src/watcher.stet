@@ -7,6 +7,7 @@ import unix { Change }
 import ./images { ParserFault }
 import ./listener { Listener }
 import ./parser { Parser }
+import ./renames { Renames }
 import ./reports { Outcome }
 import ./schedule { Schedule }
 import ./tree { Stamp, is_below, join }
@@ -29,6 +30,7 @@ pub data Watcher {
   top: Path,
   listener: Listener,
   parser: read Parser,
+  renames: read Renames,
   schedule: Schedule = Schedule.new(),
   unreported: Unreported = Unreported.new(),
   obstacles: Map<Text, Text> = Map(),  // What was last said of each path that's to be tried again.
@@ -338,7 +340,7 @@ fn Watcher.visit(edit self, name: Str) {
     }
   }
 
-  claim before images.examine(_, file) {
+  claim before images.examine(_, file, _) {
     any io.Folder.open(_, path) returned opened { path == name and opened.name == file.name }
   }
 
@@ -548,7 +550,7 @@ fn Watcher.inspect(self, top: io.Folder, name: Str) -> Finding {
 }
 
 fn Watcher.inspect_file(self, top: io.Folder, name: Str) -> Finding {
-  reading = images.examine(@parser, top.open(name))
+  reading = images.examine(@parser, top.open(name), @renames)
 
   // An unfinished upload isn't a bad image. If the system can't tell, the verdict stands.
   if reading is :malformed(_) and top.is_open_for_writing(name) == true {
