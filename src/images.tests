@@ -11,9 +11,9 @@ with Fs, Disk, FileInfo, FileControl = FakeDisk.new(), ParserTurns = Semaphore.n
 
 fn no_renames() -> Renames { Renames.parse([]) }
 
-fn examine_bytes(bytes: [u8]) -> Reading {
+fn examine_bytes(bytes: [u8], renames: [Text] = []) -> Reading {
   Fs.files["image"] = copy bytes
-  examine(Parser.new(), io.open("image"), no_renames())
+  examine(Parser.new(), io.open("image"), Renames.parse(renames))
 }
 
 fn flaw_of(bytes: [u8]) -> Flaw? {
@@ -62,6 +62,27 @@ test "order and padding are never drift" (sample: Sample, seed: u64, gap: u8, pa
   rng.shuffle(edit parts)
   other = Sample { parts: Map.of_pairs(parts), gap, padding }
   expect drift_between(sample.bytes(), other.bytes()) == Drift {}
+}
+
+test "renaming reads an image as if it had been built with the new names" (
+  sample: Sample,
+  wanted: Map<Name, Name>,
+) {
+  var new_names = copy wanted
+  new_names.retain((_, new_name) => not wanted.has(new_name))
+  renames = new_names.map((old_name, new_name) => "{old_name.name}={new_name.name}")
+  rebuilt = image(
+    sample.parts.map((name, contents) => ((new_names.get(name) else name).name, contents.text))
+  )
+  expect examine_bytes(sample.bytes(), renames) == examine_bytes(rebuilt)
+}
+
+test "renaming never changes what's wrong with a malformed image" (sample: Sample, at: Size) {
+  var bytes = sample.bytes()
+  bytes[at % bytes.size] ^= 1
+  if flaw_of(bytes) is some(flaw) {
+    expect examine_bytes(bytes, ["boot=root", "kernel=root", "data=other"]) == :malformed(flaw)
+  }
 }
 
 test "a repeated name or a damaged table makes an image malformed" {

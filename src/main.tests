@@ -1431,7 +1431,7 @@ test "the folder above doesn't apply while a withdrawn file's successor arrives"
   })
 }
 
-// What either folder's files may hold. The last is malformed.
+// What either folder's files may hold. The last is malformed, as is the one before if it's renamed.
 table Build | sections: Str {
   first     | "boot=1 root=1"
   reordered | "root=1 boot=1"
@@ -1439,7 +1439,20 @@ table Build | sections: Str {
   third     | "boot=2 root=2"
   minimal   | "boot=1"
   debugging | "boot=1 debug=1 root=2"
+  old_first | "boot=1 rootfs=1"
+  old_third | "system=2 boot=2"
+  two_names | "root=1 rootfs=1"
   repeated  | "boot=1 boot=1"
+}
+
+table Naming | options: Str {
+  own        | ""
+  renamed    | "--rename rootfs=root --rename system=root"
+}
+
+fn Naming.name_of(self, word: Str) -> Str {
+  name = word.cut('=').0
+  if self is :renamed and name is "rootfs" | "system" { "root" } else { name }
 }
 
 table Side  | top: Str {
@@ -1508,15 +1521,24 @@ fn build_at(side: Side, name: Str) -> Build? {
   Build.all.first_where(build => packed(build.sections) == bytes) else panic("nobody wrote that")
 }
 
-fn Build.contents(self, section: Str) -> Text? {
-  copy try @sections.words().filter_map(word => word.strip_prefix("{section}=")).first()
+fn Build.contents(self, naming: Naming, section: Str) -> Text? {
+  word = try @sections.words().first_where(word => naming.name_of(word) == section)
+  copy try word.cut('=').1
+}
+
+fn Build.repeated_name(self, naming: Naming) -> Text? {
+  names = @sections.words().map(word => naming.name_of(word))
+  copy try names.first_where(name => names.count(other => other == name) > 1)
 }
 
 // Works out the line for a published file from the ticket's words, and what's on the disk.
-fn modeled_line(spot: Spot) -> Text? {
+fn modeled_line(naming: Naming, spot: Spot) -> Text? {
   name = spot.name()
   build = try build_at(:published, name)
-  if build is :repeated { return lines([Version.repeated.report(name)]) }
+  if build.repeated_name(naming) is some(section) {
+    reason = "the section {section} is named twice"
+    return `{"status":"malformed","image":"` + name + `","reason":"` + reason + "\"}\n"
+  }
 
   var own = List<(Text, Build)>()
   for kind in reverse Kind.all {
@@ -1530,10 +1552,10 @@ fn modeled_line(spot: Spot) -> Text? {
 
   var line = no_baseline(name), fewest = 99
   for (path, baseline) in own {
-    if baseline is :repeated { continue }
+    if baseline.repeated_name(naming) is not none { continue }
     var added = List<Text>(), removed = List<Text>(), changed = List<Text>()
-    for section in ["boot", "debug", "root"] {
-      match (baseline.contents(section), build.contents(section)) {
+    for section in ["boot", "debug", "root", "rootfs", "system"] {
+      match (baseline.contents(naming, section), build.contents(naming, section)) {
         (none, some(_)) => added.push("\"{section}\"")
         (some(_), none) => removed.push("\"{section}\"")
         (was, now) => if was != now { changed.push("\"{section}\"") }
@@ -1563,33 +1585,37 @@ fn modeled_line(spot: Spot) -> Text? {
   line
 }
 
-fn modeled_lines() -> List<Text> { all_spots().filter_map(spot => modeled_line(spot)) }
+fn modeled_lines(naming: Naming) -> List<Text> {
+  all_spots().filter_map(spot => modeled_line(naming, spot))
+}
 
 type Files = List<(Spot, Build)> where it.size <= 8
 type Moves = List<Move> where it.size <= 4
 type Shifts = List<(Moves, Moves)> where it.size <= 2
 
 // Runs a test on a watcher that has given each of the published files its true line.
-fn with_files(approved: Files, published: Files, scene: fn(edit Watching)) {
+fn with_files(naming: Naming, approved: Files, published: Files, scene: fn(edit Watching)) {
   with_images([], () => {
     for (spot, build) in approved { write_file("approved/{spot.name()}", packed(build.sections)) }
     for (spot, build) in published { write_file("pub/{spot.name()}", packed(build.sections)) }
-    var watching = Watching { process: start_command("approved pub") }
-    expect watching.output_after(3s).lines().sorted() == modeled_lines().join("").lines().sorted()
+    var watching = Watching { process: start_command("{naming.options} approved pub") }
+    expect watching.output_after(3s).lines().sorted()
+      == modeled_lines(naming).join("").lines().sorted()
     scene(edit watching)
   })
 }
 
 test "each change to what's approved gets exactly the lines that differ" (
+  naming: Naming,
   approved: Files,
   published: Files,
   moves: Moves,
 ) with scenarios {
-  with_files(approved, published, watching => {
+  with_files(naming, approved, published, watching => {
     for move in moves {
-      before = modeled_lines()
+      before = modeled_lines(naming)
       as_publisher(() => move.run(:approved))
-      differing = modeled_lines().filter(line => not before.has(line))
+      differing = modeled_lines(naming).filter(line => not before.has(line))
       expect watching.output_after(1s).lines().sorted() == differing.join("").lines().sorted()
     }
 
@@ -1598,11 +1624,12 @@ test "each change to what's approved gets exactly the lines that differ" (
 }
 
 test "after both folders change at once, each last report is true, and is what --once prints" (
+  naming: Naming,
   approved: Files,
   published: Files,
   shifts: Shifts,
 ) with scenarios {
-  with_files(approved, published, watching => {
+  with_files(naming, approved, published, watching => {
     for (approving, publishing) in shifts {
       as_publisher(() => {
         _ = tasks.all(
@@ -1615,12 +1642,12 @@ test "after both folders change at once, each last report is true, and is what -
       last_reports = all_spots()
         .filter(spot => build_at(:published, spot.name()) is not none)
         .filter_map(spot => last_report_on(spot.name(), watching.process.stdout()))
-      expect lines(last_reports.map(line => line[..])) == modeled_lines().join("")
+      expect lines(last_reports.map(line => line[..])) == modeled_lines(naming).join("")
     }
 
-    expected = modeled_lines()
+    expected = modeled_lines(naming)
     passes = expected.size > 0 and expected.all(line => line.starts_with(`{"status":"ok"`))
-    once = check_once()
+    once = run_command("--once {naming.options} approved pub")
     expect once.stdout == expected.join("") and once.exit_code == if passes { 0 } else { 3 }
   })
 }
