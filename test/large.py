@@ -61,3 +61,18 @@ run = subprocess.run([os.environ["PROGRAM"], "--once", "base", "pub"], capture_o
 images = [json.loads(line)["image"] for line in run.stdout.splitlines()]
 assert run.returncode == 3
 assert images == sorted(["longest/image", *(report["image"] for report in reports)])
+
+# Half of the longest table is renamed, which takes about half of the longest command line.
+old_names = [f"{number:x}" for number in range(65_535)]
+renames = [f"--rename={name}=-{name}" for name in old_names[::2]]
+new_names = [f"-{name}" if at % 2 == 0 else name for at, name in enumerate(old_names)]
+write("renamed/base", pack.image([(name, "old") for name in new_names]))
+write("renamed/pub/same", pack.image([(name, "old") for name in reversed(old_names)]))
+write("renamed/pub/tampered", pack.image([(name, "new") for name in old_names]))
+command = [os.environ["PROGRAM"], "--once", *renames, "renamed/base", "renamed/pub"]
+run = subprocess.run(command, capture_output=True, timeout=60)
+assert run.returncode == 3
+assert [json.loads(line) for line in run.stdout.splitlines()] == [
+    {"status": "ok", "image": "same"},
+    {"status": "drift", "image": "tampered", "added": [], "removed": [], "changed": sorted(new_names)},
+]
