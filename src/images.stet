@@ -6,7 +6,7 @@ import sha256 { Sha256, sha256_of }
 import tasks
 import ./parser { Damage, Layout, Parser, max_head_size }
 import ./renames { Renames }
-import ./sections { Digest, Manifest, Section, has_distinct_names }
+import ./sections { Digest, Manifest, Section, has_distinct_names, has_distinct_new_names }
 
 const chunk_size = 1 << 18
 
@@ -78,11 +78,12 @@ pub proof fn only_zeros_are_padding(contents: [u8], layout: Layout, added: [u8])
 // Fails with :changed if the file is written meanwhile, since a half-written file only looks
 // malformed.
 pub fn examine(parser: Parser, file: io.File, renames: Renames) -> Reading {
-  // A sound reading has exactly the names and digests that the parser gave, each of them once.
+  // A sound reading has exactly the sections that the parser gave, each once, under its new name.
   claim if succeeds and result is :sound(manifest) {
     last parse returned layout
       and has_distinct_names(layout.sections)
-      and manifest.describes(layout.sections)
+      and has_distinct_new_names(layout.sections, renames)
+      and manifest.describes_renamed(layout.sections, renames)
   }
 
   // A table that repeats a name ends as malformed, unless the file changes or can't be read.
@@ -90,11 +91,25 @@ pub fn examine(parser: Parser, file: io.File, renames: Renames) -> Reading {
     fails io.Error or (succeeds and result is :malformed(:repeated_name(_)))
   }
 
+  // So does one with two names for a section, though it may have another flaw too.
+  claim if last parse returned layout and not has_distinct_new_names(layout.sections, renames) {
+    fails io.Error or (succeeds and result is :malformed(_))
+  }
+
+  // A flaw that's found without the renames is the one that's given.
+  claim after read_manifest failed Flaw(flaw) {
+    fails io.Error or (succeeds and result == :malformed(flaw))
+  }
+
+  claim if succeeds { read_manifest called }
+
   // Once there's a table, only the file can stand in the way of a verdict.
   claim if parse returned _ { succeeds or fails io.Error }
 
   // Any other table is sound exactly when the rest of the file agrees with it.
-  claim if succeeds and last parse returned layout and has_distinct_names(layout.sections) {
+  claim if succeeds
+      and last parse returned layout
+      and has_distinct_new_names(layout.sections, renames) {
     every contents: List<u8> {
       if io.holds(file.name, contents) { (result is :sound(_)) == is_intact(contents, layout) }
     }

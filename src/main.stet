@@ -36,6 +36,11 @@ claim before Book.for_file(used) {
   last read_baseline returned baseline and identical(used, baseline)
 }
 
+// Every file is read with the same renames, whether it's published or approved.
+claim before images.examine(_, _, used) {
+  last Renames.parse returned renames and identical(used, renames)
+}
+
 type BadBaseline { reason: Text }
 
 fn read_baseline(parser: Parser, renames: Renames, path: Path) -> Manifest {

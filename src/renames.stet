@@ -21,10 +21,48 @@ pub BadRename is Shown {
   }
 }
 
+spec fn is_well_formed(value: Str) -> Bool {
+  value.cut('=').1 is some(new_name)
+    and is_section_name(value.cut('=').0)
+    and is_section_name(new_name)
+}
+
 // Each value is OLD=NEW.
 pub fn Renames.parse(values: [Text]) -> Renames {
+  claim succeeds
+    == ((every value in values { is_well_formed(value) })
+      and values.all_distinct(value => value.cut('=').0)
+      and every a in values {
+        every b in values { b.cut('=').1 != a.cut('=').0 }
+      })
+
+  // Each OLD counts as its NEW, each NEW as itself, and no other name changes.
+  claim if succeeds {
+    every value in values {
+      value.cut('=').1 is some(new_name)
+        and result.name_for(value.cut('=').0) == new_name
+        and result.name_for(new_name) == new_name
+    }
+  }
+
+  claim if succeeds {
+    every name: Text {
+      result.name_for(name) == name or any value in values { value.cut('=').0 == name }
+    }
+  }
+
   var new_names = Map<Text, Text>()
-  for value in values {
+  for done, value in values {
+    invariant every i in 0..done {
+      is_well_formed(values[i]) and new_names.get(values[i].cut('=').0) == values[i].cut('=').1
+    }
+
+    invariant every name, _ in new_names {
+      any i in 0..done { values[i].cut('=').0 == name }
+    }
+
+    invariant values[..done].all_distinct(earlier => earlier.cut('=').0)
+
     (old_name, some(new_name)) = value.cut('=') else fail BadRename.no_equals_sign(value)
     if not (is_section_name(old_name) and is_section_name(new_name)) {
       fail BadRename.bad_name(value)
@@ -42,6 +80,8 @@ pub fn Renames.parse(values: [Text]) -> Renames {
 }
 
 fn is_section_name(name: Str) -> Bool {
+  claim result == (1 <= name.size <= 31 and every byte in name.bytes { 0x20 <= byte <= 0x7e })
+
   1 <= name.size <= 31 and name.bytes.all(byte => byte is ' '..='~')
 }
 

@@ -23,6 +23,20 @@ pub spec fn Manifest.describes(self, sections: [Section]) -> Bool {
     }
 }
 
+pub spec fn has_distinct_new_names(sections: [Section], renames: Renames) -> Bool {
+  sections.all_distinct(section => renames.name_for(section.name))
+}
+
+// Whether it has each row's digest under that row's new name, and no other name.
+pub spec fn Manifest.describes_renamed(self, sections: [Section], renames: Renames) -> Bool {
+  (every section in sections {
+    @digests.get(renames.name_for(section.name)) == section.digest
+  })
+    and every name, _ in @digests {
+      any section in sections { renames.name_for(section.name) == name }
+    }
+}
+
 pub fn Manifest.of(sections: [Section]) -> Manifest {
   claim succeeds == has_distinct_names(sections)
   claim if succeeds { result.describes(sections) }
@@ -42,10 +56,40 @@ pub fn Manifest.of(sections: [Section]) -> Manifest {
 
 // Fails if two sections would then have the same name.
 pub fn Manifest.renamed(take self, renames: Renames) -> Manifest {
+  claim succeeds == every a, _ in old @digests {
+    every b, _ in old @digests { a == b or renames.name_for(a) != renames.name_for(b) }
+  }
+
+  // No section's digest is lost or replaced, and none is made up.
+  claim if succeeds {
+    (every own_name, digest in old @digests {
+      result.digests.get(renames.name_for(own_name)) == digest
+    })
+      and every name, _ in result.digests {
+        any own_name, _ in old @digests { renames.name_for(own_name) == name }
+      }
+  }
+
   if renames.is_empty() { return self }
 
   var digests = Map<Text, Digest>()
   for own_name, digest in @digests {
+    invariant every taken, _ in digests {
+      any earlier, _ in @digests {
+        not _rest.has(earlier) and renames.name_for(earlier) == taken
+      }
+    }
+
+    invariant every a, _ in @digests {
+      every b, _ in @digests {
+        _rest.has(a) or _rest.has(b) or a == b or renames.name_for(a) != renames.name_for(b)
+      }
+    }
+
+    invariant every earlier, kept in @digests {
+      _rest.has(earlier) or digests.get(renames.name_for(earlier)) == kept
+    }
+
     name = renames.name_for(own_name)
     if digests.has(name) { fail RepeatedName { name } }
     digests[name] = digest
@@ -171,4 +215,30 @@ pub fn rearranging_is_not_drift(first: [Section], second: [Section]) -> Bool {
   }
 
   compare(Manifest.of(first), Manifest.of(second)).is_empty()
+}
+
+spec fn is_within_renamed(these: [Section], those: [Section], renames: Renames) -> Bool {
+  every this in these {
+    any that in those {
+      renames.name_for(this.name) == renames.name_for(that.name) and this.digest == that.digest
+    }
+  }
+}
+
+// Having a section's old name in place of its new one is never drift, and hides no other change.
+pub fn renaming_is_not_drift(first: [Section], second: [Section], renames: Renames) -> Bool {
+  claim succeeds
+    == (has_distinct_new_names(first, renames) and has_distinct_new_names(second, renames))
+  claim if succeeds {
+    result
+      == (is_within_renamed(first, second, renames) and is_within_renamed(second, first, renames))
+  }
+
+  baseline = Manifest.of(first).renamed(renames)
+  prove baseline.describes_renamed(first, renames)
+  image = Manifest.of(second).renamed(renames)
+  prove image.describes_renamed(second, renames)
+  prove image.matches(baseline)
+    == (is_within_renamed(first, second, renames) and is_within_renamed(second, first, renames))
+  compare(baseline, image).is_empty()
 }
