@@ -50,6 +50,20 @@ It exits with 2 if the approved folder can't be opened at the start, or if the t
 
 This prints a line for each file that's published at the start and is still there when it's checked, sorted by `image`, and exits. Each is the first report that the watcher would give, so an endless upload is "still being written" after 5 s. It exits with 0 if there was at least one line and all were `ok`, and otherwise with 3, or with 1 or 2 as above.
 
+### A section with an old name
+    tmp/main --rename rootfs=root --rename initrd=ramdisk tmp/approved.img tmp/published
+
+With `--rename OLD=NEW`, a section named OLD counts as named NEW, in published images and baselines alike, including those that arrive later. It works with or without `--once`, and with either kind of baseline. The whole name must match, and case matters. Several old names may have the same new one. No file is altered.
+
+`drift` lines give the new names, and are sorted by them. The closest baseline is chosen after renaming. A file that's `malformed` without the option gets the same line with it.
+
+A file that has both `rootfs` and `root`, or two old names with the same new one, then names a section twice. So it's `malformed`, even if the two agree, and can't be used as a baseline.
+
+The value is split at its first `=`. It exits with 2, before any report, if:
+- there's no `=`, or either side isn't 1 to 31 printable ASCII characters;
+- the same OLD is given twice;
+- a name is both an OLD and a NEW, as in `a=a`, or `a=b` with `b=c`.
+
 ### A file that's still being written
 A file is checked once it's closed, or after a pause of 2 s. If it has changed, and 5 s later still has no report because it goes on changing, this replaces its old one:
 
@@ -75,6 +89,11 @@ If the file is closed when the 5 s are up, the upload may have ended, so the lin
 - A name is listed as added, removed or changed exactly when it was. Each drifted name is listed once, under one kind of change, and each list is sorted.
 - Two tables have no drift exactly when they have the same names and digests, whatever their order and their offsets.
 
+**Renaming.** These proofs take the values of `--rename` as given.
+- They're accepted exactly when they break none of the three rules above. Each OLD then counts as its NEW, and no other name changes. So with no values, none does.
+- Every file, published or approved, is read with those same renames.
+- Two tables that each name every section once after renaming have no drift exactly when they then have the same names and digests. So an old name raises no false alarm, and hides no change.
+
 **Choosing a baseline.** These proofs take the list of approved files as given.
 - The baseline that a line names is usable, and is directly in the nearest folder above the image that has any file. No folder above the image is one that can't be read.
 - No other usable file there has fewer sections added, removed and changed, or as few and a later name.
@@ -83,12 +102,13 @@ If the file is closed when the 5 s are up, the upload may have ended, so the lin
 
 **Reading an image.** These proofs stop at the C parser, and take its table as given. What they say of a file's bytes holds if the file doesn't change while it's read.
 - The parser is given the file's real size, and all of its bytes that can hold a table.
-- What's compared is exactly the names and digests that the parser gave.
-- If the parser's table names a section twice, the image is found malformed and isn't compared, unless the file changes or can't be read.
+- What's compared is exactly the digests that the parser gave, each under its section's name after renaming.
+- If the parser's table names a section twice, before or after renaming, the image is found malformed and isn't compared, unless the file changes or can't be read.
 - With any other table, and with that same exception, it's found sound exactly when each section has its SHA-256 digest, no section overlaps another or the table, and every other byte after the table is zero. With the same table, adding zeros to a sound image leaves it sound, and adding anything else doesn't.
+- With that same exception, a fault that's found without the renames is the one that's given with them.
 
 **Reporting.** These proofs stop at the function that writes a verdict as JSON.
-- A check gives `ok` only for a file that was just opened under that name, found sound, and has the names and digests of the baseline. A single baseline is the one that was found sound at the start.
+- A check gives `ok` only for a file that was just opened under that name, found sound, and has the names and digests of the baseline, after renaming. A single baseline is the one that was found sound at the start.
 - When the approvals change, an image is owed a new line exactly when its last one isn't what the sections from its last check would get now. Each such file is looked at, and gets that line unless it can't be found or seems to have been written. No other line is printed then.
 - `--once` prints each report that it has gathered, sorted by name, and exits with 0 exactly when there's one and all are `ok`.
 - `drift` is printed only for a sound file that differs, and is the comparison above. `malformed` is printed only for a file that was found to be.
@@ -116,9 +136,10 @@ Every section range from the parser is checked to lie inside the file, on every 
 - Recovering from a crash of the parser, or from a time when it can't be started.
 - Noticing that a file changed while it was read, and giving up the check then.
 - That the steps above add up to the right reports at the right times: a file that keeps being written loses its old report in about 5 s, is called unfinished only then or after a stall, and ends with its true verdict. A generated test reads the reports while it writes, closes and reopens a file, as its owner and as another user.
-- That the list of approved files keeps up with the disk, that the lines follow in seconds, and that each file's last report is the line that `--once` prints. Generated tests change both folders at once, and compare the watcher and `--once` with a plain model.
+- That the list of approved files keeps up with the disk, that the lines follow in seconds, and that each file's last report is the line that `--once` prints. Generated tests change both folders at once, and compare the watcher and `--once` with a plain model, with and without `--rename`.
 - Telling from its size, times and identity whether an image has been written since its check.
 - That `--once` gathers the first report on each file from the start, and that it ends.
+- Taking the values of `--rename` from the command line, and exiting with 2 if they're refused.
 - Refusing folders that are inside each other, and not blaming one folder's file for a crash that the other's caused.
 - Writing the JSON, and joining a folder's path to a name in it.
 - That the system's events arrive, that a sweep finds every file and reads its size, times and identity, and that the rounds and sweeps go on and start on time. Generated tests publish, rewrite, link and move files, with and without events, and expect the last report on each to be true.
