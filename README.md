@@ -94,39 +94,40 @@ If the file is closed when the 5 s are up, the upload may have ended, so the lin
 - Every file, published or approved, is read with those same renames.
 - Two tables that each name every section once after renaming have no drift exactly when they then have the same names and digests. So an old name raises no false alarm, and hides no change.
 
-**Choosing a baseline.** These proofs take the list of approved files as given.
+**Choosing a baseline.** These proofs are about the watcher's own list of approved files. That the list agrees with the disk is only tested, and REVIEWS.md has cases where it doesn't.
 - The baseline that a line names is usable, and is directly in the nearest folder above the image that has any file. No folder above the image is one that can't be read.
 - No other usable file there has fewer sections added, removed and changed, or as few and a later name.
 - A sound image is `ok` exactly when it matches one of those files, and "no usable baseline applies" exactly when there's none.
-- An approved file is listed as usable, with the digests that were read, exactly when its check found it sound.
+- Checking an approved file lists it as usable, with the digests that were read, exactly when it's found sound. Listing an unusable file or a folder that can't be read, so that the folder above doesn't apply, is only tested.
 
-**Reading an image.** These proofs stop at the C parser, and take its table as given. What they say of a file's bytes holds if the file doesn't change while it's read.
+**Reading an image.** These proofs stop at the C parser, and take its table as given. They assume that the file can be read, and doesn't change meanwhile.
 - The parser is given the file's real size, and all of its bytes that can hold a table.
 - What's compared is exactly the digests that the parser gave, each under its section's name after renaming.
-- If the parser's table names a section twice, before or after renaming, the image is found malformed and isn't compared, unless the file changes or can't be read.
-- With any other table, and with that same exception, it's found sound exactly when each section has its SHA-256 digest, no section overlaps another or the table, and every other byte after the table is zero. With the same table, adding zeros to a sound image leaves it sound, and adding anything else doesn't.
-- With that same exception, a fault that's found without the renames is the one that's given with them.
+- If the parser's table names a section twice, before or after renaming, the image is found malformed and isn't compared.
+- Any other image is found sound exactly when each section has its SHA-256 digest, no section overlaps another or the table, and every other byte after the table is zero. With the same table, adding zeros to a sound image leaves it sound, and adding anything else doesn't.
+- A fault that's found without `--rename` is the one that's given with it.
 
 **Reporting.** These proofs stop at the function that writes a verdict as JSON.
 - A check gives `ok` only for a file that was just opened under that name, found sound, and has the names and digests of the baseline, after renaming. A single baseline is the one that was found sound at the start.
-- When the approvals change, an image is owed a new line exactly when its last one isn't what the sections from its last check would get now. Each such file is looked at, and gets that line unless it can't be found or seems to have been written. No other line is printed then.
-- `--once` prints each report that it has gathered, sorted by name, and exits with 0 exactly when there's one and all are `ok`.
+- When a change to the approved list takes effect, each image that the watcher remembers gets a new line exactly when its line would now differ, unless the file can't be found or seems to have been written. That changes do take effect, and that no image is forgotten while it's there, is only tested.
+- `--once` prints each report that it has gathered, sorted by name. It chooses the exit code 0 exactly when there's at least one and all are `ok`. Passing that code on to the shell is only tested.
 - `drift` is printed only for a sound file that differs, and is the comparison above. `malformed` is printed only for a file that was found to be.
-- A visit reads a regular file if it can open it, unless `--once` has no use for it. A file that was read gets its verdict, unless it looks malformed and is open for writing, or asking whether it is fails.
+- When its turn comes, a regular file is read if it can be opened. It then gets its verdict, unless it looks malformed and may still be open for writing. `--once` skips the files that it isn't waiting for.
 - Apart from its help, it prints nothing but reports on standard output.
 
-**Following events.** These proofs are about one event, one sweep or one round of checks. They stop at the events that the system gives and the files that a sweep finds, and leave out the cases in which the watcher exits, and the paths that `--once` has no use for. They hold for both folders, but what's found in the approved one is recorded and not printed.
+**Following events.** The watcher plans a *visit* to each path that needs a look, and makes the visits in rounds. Each proof is about one event, one sweep or one round, and takes the system's events and the files that a sweep finds as given. They leave out the cases in which the watcher exits, and the files that `--once` skips. They hold for both folders, but what's found in the approved one is recorded and not printed.
 - It starts by planning a look at the whole tree, and plans another if events are lost.
 - An event that a file was created, written, closed, moved in or given a new mode leaves a visit planned to that path. No event cancels a visit.
 - A sweep leaves a visit planned to each file that it finds, unless the file has the size, times and identity that it had just before its last check.
 - Each round makes every visit that's due, and keeps the rest.
-- A visit prints a report, or plans another visit to the path or one to each name in the folder, unless the system says that the path has gone. If it can't check a file for now, it says so, unless it has already given that reason or the file changed while it was read, or is open and wasn't found to have stalled.
+- Unless the path has gone, a visit prints a report, plans another visit, or for a folder, plans one to each name in it.
+- If a file can't be checked for now, the visit says why. It only keeps quiet if it has already given that reason, if the file changed while it was read, or if an upload is open and hasn't stalled.
 
 **Files that keep changing.** These proofs are about one step too, with the same limits. Telling from the events whether a file is in the middle of a write, or has stalled, is only tested.
-- An event that a file was written, a sweep that finds it changed, and a visit that finds it changing each leave it with a deadline. A new deadline is 5 s after the time that it's set from.
-- No event, sweep or spoiled check moves a deadline, except that a file's arrival or departure ends the one for its name.
-- Each file that's past its deadline is looked at. If it's found, and isn't already known to be unfinished, it's said to be still being written exactly when it has changed since the first such look, or is taken to be in the middle of a write and may be open. That cancels no visit.
-- Once it has recorded that line for a file, no event but an arrival or a departure under that name makes it forget, and neither that look nor a visit prints the line again while it remembers.
+- When an event, a sweep or a visit shows that a file was written, it gets a deadline 5 s later, unless it already has one.
+- Further writes don't put that deadline off, unless a file arrives or leaves under that name.
+- Each file that's past its deadline is looked at. It's reported as still being written exactly when it has changed since the first look after the deadline, or seems to be in the middle of a write and may be open. A file that can't be found, or already has that report, gets none. The visit for its verdict stays planned.
+- That line isn't repeated while the file stays unfinished, unless a file arrives or leaves under that name.
 
 ## What's checked at run time
 Every section range from the parser is checked to lie inside the file, on every call. If one doesn't, the whole answer is thrown away and the file is `unchecked`.
