@@ -1869,3 +1869,38 @@ test "images and baselines that arrive later are renamed too" with scenarios {
     expect folder.output_after(1m) == ""
   }))
 }
+
+// Makes an image slow to check, as a large one is. Each byte past the first 1,000 takes 1 ms.
+type SlowParsers {}
+
+SlowParsers is Parsers {
+  fn parse(self, parser: Parser, head: [u8], file_size: Size) -> Parsers.parse {
+    if file_size > 1000 { _ = tasks.sleep(Duration.from_ms(file_size - 1000)) }
+    parser.parse(head, file_size)
+  }
+
+  forward new, ping
+}
+
+fn taking(time: Duration, bytes: [u8]) -> List<u8> { bytes + zeros(1000 + time.ms() - bytes.size) }
+
+const published_gone = "digest-watcher: the published folder was removed or moved\n"
+
+test "--once doesn't pass a folder that's swapped while it reads"
+    with scenarios, Parsers = SlowParsers {} {
+  images = [
+    ("base", "root=a"),
+    ("pub/web-41", "root=b"),
+    ("new/a", "root=a"),
+    ("new/web-42", "root=b"),
+  ]
+  with_images(images, () => as_publisher(() => {
+    write_file("pub/a", taking(2s, packed("root=a")))
+    process = start_command("--once base pub")
+    wait(500ms)
+    io.rename("pub", "old")
+    io.rename("new", "pub")
+    expect process.wait_for_exit(1m) == 1
+    expect process.stdout() == "" and process.stderr() == published_gone
+  }))
+}
