@@ -1904,3 +1904,56 @@ test "--once doesn't pass a folder that's swapped while it reads"
     expect process.stdout() == "" and process.stderr() == published_gone
   }))
 }
+
+// The ways that "site/current", a link to "release", can come to lead elsewhere.
+type Upheaval = swap | remove | remove_and_remake | repoint | replace_parent | put_a_file_there
+
+fn Upheaval.run(self, site: Path) {
+  match self {
+    :swap | :put_a_file_there => io.rename("{site}/release", "{site}/old")
+    :remove | :remove_and_remake => io.remove_tree("{site}/release")
+    :repoint => {
+      file_details.make_symlink("next", "{site}/link")
+      io.rename("{site}/link", "{site}/current")
+    }
+    :replace_parent => io.rename(site, "retired")
+  }
+
+  match self {
+    :remove => {}
+    :put_a_file_there => io.save("{site}/release", "")
+    :repoint => fill_release("{site}/next")
+    :swap | :remove_and_remake => fill_release("{site}/release")
+    :replace_parent => make_site(site)
+  }
+}
+
+// Its one image takes a second to check.
+fn fill_release(folder: Path) {
+  io.make_folders(folder)
+  io.save("{folder}/a", taking(1s, packed("root=a")))
+}
+
+fn make_site(site: Path) {
+  fill_release("{site}/release")
+  file_details.make_symlink("release", "{site}/current")
+}
+
+test "however and whenever a top folder goes, --once prints nothing and exits with 1"
+    with scenarios, Parsers = SlowParsers {} {
+  (baseline, side) = each(
+    ("approved/current", Side.approved),
+    ("approved/current", Side.published),
+    ("approved/current/a", Side.published),
+  )
+
+  with_images([], () => as_publisher(() => {
+    for site in Side.all { make_site("./{site.top}") }
+    expect run_command("--once {baseline} pub/current").exit_code == 0
+
+    process = start_command("--once {baseline} pub/current")
+    wait(each(500ms, 1500ms))  // It's reading the baseline, or the image.
+    each(Upheaval.all).run("./{side.top}")
+    expect process.wait_for_exit(1m) == 1 and process.stdout() == ""
+  }))
+}
