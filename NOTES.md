@@ -19,6 +19,7 @@
 13. An image that differs from its baseline only in having a section's old name in place of its new one, or the reverse, is `ok`, unless rule 3 applies to either file.
 14. A file that's `malformed` without `--rename` gets the same line with it.
 15. Without `--rename`, every section keeps its own name.
+16. `--once` never exits with 0 if a top folder was removed or replaced during its checks and not put back.
 
 ## Other rules that a user would notice
 - The owner has decided that the container's layout is the one in FORMAT.md, and that these limits under "Limits" in README.md stay: sections are hashed, an image that names a section twice gets no comparison, the sweep runs every 30 s and may repeat a report, one large image may hold up the others, a hung parser isn't replaced, a name that's removed and made again every few seconds may keep its old report, and the watcher exits when it can't open the top folder or that path leads elsewhere.

@@ -48,7 +48,7 @@ It exits with 2 if the approved folder can't be opened at the start, or if the t
 ### Checking once
     tmp/main --once tmp/approved.img tmp/published
 
-This prints a line for each file that's published at the start and is still there when it's checked, sorted by `image`, and exits. Each is the first report that the watcher would give, so an endless upload is "still being written" after 5 s. It exits with 0 if there was at least one line and all were `ok`, and otherwise with 3, or with 1 or 2 as above.
+This prints a line for each file that's published at the start and is still there when it's checked, sorted by `image`, and exits. Each is the first report that the watcher would give, so an endless upload is "still being written" after 5 s. It exits with 0 if there was at least one line and all were `ok`, and otherwise with 3, or with 1 or 2 as above. If either top folder's path leads elsewhere once the checks are done, it prints no lines and exits with 1.
 
 ### A section with an old name
     tmp/main --rename rootfs=root --rename initrd=ramdisk tmp/approved.img tmp/published

@@ -12,6 +12,7 @@ import ./parser { Parser }
 import ./renames { BadRename, Renames }
 import ./reports { Report }
 import ./sections { Manifest }
+import ./tree
 import ./watcher { FolderGone, Watcher }
 
 // Watches a folder of images, and prints a line of JSON about each new or changed one.
@@ -95,8 +96,8 @@ fn print_all(reports: Map<Text, Report>) -> u8 {
   if not reports.is_empty() and reports.all((_, report) => report.verdict is :ok) { 0 } else { 3 }
 }
 
-// Only returns with --once, and gives its exit code.
-fn follow_published(parser: Parser, renames: Renames, top: Path, once: Bool) -> u8 {
+// Only returns with --once, and gives its reports.
+fn follow_published(parser: Parser, renames: Renames, top: Path, once: Bool) -> Map<Text, Report> {
   listener: Listener = if once { :collector(Map()) } else { :printer }
   var watcher = Watcher { top, listener, parser, renames }
   if once { watcher.await_whole_tree() }
@@ -104,30 +105,65 @@ fn follow_published(parser: Parser, renames: Renames, top: Path, once: Bool) -> 
 
   watcher.run()
   :collector(reports) = watcher.listener else panic("only a collector's watcher finishes")
-  print_all(reports)
+  reports
 }
 
-fn check(options: Options, parser: Parser) -> u8 {
+fn follow(options: Options, parser: Parser, has_approved_folder: Bool) -> Map<Text, Report> {
   renames = Renames.parse(options.renames.map(value => value.text()))
   (baseline, published) = (options.baseline.path(), options.folder.path())
-  if (io.stat(baseline) catch _ { none })?.kind != :folder {
+  if not has_approved_folder {
     book = Book.for_file(read_baseline(parser, renames, baseline))
     return with Ledger = book { follow_published(parser, renames, published, options.once) }
   }
 
   check_approved_folder(baseline, published)
   with Ledger = Book.for_folder() {
-    (exit_code, _) = tasks.all(
+    (reports, _) = tasks.all(
       () => {
-        code = follow_published(parser, renames, published, options.once)
+        gathered = follow_published(parser, renames, published, options.once)
         tasks.cancel_siblings()
-        code
+        gathered
       },
       () => follow_approved(parser, renames, baseline, published),
     )
 
-    exit_code
+    reports
   }
+}
+
+// While a folder is open, no new one can be given its identity. If it can't be opened, following it
+// will say why.
+fn hold(top: Path) -> io.Folder? {
+  io.Folder.open_to_read(top) catch _ { none }
+}
+
+fn check(options: Options, parser: Parser) -> u8 {
+  // The lines are only printed if, once the checks are done, each top folder is still in place.
+  claim before print_all(_) {
+    follow returned _ and tree.still_leads_to(path: options.folder.path()) returned true
+  }
+
+  claim before print_all(_) {
+    follow(has_approved_folder: false) returned _
+      or tree.still_leads_to(path: options.baseline.path()) returned true
+  }
+
+  claim before tree.still_leads_to(_, _) { follow returned _ }
+  claim before follow(_, _, _) { hold(top: options.folder.path()) called or not options.once }
+
+  (baseline, published) = (options.baseline.path(), options.folder.path())
+  has_approved_folder = (io.stat(baseline) catch _ { none })?.kind == :folder
+
+  // The watcher holds neither, since Linux wouldn't then report its removal.
+  first_approved = if options.once and has_approved_folder { hold(baseline) } else { none }
+  first_published = if options.once { hold(published) } else { none }
+  reports = follow(options, parser, has_approved_folder)
+  if has_approved_folder and not tree.still_leads_to(baseline, first_approved) {
+    fail FolderGone { is_approved: true }
+  }
+
+  if not tree.still_leads_to(published, first_published) { fail FolderGone { is_approved: false } }
+  print_all(reports)
 }
 
 fn report_error(exit_code: u8, message: Str) -> u8 {

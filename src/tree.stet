@@ -62,6 +62,14 @@ pub fn survey(top: Path, known: [Text], enter: fn(Str) -> Bool) -> Map<Text, Sta
   found
 }
 
+// Whether `path` leads to the folder that was opened by it.
+pub fn still_leads_to(path: Path, opened: read io.Folder?) -> Bool {
+  opened is some(folder)
+    and folder.stat() is some(was)
+    and io.stat(path) is some(current)
+    and current.is_same_file(was)
+}
+
 pub fn join(folder: Str, name: Str) -> Text {
   if folder == "" { name } else { "{folder}/{name}" }
 }

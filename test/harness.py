@@ -6,6 +6,7 @@ import queue
 import signal
 import subprocess
 import threading
+import time
 from pathlib import Path
 
 import pack
@@ -19,6 +20,17 @@ CRASHER = pack.image([("x" * 32, "")])  # Its name has no terminator.
 def write(path, contents):
     Path(path).parent.mkdir(parents=True, exist_ok=True)
     Path(path).write_bytes(contents)
+
+
+def wait_until_reading(process, path):
+    """Waits until the program has the file open."""
+    deadline = time.monotonic() + 60
+    while time.monotonic() < deadline:
+        with contextlib.suppress(FileNotFoundError):  # One was closed meanwhile.
+            if any(opened.samefile(path) for opened in Path(f"/proc/{process.pid}/fd").iterdir()):
+                return
+        time.sleep(0.01)
+    raise TimeoutError(f"{path} wasn't opened")
 
 
 class Watcher:
