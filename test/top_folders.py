@@ -3,8 +3,9 @@
 import os
 import shutil
 import subprocess
+import time
 
-from harness import APPROVED, wait_until_reading, write
+from harness import APPROVED, DRIFTED, Watcher, wait_until_reading, write
 
 PROGRAM = os.environ["PROGRAM"]
 
@@ -21,3 +22,17 @@ for busy, remade in [("approved", "pub"), ("pub", "approved")]:
         shutil.rmtree(f"{busy}-case/{remade}")
         write(f"{busy}-case/{remade}/a", APPROVED)
         assert process.communicate(timeout=60) == (b"", None) and process.returncode == 1
+
+# No event tells of the removal of a folder that a process is in, once it has been empty for a while.
+write("base", APPROVED)
+write("pub/a", APPROVED)
+process = subprocess.Popen([PROGRAM, "../base", "."], cwd="pub", stdout=subprocess.PIPE)
+try:
+    Watcher(process).expect("a", "ok")
+    os.remove("pub/a")
+    time.sleep(1)
+    os.rmdir("pub")
+    write("pub/a", DRIFTED)
+    assert process.wait(timeout=40) == 1
+finally:
+    process.kill()
