@@ -33,6 +33,14 @@ def wait_until_reading(process, path):
     raise TimeoutError(f"{path} wasn't opened")
 
 
+@contextlib.contextmanager
+def stopped(process):
+    process.send_signal(signal.SIGSTOP)
+    os.waitpid(process.pid, os.WUNTRACED)
+    yield
+    process.send_signal(signal.SIGCONT)
+
+
 class Watcher:
     def __init__(self, process):
         self.process = process
@@ -50,13 +58,9 @@ class Watcher:
         report = self.next_report()
         assert report == {"image": image, "status": status, **details}, report
 
-    @contextlib.contextmanager
     def busy(self):
         """Keeps it from reading events, as the check of a large image does."""
-        self.process.send_signal(signal.SIGSTOP)
-        os.waitpid(self.process.pid, os.WUNTRACED)
-        yield
-        self.process.send_signal(signal.SIGCONT)
+        return stopped(self.process)
 
 
 @contextlib.contextmanager
