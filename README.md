@@ -82,7 +82,7 @@ If the file is closed when the 5 s are up, the upload may have ended, so the lin
 - **A change with no event waits up to 30 s for the sweep.** A sweep asks the disk about every file, which may be slow on a network disk. It can't tell a new mode or a new or removed hard link from a write, so those get each of a file's names another report. If an approval changes meanwhile, such a file's new line waits for the sweep too, unless it has only gained or lost hard links.
 - **A change with no event can be missed** if it leaves the file's size, times and identity as they were: a write in the same clock tick as the one before it, or a write through a memory mapping that's still open.
 - **A parser that hangs, and doesn't crash, isn't replaced.** Each file then waits a minute and is `unchecked`, until the parser goes on or its process is killed.
-- **It exits with 1 at the first failure to open either top folder,** and when that folder's path comes to lead elsewhere, as when it's a link that is repointed. It notices that before its next round of checks, which is within 30 s if it's idle. A restart is left to whatever runs it, and checks every file.
+- **It exits with 1 at the first failure to open either top folder,** and when that folder's path comes to lead elsewhere, as when it's a link that is repointed. It notices that before its next round of checks, which is within 30 s if it's idle. If a process is in the folder, as the watcher is when it's given `.`, a removal may only be noticed at the next sweep. A restart is left to whatever runs it, and checks every file.
 
 ## What's proved
 **Comparing two tables**

@@ -62,12 +62,20 @@ pub fn survey(top: Path, known: [Text], enter: fn(Str) -> Bool) -> Map<Text, Sta
   found
 }
 
-// Whether `path` leads to the folder that was opened by it.
+// Whether `path` leads to the folder that was opened by it, and that folder is still there.
 pub fn still_leads_to(path: Path, opened: read io.Folder?) -> Bool {
   opened is some(folder)
     and folder.stat() is some(was)
     and io.stat(path) is some(current)
     and current.is_same_file(was)
+    and not is_removed(folder)
+}
+
+// A path such as "." goes on leading to a folder that has been removed. Only a listing tells that
+// on every kind of disk.
+pub fn is_removed(folder: io.Folder) -> Bool {
+  _ = folder.list_names() catch io.Error { reason: :missing, .. } { return true }
+  false
 }
 
 pub fn join(folder: Str, name: Str) -> Text {

@@ -17,7 +17,8 @@ import ./unreported { Unreported }
 const shortest_wait = 10ms
 
 // No event tells of a write through another hard link or from another machine, nor that the top's
-// path now leads elsewhere. So the watcher looks for itself this often.
+// path now leads elsewhere, nor of its removal while a process is in it. So the watcher looks for
+// itself this often.
 const sweep_interval = 30s
 
 // Linux takes paths of up to 4,095 bytes, and the watch silently leaves out a folder with a longer
@@ -88,7 +89,11 @@ pub fn Watcher.run(edit self) {
       }
     }
 
-    if @next_sweep <= Clock.monotonic() { @sweep() }
+    if @next_sweep <= Clock.monotonic() {
+      if @top_is_removed() { fail @gone() }
+      @sweep()
+    }
+
     @note_next_changes(edit watch)
   }
 }
@@ -213,6 +218,11 @@ fn Watcher.top_has_moved(self, watched: io.Stat?) -> Bool {
   // A failing disk says nothing either way, and the next round asks again.
   current = io.stat(@top) catch _ { return false }
   not (watched is some(was) and current is some(now) and was.is_same_file(now))
+}
+
+fn Watcher.top_is_removed(self) -> Bool {
+  // If the disk fails, so will the sweep, which then plans a visit to the top.
+  tree.is_removed(io.Folder.open_to_read(@top)) catch _ { false }
 }
 
 fn next_changes(edit watch: TreeWatch, deadline: MonotonicTime) -> List<Change> {
