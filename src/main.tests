@@ -1957,3 +1957,56 @@ test "however and whenever a top folder goes, --once prints nothing and exits wi
     expect process.wait_for_exit(1m) == 1 and process.stdout() == ""
   }))
 }
+
+// Runs a test on a machine where "approved/db/1" takes 2 s to read, and "pub/web/a" only matches a
+// file in the folder above its own.
+fn with_slow_approval(scene: fn() fails io.Error) {
+  images = [("approved/any", "root=any"), ("approved/web/41", "root=41"), ("pub/web/a", "root=any")]
+  with_images(images, () => as_publisher(() => {
+    write_file("approved/db/1", taking(2s, packed("root=db")))
+    scene()
+  }))
+}
+
+test "an approved file's successor applies, if it comes during the first reading"
+    with scenarios, Parsers = SlowParsers {} {
+  with_slow_approval(() => {
+    is_once = each(true, false)
+    var watching = Watching {
+      process: start_command("{if is_once { "--once" } else { "" }} approved pub"),
+    }
+
+    wait(500ms)
+    match each("rename", "copy", "swap") {
+      "rename" => io.rename("approved/web/41", "approved/web/42")
+      "copy" => {
+        copy_over("approved/web/42", packed("root=42"))
+        io.remove("approved/web/41")
+      }
+      else => {
+        write_file("staged/42", packed("root=42"))
+        io.rename("approved/web", "aside")
+        io.rename("staged", "approved/web")
+      }
+    }
+
+    expect watching.output_after(1m) == root_changed("web/a", "web/42")
+    expect watching.process.exit_code() == if is_once { 3 } else { none }
+  })
+}
+
+test "an approved file's successor applies, if it's renamed while a large one is read"
+    with scenarios, Parsers = SlowParsers {} {
+  with_slow_approval(() => {
+    var watching = Watching { process: start_command("approved pub") }
+    expect watching.output_after(3s) == root_changed("web/a", "web/41")
+
+    copy_over("approved/db/0", packed("root=db"))
+    copy_over("approved/db/2", taking(2s, packed("root=db")))
+    copy_over("approved/web/42.tmp", packed("root=42"))
+    io.remove("approved/web/41")
+    wait(1s)
+    io.rename("approved/web/42.tmp", "approved/web/42")
+    expect watching.output_after(1m) == root_changed("web/a", "web/42")
+  })
+}
