@@ -2010,3 +2010,127 @@ test "an approved file's successor applies, if it's renamed while a large one is
     expect watching.output_after(1m) == root_changed("web/a", "web/42")
   })
 }
+
+// None of these leaves "approved/web/eu" without a file, even for a moment.
+type Shuffle =
+  | rename
+  | rename_with_no_event
+  | copy_and_remove(Pause)
+  | remove_while_copying(Pause)
+  | exchange_the_folder
+  | exchange_its_parent
+  | approve_a_large_file
+  | lose_events
+
+type Shuffles = List<(Shuffle, Ticks)> where it.size <= 5
+
+// The folder's one file is named by its number, which this moves on.
+fn Shuffle.run(self, edit number: Int) {
+  (current, next) = ("approved/web/eu/{number}", "approved/web/eu/{number + 1}")
+  (from, to) = (system.any_path(current), system.any_path(next))
+  bytes = packed("root=own")
+  match self {
+    :rename => io.rename(from, to)
+    :rename_with_no_event => main_host().edit_disk(disk => {
+      disk.write_file(next, bytes)
+      _ = disk.files.swap_remove(current)
+    })
+    :copy_and_remove(pause) => {
+      copy_over(to, bytes, taking: pause.time)
+      io.remove(from)
+    }
+    :remove_while_copying(pause) => {
+      file = io.open_to_write(to)
+      io.remove(from)
+      _ = tasks.sleep(pause.time)
+      file.add(bytes)
+      file.close()
+    }
+    :exchange_the_folder | :exchange_its_parent => {
+      io.remove_tree("staged")
+      io.make_folders("staged/eu")
+      io.save("staged/eu/{number + 1}", bytes)
+      (staged, folder) = if self is :exchange_the_folder {
+        ("staged/eu", "approved/web/eu")
+      } else {
+        ("staged", "approved/web")
+      }
+
+      expect io.swap(system.any_path(staged), system.any_path(folder))
+    }
+    :approve_a_large_file => copy_over("approved/db/eu/1", taking(2s, bytes))
+    :lose_events => Watch.read.answer_next(:ok([Change { id: -1, kind: :events_lost }]))
+  }
+
+  if self is not (:approve_a_large_file | :lose_events) { number += 1 }
+}
+
+// Runs a test on a program that has just started to read a large approved file. "pub/web/eu/a" only
+// matches the file at the top.
+fn while_reading_approvals(options: Str, scene: fn(Watching) fails io.Error) {
+  images = [
+    ("approved/any", "root=any"),
+    ("approved/web/eu/0", "root=own"),
+    ("pub/web/eu/a", "root=any"),
+  ]
+  with_images(images, () => as_publisher(() => {
+    write_file("approved/db/eu/1", taking(2s, packed("root=db")))
+    watching = Watching { process: start_command("{options} approved pub") }
+    wait(100ms)
+    scene(watching)
+  }))
+}
+
+fn Watching.expect_only_its_own_baselines(self) {
+  for line in @process.stdout().lines() {
+    expect line.starts_with(`{"status":"drift","image":"web/eu/a","baseline":"web/eu/`)
+      or "{line}\n" == no_baseline("web/eu/a")
+  }
+}
+
+test "an approved folder that has a file throughout never lets the one above apply" (
+  shuffles: Shuffles,
+  is_once: Bool,
+) with scenarios, Parsers = SlowParsers {} {
+  while_reading_approvals(if is_once { "--once" } else { "" }, watching => {
+    var number = 0
+    for (shuffle, gap) in shuffles {
+      if watching.process.exit_code() is not none { break }
+      shuffle.run(edit number)
+      wait(tick * gap)
+    }
+
+    wait(40s)
+    watching.expect_only_its_own_baselines()
+    last = watching.process.stdout().lines().last() else ""
+    if is_once {
+      expect watching.process.exit_code() == 3 and last.starts_with(`{"status":"drift"`)
+    } else {
+      expect "{last}\n" == root_changed("web/eu/a", "web/eu/{number}")
+    }
+  })
+}
+
+test "an approved folder that never holds still approves nothing more, and --once ends"
+    with scenarios, Parsers = SlowParsers {} {
+  is_once = each(true, false)
+  shuffle = each(
+    Shuffle.rename,
+    :rename_with_no_event,
+    :exchange_its_parent,
+    :remove_while_copying(:settling),
+  )
+  while_reading_approvals(if is_once { "--once" } else { "" }, watching => {
+    var number = 0, gap = each(0ms, 50ms, 300ms)
+    if shuffle is not :remove_while_copying(_) { gap += 100ms }
+    end = Clock.monotonic() + if is_once { 15s } else { 40s }
+    while Clock.monotonic() < end {
+      shuffle.run(edit number)
+      wait(gap)
+    }
+
+    watching.expect_only_its_own_baselines()
+    expect watching.process.stdout() != ""
+    expect watching.process.exit_code() == if is_once { 3 } else { none }
+  })
+}
