@@ -20,12 +20,14 @@
 14. A file that's `malformed` without `--rename` gets the same line with it.
 15. Without `--rename`, every section keeps its own name.
 16. `--once` never exits with 0 if a top folder was removed or replaced during its checks and not put back.
+17. An approved folder that has had a file throughout never lets the folder above apply.
 
 ## Other rules that a user would notice
 - The owner has decided that the container's layout is the one in FORMAT.md, and that these limits under "Limits" in README.md stay: sections are hashed, an image that names a section twice gets no comparison, the sweep runs every 30 s and may repeat a report, one large image may hold up the others, a hung parser isn't replaced, a name that's removed and made again every few seconds may keep its old report, and the watcher exits when it can't open the top folder or that path leads elsewhere.
 - The owner has decided that an image that has only gained or lost a hard link isn't being written. So it gets its new line in seconds, without being read again. A write that also kept its size and its time of modification is noticed by the next sweep, and not before that line.
 - The argument after `--rename` is its value even if it starts with a dash, as a section's name may. The same OLD is refused a second time even with the same NEW.
-- An approved file keeps what it approved until it would get a new report, were it published. So a new one doesn't count, even as a file in its folder, until it has been read or called unfinished. If another file there is withdrawn meanwhile, it counts as unusable from then on, so that the folder above doesn't apply in between.
+- An approved file keeps what it approved until it would get a new report, were it published. So a new one doesn't count, even as a file in its folder, until it has been read or called unfinished.
+- When a name goes from an approved folder, that folder is listed again just before the change takes effect, and its new files are read at once, unless they're being written. The first reading ends the same way, for every folder. Until one of those files has been read, or a listing finds none while the folder holds still, the folder has no usable baseline and keeps the one above from applying. It's listed again every 0.2 s, and the first report waits up to 5 s for that.
 - A removed approved file is looked for again after 0.2 s. What's found in the approved folder takes effect 0.2 s after that, along with all else that was found meanwhile, so that renaming or replacing a file or a folder causes no lines in between.
 - Nothing below an approved folder that can't be read is usable. Such a folder doesn't count as a file in the folder above, unless the system won't even say that it's a folder.
 - A tie between baselines goes by the bytes of their names on the disk. `--once` sorts by the UTF-8 of `image`, which only gives another order if a name isn't UTF-8.

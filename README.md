@@ -39,7 +39,7 @@ A sound image is compared with the usable baseline that has the fewest sections 
     {"status":"drift","image":"web/b.img","baseline":"web/42.img","added":[],"removed":[],"changed":["root"]}
     {"status":"unchecked","image":"db/a.img","reason":"no usable baseline applies"}
 
-An approved file is unusable if a published one would be `malformed` or `unchecked`, and is then named on standard error. It approves nothing, but still keeps the folder above from applying. So does a folder that can't be read.
+An approved file is unusable if a published one would be `malformed` or `unchecked`, and is then named on standard error. It approves nothing, but still keeps the folder above from applying. So does a folder that can't be read. If a folder's files are renamed or replaced faster than they can be read, its images get "no usable baseline applies" until it holds still.
 
 The whole approved folder is read before the first report. When it changes, each image whose line would now differ gets the new line, without being read again, even while another image is being checked. An image that has been removed gets none, and one that has been written waits for its own verdict.
 

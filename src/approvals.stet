@@ -6,9 +6,21 @@ import ./tree { folders_above, is_below, parent }
 // The files directly in one folder, by their whole paths. An unusable one has no manifest.
 type Files = Map<Text, Manifest?>
 
-pub type Approvals { folders: Map<Text, Files> = Map(), unreadable_folders: Set<Text> = Set() }
+// A folder is in doubt if it may have files that aren't listed here, as when one has been renamed.
+pub type Approvals {
+  folders: Map<Text, Files> = Map(),
+  unreadable_folders: Set<Text> = Set(),
+  doubtful_folders: Set<Text> = Set(),
+}
   claim every folder, files in @folders {
     not files.is_empty() and every path, _ in files { parent(path) == folder }
+  }
+
+  // Losing its files doesn't make a folder count as empty. Only `settle` does.
+  claim every method except [settle] {
+    every folder: Text {
+      if (old self).may_have_files(folder) { @may_have_files(folder) }
+    }
   }
 
 pub data Comparison { baseline: Text, drift: Drift }
@@ -17,6 +29,10 @@ pub fn Approvals.new() -> Approvals { Approvals {} }
 
 pub fn Approvals.has_file(self, path: Str) -> Bool {
   @folders.get(parent(path)) is some(files) and files.has(path)
+}
+
+pub fn Approvals.may_have_files(self, folder: Str) -> Bool {
+  @folders.has(folder) or @doubtful_folders.has(folder)
 }
 
 // It's none if there's no such file, or it's unusable.
@@ -37,11 +53,14 @@ spec fn Approvals.differs_only_at(self, path: Str, before: Approvals) -> Bool {
   }
 }
 
-// Whether the file at `path` is in the nearest folder above the image that has any. What's in a
-// folder that can't be read is unknown, so there none is.
+// Whether the file at `path` is in the nearest folder above the image that may have any. What's in
+// a folder that can't be read is unknown, so there none is.
 pub spec fn Approvals.applies(self, path: Str, image: Str) -> Bool {
   is_below(image, parent(path))
     and (every nearer, _ in @folders {
+      not (is_below(image, nearer) and nearer.size > parent(path).size)
+    })
+    and (every nearer in @doubtful_folders {
       not (is_below(image, nearer) and nearer.size > parent(path).size)
     })
     and every folder in @unreadable_folders { not is_below(image, folder) }
@@ -71,8 +90,41 @@ pub fn Approvals.remove(edit self, path: Str) {
 
   folder = parent(path)
   var files = @folders.swap_remove(folder) else return
-  _ = files.swap_remove(path)
+  if files.swap_remove(path) is not none { @doubtful_folders.add(folder) }
   if not files.is_empty() { @folders[folder] = files }
+}
+
+pub fn Approvals.doubt(edit self, folder: Str) {
+  claim @may_have_files(folder)
+
+  @doubtful_folders.add(folder)
+}
+
+// The folder has been looked into. `is_complete` says that it had no file but those listed here.
+pub fn Approvals.settle(edit self, folder: Str, is_complete: Bool) {
+  claim is_complete or @may_have_files(folder)
+  claim every other: Text {
+    other == folder or @may_have_files(other) == (old self).may_have_files(other)
+  }
+
+  claim identical(@folders, old @folders)
+
+  if is_complete or @folders.has(folder) {
+    @doubtful_folders.swap_remove(folder)
+  } else {
+    @doubtful_folders.add(folder)
+  }
+}
+
+// Returns the folders in doubt, except those that approve nothing anyway.
+pub fn Approvals.doubts(self) -> List<Text> {
+  @doubtful_folders.keys().filter(folder => not @is_closed(folder))
+}
+
+// Whether the folder, or one above it, can't be read.
+pub fn Approvals.is_closed(self, folder: Str) -> Bool {
+  @unreadable_folders.has(folder)
+    or folders_above(folder).any(above => @unreadable_folders.has(above))
 }
 
 // Returns each file, and each folder that can't be read.
@@ -110,7 +162,8 @@ fn Approvals.folder_for(self, name: Str) -> Text? {
 
   above = folders_above(name)
   if above.any(folder => @unreadable_folders.has(folder)) { return none }
-  copy try above.last_where(folder => @folders.has(folder))
+  nearest = try above.last_where(folder => @may_have_files(folder))
+  if @folders.has(nearest) { copy nearest } else { none }
 }
 
 // Whether the other baseline is no closer to the image, and has no later name if it's as close.

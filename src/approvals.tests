@@ -54,6 +54,10 @@ test "an unusable file approves nothing, and keeps the folder above from applyin
   expect approvals.choice("web/image", "a") == "web/1"
 
   for path in ["web/1", "web/9"] { approvals.remove(path) }
+  approvals.settle("web", is_complete: false)
+  expect approvals.choice("web/image", "a") is none
+
+  approvals.settle("web", is_complete: true)
   expect approvals.choice("web/image", "a") == "any"
 }
 

@@ -5,7 +5,7 @@ import ./approvals { Approvals }
 import ./ledger { Ledger }
 import ./reports { Outcome, Report }
 import ./tree { Stamp, parent }
-import ./unreported { Unreported }
+import ./unreported { patience }
 
 pub type Listener =
   | printer
@@ -21,6 +21,7 @@ pub data Approver {
   published: Path,
   draft: Approvals = Approvals.new(),
   due: MonotonicTime? = MonotonicTime.distant_past(),
+  first_deadline: MonotonicTime? = none,  // How long the first reports wait for a folder in doubt.
 }
 
 // `stamp` is how the path was just before it was checked.
@@ -73,11 +74,11 @@ pub fn Listener.hear_again(edit self, name: Str, reason: Str, stamp: Stamp?) {
 }
 
 // The path has gone, or is a folder that could be listed.
-pub fn Listener.forget(edit self, name: Str, unreported: Unreported) {
+pub fn Listener.forget(edit self, name: Str) {
   match edit self {
     :printer => Ledger.forget(name)
     :collector(_) => {}
-    :approver(approver) => approver.withdraw(name, unreported)
+    :approver(approver) => approver.withdraw(name)
   }
 }
 
@@ -98,17 +99,12 @@ fn log_unusable(name: Str, reason: Str) {
   Log.line("digest-watcher: can't use the baseline {name}: {system.unquoted_line(reason)}")
 }
 
-fn Approver.withdraw(edit self, name: Str, unreported: Unreported) {
-  // The folder isn't left empty if another file is arriving there, so the one above mustn't apply.
-  if @draft.has_file(name) {
-    for other in unreported.names() {
-      if parent(other) == parent(name) and not @draft.has_file(other) {
-        @draft.add_file(other, none)
-      }
-    }
-  }
+fn Approver.withdraw(edit self, name: Str) {
+  // Even a file that was never read may have a successor, so the folder above mustn't apply yet.
+  claim @draft.may_have_files(parent(name))
 
   @clear(name)
+  @draft.doubt(parent(name))
 }
 
 fn Approver.note(edit self, name: Str, outcome: Outcome, stamp: Stamp?) {
@@ -127,7 +123,7 @@ fn Approver.clear(edit self, name: Str) {
 
 // Puts the draft into effect if it's due, and prints each line that now differs. A file that can't
 // be looked at stays outdated, and is tried again at the next call.
-pub fn Approver.apply(edit self) {
+pub fn Approver.apply(edit self, now: MonotonicTime) {
   // It only prints the ledger's new report on a file that it has just looked at.
   claim before io.write_stdout(data) {
     last Ledger.revise returned some(report) and data == report.line().bytes
@@ -149,9 +145,16 @@ pub fn Approver.apply(edit self) {
   }
 
   if @due is some(due) {
-    if Clock.monotonic() < due { return }
+    if now < due { return }
+
+    // A folder that's still in doubt is looked into again soon.
+    is_settled = @draft.doubts().is_empty()
+    @due = if is_settled { none } else { Clock.monotonic() + gathering_time }
+    deadline = @first_deadline else (Clock.monotonic() + patience)
+    @first_deadline = deadline
+    if not is_settled and not Ledger.is_ready() and now < deadline { return }
+
     Ledger.approve(@draft)
-    @due = none
   }
 
   outdated = Ledger.outdated_names()

@@ -62,6 +62,30 @@ pub fn survey(top: Path, known: [Text], enter: fn(Str) -> Bool) -> Map<Text, Sta
   found
 }
 
+// What's directly in a folder, by whole paths. `files` has all that wasn't seen to be a folder.
+pub data Listing { files: List<Text> = [], folders: List<Text> = [], held_still: Bool = true }
+
+// Leaves out the paths that `is_known` accepts. If there's no such folder, it lists nothing.
+pub fn list(top: io.Folder, folder: Str, is_known: fn(Str) -> Bool) -> Listing {
+  before = top.stat(folder) catch io.Error { reason: :not_folder | :link, .. } { none }
+  var listing = Listing {}
+  if before?.kind != :folder { return listing }
+
+  for name in top.list_names(folder) {
+    path = join(folder, name)
+    if is_known(path) { continue }
+    if top.stat(path)?.kind == :folder {
+      listing.folders.push(path)
+    } else {
+      listing.files.push(path)
+    }
+  }
+
+  // A file that's renamed during a listing may be left out under both names.
+  listing.held_still = top.stat(folder) == before
+  listing
+}
+
 // Whether `path` leads to the folder that was opened by it, and that folder is still there.
 pub fn still_leads_to(path: Path, opened: read io.Folder?) -> Bool {
   opened is some(folder)

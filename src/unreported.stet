@@ -2,7 +2,7 @@
 import ./schedule { quiet_time }
 import ./tree { Stamp }
 
-const patience = 5s
+pub const patience = 5s
 
 data Wait {
   deadline: MonotonicTime,

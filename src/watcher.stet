@@ -4,13 +4,15 @@ import io
 import system
 import tasks
 import unix { Change }
+import ./approvals { Approvals }
 import ./images { ParserFault }
-import ./listener { Listener }
+import ./ledger { Ledger }
+import ./listener { Approver, Listener }
 import ./parser { Parser }
 import ./renames { Renames }
 import ./reports { Outcome }
 import ./schedule { Schedule }
-import ./tree { Stamp, is_below, join }
+import ./tree { Listing, Stamp, is_below, join }
 import ./unreported { Unreported }
 
 // Even with visits due, the watch gets this long to tell us which files are being written.
@@ -82,10 +84,10 @@ pub fn Watcher.run(edit self) {
     @report_overdue(Clock.monotonic())
     @visit_due(Clock.monotonic())
     if @awaited.is_empty() {
-      match edit @listener {
+      match @listener {
         :printer => {}
         :collector(_) => return
-        :approver(approver) => approver.apply()
+        :approver(_) => @update_approvals(watched)
       }
     }
 
@@ -96,6 +98,61 @@ pub fn Watcher.run(edit self) {
 
     @note_next_changes(edit watch)
   }
+}
+
+fn Watcher.update_approvals(edit self, watched: io.Stat?) {
+  // What was found under a path that now leads elsewhere never takes effect.
+  claim before Approver.apply(_, _) { last Watcher.top_has_moved returned false }
+
+  now = Clock.monotonic()
+  if @listener.next_due() is some(due) and due <= now { @settle_doubts() }
+  if @top_has_moved(watched) { fail @gone() }
+  @approver().apply(now)
+}
+
+fn Watcher.approver(self) -> edit Approver {
+  match edit @listener {
+    :approver(approver) => approver
+    else => panic("only the approved folder has an approver")
+  }
+}
+
+// The first reading took a while, and may have missed anything, so then every folder gets a look.
+fn Watcher.settle_doubts(edit self) {
+  is_first = not Ledger.is_ready()
+  var folders = Set.of(@approver().draft.doubts()), done = 0
+  while done < folders.size {
+    subfolders = @look_into(copy folders.key_at(done))
+    done += 1
+    if is_first {
+      folders.extend(subfolders.filter(folder => not @approver().draft.is_closed(folder)))
+    }
+  }
+}
+
+// Reads the approved folder's new files before they can move on, and returns its subfolders.
+fn Watcher.look_into(edit self, folder: Str) -> List<Text> {
+  // A folder only counts as empty if one listing, while it held still, found no file in it.
+  claim before Approvals.settle(_, subject, is_complete) {
+    subject == folder
+      and if is_complete {
+        any tree.list(_, listed, _) returned found {
+          listed == folder and found.held_still and found.files.is_empty()
+        }
+      }
+  }
+
+  top = io.Folder.open_to_read(@top)
+  listing = tree.list(top, folder, path => @approver().draft.has_file(path)) catch _ {
+    Listing { held_still: false }
+  }
+
+  for path in listing.files {
+    if not @schedule.is_waiting_for_quiet(path, Clock.monotonic()) { @visit(path) }
+  }
+
+  @approver().draft.settle(folder, listing.held_still and listing.files.is_empty())
+  listing.folders
 }
 
 fn Watcher.report_overdue(edit self, now: MonotonicTime) {
@@ -456,7 +513,7 @@ fn Watcher.visit(edit self, name: Str) {
     }
   }
 
-  if finding is :nothing | :folder(_) { @listener.forget(name, @unreported) }
+  if finding is :nothing | :folder(_) { @listener.forget(name) }
   if finding is not :changing {
     @unreported.forget(name)
     @awaited.swap_remove(name)
