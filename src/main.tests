@@ -2134,3 +2134,31 @@ test "an approved folder that never holds still approves nothing more, and --onc
     expect watching.process.exit_code() == if is_once { 3 } else { none }
   })
 }
+
+// Clearing out many approvals at once can make the system drop events.
+test "if events are lost, a withdrawal doesn't wait for the unchanged approvals"
+    with scenarios, Parsers = SlowParsers {} {
+  with_slow_approval(() => {
+    for number in 2..10 {
+      write_file("approved/db/{number}", taking(2s, packed("root=db")))
+    }
+
+    var watching = Watching { process: start_command("approved pub") }
+    expect watching.output_after(20s) == root_changed("web/a", "web/41")
+
+    is_removed = each(true, false)
+    main_host().edit_disk(disk => {
+      disk.write_file("approved/web/41", "Withdrawn.")
+      if is_removed { _ = disk.files.swap_remove("approved/web/41") }
+    })
+
+    // Each folder's watch gets one of these, at its next event.
+    for _ in Side.all {
+      Watch.read.answer_next(:ok([Change { id: -1, kind: :events_lost }]))
+    }
+
+    for side in Side.all { io.make_folders(side.path("nudge")) }
+    line = if is_removed { matched("web/a", "any") } else { no_baseline("web/a") }
+    expect watching.output_after(3s) == root_changed("web/a", "web/41") + line
+  })
+}
