@@ -15,7 +15,7 @@
 9. One unbroken upload is said to be still being written once at most.
 10. With an approved folder, an image is reported `ok` exactly when it's sound and matches a usable baseline of its own, and the line names that baseline.
 11. Once both folders have stopped changing, the last report on each published file is the line that `--once` would print.
-12. When an approved file is added, changed or removed, each image whose line would now differ gets the new line within seconds, however large the published images are, and no other gets one. An image that has been removed gets no line, and one that's being written waits for its own verdict.
+12. When an approved file is added, changed or removed, each image whose line would now differ gets the new line within seconds, however large the published images are and however many approved files or folders have just gone, and no other gets one. An image that has been removed gets no line, and one that's being written waits for its own verdict.
 13. An image that differs from its baseline only in having a section's old name in place of its new one, or the reverse, is `ok`, unless rule 3 applies to either file.
 14. A file that's `malformed` without `--rename` gets the same line with it.
 15. Without `--rename`, every section keeps its own name.
@@ -40,6 +40,6 @@
 - A file is checked 0.2 s after it's closed or renamed into place, or else 2 s after its last write. Each folder's files are checked one at a time, and their reports come in no promised order.
 - An upload is unbroken until its file gets another kind of report, or is removed, renamed or replaced. A writer that has stopped but keeps a malformed file open counts as stalled, so its verdict waits for the close.
 - After it reports on a file that has several names, the watcher sweeps at once. What a sweep finds is checked 2 s later.
-- A change to a file's mode, times or number of hard links gets each of its names a new report. If the system drops events, every file gets one. A name that's removed gets none, and "it's still being written" isn't repeated.
+- A change to a file's mode, times or number of hard links gets each of its names a new report. If the system drops events, every published file gets one, but a usable approved file is only read again if its size, times or identity have changed. A name that's removed gets none, and "it's still being written" isn't repeated.
 - A file or folder that can't be read is reported as `unchecked` once, and tried again every 30 s. So is a file that the parser doesn't answer for within a minute or can't be restarted for, and one that looks malformed while it's still open for writing, once the watcher has seen it go 2 s without a write. Linux only tells that last fact to the file's owner and to root, so for other users a stalled upload is `malformed` until it's complete.
 - In a report, each byte `b` of a file's name that isn't UTF-8 is the character U+10FE00 + `b`.

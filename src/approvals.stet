@@ -31,6 +31,12 @@ pub fn Approvals.has_file(self, path: Str) -> Bool {
   @folders.get(parent(path)) is some(files) and files.has(path)
 }
 
+pub fn Approvals.is_usable(self, path: Str) -> Bool {
+  claim result == (@usable(path) is not none)
+
+  @folders.get(parent(path)) is some(files) and files.get(path) is some(some(_))
+}
+
 pub fn Approvals.may_have_files(self, folder: Str) -> Bool {
   @folders.has(folder) or @doubtful_folders.has(folder)
 }
@@ -125,11 +131,6 @@ pub fn Approvals.doubts(self) -> List<Text> {
 pub fn Approvals.is_closed(self, folder: Str) -> Bool {
   @unreadable_folders.has(folder)
     or folders_above(folder).any(above => @unreadable_folders.has(above))
-}
-
-// Returns each file, and each folder that can't be read.
-pub fn Approvals.paths(self) -> List<Text> {
-  @folders.map((_, files) => files.keys()).join([]) + @unreadable_folders.keys()
 }
 
 // Compares the image that's published as `name` with the closest of its usable baselines.

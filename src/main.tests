@@ -2152,13 +2152,10 @@ test "if events are lost, a withdrawal doesn't wait for the unchanged approvals"
       if is_removed { _ = disk.files.swap_remove("approved/web/41") }
     })
 
-    // Each folder's watch gets one of these, at its next event.
-    for _ in Side.all {
-      Watch.read.answer_next(:ok([Change { id: -1, kind: :events_lost }]))
-    }
-
-    for side in Side.all { io.make_folders(side.path("nudge")) }
+    // The next watch to ask for events gets this.
+    Watch.read.answer_next(:ok([Change { id: -1, kind: :events_lost }]))
+    io.make_folders("approved/nudge")
     line = if is_removed { matched("web/a", "any") } else { no_baseline("web/a") }
-    expect watching.output_after(3s) == root_changed("web/a", "web/41") + line
+    expect watching.output_after(3s) == line
   })
 }

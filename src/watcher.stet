@@ -12,7 +12,7 @@ import ./parser { Parser }
 import ./renames { Renames }
 import ./reports { Outcome }
 import ./schedule { Schedule }
-import ./tree { Listing, Stamp, is_below, join }
+import ./tree { Listing, Stamp, join }
 import ./unreported { Unreported }
 
 // Even with visits due, the watch gets this long to tell us which files are being written.
@@ -229,11 +229,12 @@ fn Watcher.report_if_unfinished(edit self, name: Str, now: MonotonicTime) {
 }
 
 fn Watcher.visit_due(edit self, now: MonotonicTime) {
-  // Each planned visit is made if its time has come, and is kept if it hasn't.
+  // Each planned visit is made if its time has come, and is kept if it hasn't. Only a usable
+  // approved file that hasn't changed is passed over.
   claim every name: Text {
     if succeeds and (old @schedule).plans(name) {
       if (old @schedule).is_due(name, now) {
-        Watcher.visit(name: name) returned _
+        Watcher.visit(name: name) returned _ or Watcher.is_still_approved(name: name) returned true
       } else {
         @schedule.plans(name)
       }
@@ -241,7 +242,32 @@ fn Watcher.visit_due(edit self, now: MonotonicTime) {
   }
 
   due = @schedule.take_due(now)
-  for name in due { @visit(name) }
+  for name in due {
+    if @is_still_approved(name) { @awaited.swap_remove(name) } else { @visit(name) }
+  }
+}
+
+// After lost events, reading every approved file again would hold up the withdrawals.
+fn Watcher.is_still_approved(self, name: Str) -> Bool {
+  claim if result {
+    @listener is :approver(_) and Watcher.is_unchanged(name: name) returned true
+  }
+
+  @listener is :approver(approver) and approver.draft.is_usable(name) and @is_unchanged(name)
+}
+
+// Whether no write has been noticed since the file's last check, and it looks as it did then.
+fn Watcher.is_unchanged(self, name: Str) -> Bool {
+  claim if result {
+    not @unreported.has(name)
+      and @stamps.get(name) is some(checked)
+      and tree.stamp_of(name: name) returned some(checked)
+  }
+
+  checked = @stamps.get(name) else return false
+  if @unreported.has(name) { return false }
+  top = io.Folder.open_to_read(@top) catch _ { return false }
+  tree.stamp_of(top, name) == checked
 }
 
 fn Watcher.note_next_changes(edit self, edit watch: TreeWatch) {
@@ -388,7 +414,7 @@ fn Watcher.note_withdrawals(edit self, change: Change, now: MonotonicTime) {
   if change.kind is :events_lost {
     @next_sweep = now
   } else if change.is_folder and has_gone {
-    known = @listener.remembered().filter(path => path == name or is_below(path, name))
+    known = @approver().paths_from(name)
     for path in known { @schedule.note_removal(path, now) }
   } else if has_gone {
     @schedule.note_removal(name, now)

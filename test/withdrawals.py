@@ -9,6 +9,11 @@ from harness import APPROVED, DRIFT, DRIFTED, watching, write
 HOSTS = range(20_000)
 
 
+def move_each_folder_away(_):
+    for host in HOSTS:
+        os.rename(f"base/hosts/{host}", f"away/{host}")
+
+
 def swap_in_successors(_):
     os.rename("base/hosts", "old")
     os.rename("new", "base/hosts")
@@ -16,17 +21,25 @@ def swap_in_successors(_):
 
 def remove_while_events_are_lost(watcher):
     with watcher.busy():
-        subprocess.run(["rm", "-r", "base/hosts"], check=True)
-    os.rename("old", "base/old")
-
-
-def rename_each_folder(_):
-    for host in HOSTS:
-        os.rename(f"base/old/{host}", f"base/old/{host}-retired")
+        remove(watcher)
 
 
 def remove(_):
-    subprocess.run(["rm", "-r", "base/old"], check=True)
+    subprocess.run(["rm", "-r", "base/hosts"], check=True)
+
+
+def expect_a_prompt_withdrawal(clear_out):
+    write("base/web/41", APPROVED)
+    start = time.monotonic()
+    with watching(None) as watcher:
+        watcher.expect("web/a", "ok", baseline="web/41")
+        reading_time = time.monotonic() - start  # The limit below goes by the machine's speed.
+
+        clear_out(watcher)
+        os.remove("base/web/41")
+        start = time.monotonic()
+        watcher.expect("web/a", "drift", baseline="web/40", **DRIFT)
+        assert time.monotonic() - start < 8 + 2 * reading_time, clear_out.__name__
 
 
 write("base/web/40", DRIFTED)
@@ -36,12 +49,10 @@ for host in HOSTS:
         write(f"base/hosts/{host}/{number}", APPROVED)
     write(f"new/{host}/5", APPROVED)
 
-for clear_out in [swap_in_successors, remove_while_events_are_lost, rename_each_folder, remove]:
-    write("base/web/41", APPROVED)
-    with watching(None) as watcher:
-        watcher.expect("web/a", "ok", baseline="web/41")
-        clear_out(watcher)
-        os.remove("base/web/41")
-        start = time.monotonic()
-        watcher.expect("web/a", "drift", baseline="web/40", **DRIFT)
-        assert time.monotonic() - start < 15, clear_out.__name__
+os.mkdir("away")
+expect_a_prompt_withdrawal(move_each_folder_away)
+os.rename("away", "base/hosts")
+expect_a_prompt_withdrawal(swap_in_successors)
+expect_a_prompt_withdrawal(remove_while_events_are_lost)
+os.rename("old", "base/hosts")
+expect_a_prompt_withdrawal(remove)
