@@ -2159,3 +2159,34 @@ test "if events are lost, a withdrawal doesn't wait for the unchanged approvals"
     expect watching.output_after(3s) == line
   })
 }
+
+// Moves in a folder of images, each of which takes that long to check.
+fn publish_queue(count: Int, time: Duration) {
+  for number in 0..count { write_file("staged/{number}", taking(time, approved())) }
+  io.rename("staged", "pub/new")
+}
+
+fn lines_on(name: Str, output: Str) -> Text {
+  lines(output.lines().filter(line => line.contains(`"image":"` + name + "\"")))
+}
+
+test "an image that keeps being written doesn't stay ok behind a queue of new ones"
+    with scenarios, Parsers = SlowParsers {} {
+  while_watching(watching => as_publisher(() => {
+    publish_queue(100, 150ms)
+    wait(1s)
+    file = io.open_to_write("pub/good")
+    expect lines_on("good", watching.output_while_padding(file, 6)) == unfinished("good")
+  }))
+}
+
+test "an image that's replaced just after the start doesn't wait for the others' first reports"
+    with scenarios, Parsers = SlowParsers {} {
+  with_machine(() => as_publisher(() => {
+    publish_queue(100, 150ms)
+    var watching = start_watching()
+    expect watching.output_after(100ms) == ok("good")
+    Step.replace(:good, :drifted).run()
+    expect lines_on("good", watching.output_after(1s)) == lines([Version.drifted.report("good")])
+  }))
+}
