@@ -2190,3 +2190,101 @@ test "an image that's replaced just after the start doesn't wait for the others'
     expect lines_on("good", watching.output_after(1s)) == lines([Version.drifted.report("good")])
   }))
 }
+
+// How long after it the line is due, if the watcher has nothing else to do.
+table Tampering   | usual_time: Duration {
+  replace         | 200ms
+  rewrite         | 200ms
+  remove_first    | 200ms
+  make_unreadable | 0s
+  keep_writing    | 5s
+  lose_its_events | 2s
+  raise_no_event  | 32s
+}
+
+// Returns the line that it should get.
+fn Tampering.run(self, name: Str) -> Text {
+  (path, bytes) = (system.any_path("pub/{name}"), Version.drifted.bytes())
+  match self {
+    :replace | :remove_first => {
+      if self is :remove_first {
+        io.remove(path)
+        wait(31s)
+      }
+
+      io.save("staged-image", bytes)
+      io.rename("staged-image", path)
+    }
+    :rewrite => copy_over(path, bytes)
+    :make_unreadable => {
+      file_details.chmod(path, 0o200)
+      return `{"status":"unchecked","image":"`
+        + name
+        + `","reason":"it can't be read: access is denied"}`
+        + "\n"
+    }
+    :keep_writing => return unfinished(name)
+    :lose_its_events | :raise_no_event => {
+      main_host().edit_disk(disk => disk.write_file("pub/{name}", bytes))
+      if self is :lose_its_events {
+        Watch.read.answer_next(:ok([Change { id: -1, kind: :events_lost }]))
+        io.make_folders("pub/nudge")
+      }
+    }
+  }
+
+  lines([Version.drifted.report(name)])
+}
+
+test "a queue of new images only delays another's line by the check that's under way" (delay: Ticks)
+    with scenarios, Parsers = SlowParsers {} {
+  (count, check_time) = each((100, 900ms), (12, 10s))
+  tampering = each(Tampering.all)
+  name = "old/eu/image"
+  while_watching(watching => as_publisher(() => {
+    io.make_folders("pub/old/eu")
+    io.save("pub/old/eu/image", approved())
+    expect watching.output_after(1s) == ok(name)
+    publish_queue(count, check_time)
+    wait(300ms + tick * delay)
+
+    line = tampering.run(name)
+    upload: io.File? = if tampering is :keep_writing {
+      io.open_to_write("pub/old/eu/image")
+    } else {
+      none
+    }
+
+    // One check can delay noticing the change. If it's brief, another may start before the line is
+    // due.
+    limit = tampering.usual_time + check_time + min(check_time, tampering.usual_time) + 300ms
+    end = Clock.monotonic() + limit
+    var output = ""
+    while Clock.monotonic() < end and lines_on(name, output) == "" {
+      if upload is some(file) { file.add(zeros(1)) }
+      output += watching.output_after(min(1s, end - Clock.monotonic()))
+    }
+
+    expect lines_on(name, output) == line
+  }))
+}
+
+test "each new image gets its turn, once, however often another changes"
+    with scenarios, Parsers = SlowParsers {} {
+  (check_time, gap) = (each(150ms, 2s), each(100ms, 1s))
+  changed = taking(each(1ms, 3s), approved())
+  while_watching(watching => as_publisher(() => {
+    publish_queue(10, check_time)
+    end = Clock.monotonic() + 1m
+    while Clock.monotonic() < end {
+      io.save("staged-image", changed)
+      io.rename("staged-image", "pub/good")
+      wait(gap)
+    }
+
+    output = watching.output_after(0s)
+    for number in 0..10 {
+      expect lines_on("new/{number}", output) == ok("new/{number}")
+    }
+  }))
+}
