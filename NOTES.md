@@ -1,7 +1,7 @@
 # Notes
 
 ## Open questions
-- **What of a file that has two names for one section, such as both `rootfs` and `root`?** The ticket for `--rename` doesn't say. After renaming it names a section twice, so for now rule 3 applies, even if the two digests are the same: it's `malformed`, with "the section root is named twice", and it can't be a baseline. Comparing just one copy would let the other be tampered with unseen.
+- **Should a withdrawal wait for a batch of new approvals?** Approvals that arrive together take effect together, so that replacing a folder causes no lines in between. So a withdrawal that comes while hundreds of large ones are being read waits for them all, though rule 12 says seconds. Putting it first would give lines from a half-read batch, so for now it waits, and README.md gives that limit.
 
 ## Rules that must always hold
 1. Two images that differ only in the order of their sections, or in trailing zero padding, never produce a drift report.
@@ -21,10 +21,12 @@
 15. Without `--rename`, every section keeps its own name.
 16. `--once` never exits with 0 if a top folder was removed or replaced during its checks and not put back.
 17. An approved folder that has had a file throughout never lets the folder above apply.
+18. A queue of new images never keeps `ok` standing on one that was overwritten, and the new ones get their turn however often another file changes.
 
 ## Other rules that a user would notice
-- The owner has decided that the container's layout is the one in FORMAT.md, and that these limits under "Limits" in README.md stay: sections are hashed, an image that names a section twice gets no comparison, the sweep runs every 30 s and may repeat a report, one large image may hold up the others, a hung parser isn't replaced, a name that's removed and made again every few seconds may keep its old report, and the watcher exits when it can't open the top folder or that path leads elsewhere.
+- The owner has decided that the container's layout is the one in FORMAT.md, and that these limits under "Limits" in README.md stay: sections are hashed, an image that names a section twice gets no comparison, the sweep runs every 30 s and may repeat a report, one large image may hold up the others, many images that are rewritten together may wait for each other, a hung parser isn't replaced, a name that's removed and made again every few seconds may keep its old report, and the watcher exits when it can't open the top folder or that path leads elsewhere.
 - The owner has decided that an image that has only gained or lost a hard link isn't being written. So it gets its new line in seconds, without being read again. A write that also kept its size and its time of modification is noticed by the next sweep, and not before that line.
+- The owner has decided that a file with two names for one section is `malformed`, even if the two agree, and is no baseline.
 - The argument after `--rename` is its value even if it starts with a dash, as a section's name may. The same OLD is refused a second time even with the same NEW.
 - An approved file keeps what it approved until it would get a new report, were it published. So a new one doesn't count, even as a file in its folder, until it has been read or called unfinished.
 - When a name goes from an approved folder, that folder is listed again just before the change takes effect, and its new files are read at once, unless they're being written. The first reading ends the same way, for every folder. Until one of those files has been read, or a listing finds none while the folder holds still, the folder has no usable baseline and keeps the one above from applying. It's listed again every 0.2 s, and the first report waits up to 5 s for that.
@@ -38,8 +40,9 @@
 - A malformed image's report gives the first fault that was found. Two names that are the same after renaming are looked for last, and only that fault gives a section's new name.
 - Every file is checked, whatever its name. Symbolic links aren't followed: such a link, a pipe or a device is `unchecked`, and so is a folder whose path is over 4,000 bytes, which is too long to watch.
 - A file is checked 0.2 s after it's closed or renamed into place, or else 2 s after its last write. Each folder's files are checked one at a time, and their reports come in no promised order.
+- Published files with no report wait in a queue, as do unchanged ones that are checked again after dropped events. It's served in turns of 0.2 s or one check, whichever is longer, and the changed files that have a report are checked between turns. After a longer turn, the queue waits for their lines for as long as it ran over, up to 7 s. A removed name counts as having a report until a sweep finds it gone while the queue is empty.
 - An upload is unbroken until its file gets another kind of report, or is removed, renamed or replaced. A writer that has stopped but keeps a malformed file open counts as stalled, so its verdict waits for the close.
-- After it reports on a file that has several names, the watcher sweeps at once. What a sweep finds is checked 2 s later.
+- After it reports on a file that has several names, the watcher sweeps at once, though while there's a queue it spends only about a tenth of its time on such sweeps. It also sweeps if the system drops events. What a sweep finds is checked 2 s later.
 - A change to a file's mode, times or number of hard links gets each of its names a new report. If the system drops events, every published file gets one, but a usable approved file is only read again if its size, times or identity have changed. A name that's removed gets none, and "it's still being written" isn't repeated.
 - A file or folder that can't be read is reported as `unchecked` once, and tried again every 30 s. So is a file that the parser doesn't answer for within a minute or can't be restarted for, and one that looks malformed while it's still open for writing, once the watcher has seen it go 2 s without a write. Linux only tells that last fact to the file's owner and to root, so for other users a stalled upload is `malformed` until it's complete.
 - In a report, each byte `b` of a file's name that isn't UTF-8 is the character U+10FE00 + `b`.

@@ -76,7 +76,8 @@ If the file is closed when the 5 s are up, the upload may have ended, so the lin
 ## Limits
 - **Every check reads the whole file.** Each section is hashed, and an image that disagrees with its own table is `malformed`.
 - **An image that names a section twice gets no comparison at all,** not even of its other sections.
-- **One large image holds up the others,** since files are checked one at a time. Padding is read too, at about 2 GB/s even where the file is sparse, so a terabyte of it takes some 8 minutes. That delays every report, "it's still being written" too. A check is given up as soon as its own file changes. The approved folder is checked separately, so there a large file holds up the other approvals and withdrawals, and a large published one doesn't.
+- **One large image holds up the others,** since files are checked one at a time. Padding is read too, at about 2 GB/s even where the file is sparse, so a terabyte of it takes some 8 minutes. That delays every report, "it's still being written" too. A check is given up as soon as its own file changes. The approved folder is checked separately, so there a large file holds up the other approvals and withdrawals, and a large published one doesn't. So do many files that are approved together, since they take effect together.
+- **Many images that are rewritten together wait for each other,** and each keeps its old report until its own check. An image that changes meanwhile waits for them too. Files that have no report yet, as at the start, don't hold them up beyond the check that's under way: they wait in a queue, and get a turn after each round of the others.
 - **A name that's removed and made again every few seconds may keep its old report,** if none of those files is ever finished. Each has its own 5 s, and one that's removed within them gets no line. An approved name that's treated that way may keep what it approved.
 - **With an approved folder, every sound image's section table stays in memory.** That's about 1 KB for a short one, and 8 MB for the longest. Each change to the approved folder compares them all again, which takes a few seconds for 100,000 images with 100 baselines each.
 - **A change with no event waits up to 30 s for the sweep.** A sweep asks the disk about every file, which may be slow on a network disk. It can't tell a new mode or a new or removed hard link from a write, so those get each of a file's names another report. If an approval changes meanwhile, such a file's new line waits for the sweep too, unless it has only gained or lost hard links.

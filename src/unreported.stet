@@ -29,7 +29,7 @@ pub spec fn Unreported.keeps_the_deadline(self, name: Str, before: Unreported) -
 
 pub fn Unreported.has(self, name: Str) -> Bool { @waits.has(name) }
 
-pub fn Unreported.names(self) -> List<Text> { @waits.keys() }
+pub fn Unreported.any(self, f: fn(Str) -> Bool) -> Bool { @waits.any((name, _) => f(name)) }
 
 pub fn Unreported.has_stalled(self, name: Str, now: MonotonicTime) -> Bool {
   @waits.get(name) is some(wait) and now - wait.last_change >= quiet_time
@@ -53,11 +53,13 @@ pub fn Unreported.forget(edit self, name: Str) {
   _ = @waits.swap_remove(name)
 }
 
-// Returns the names, sorted.
-pub fn Unreported.overdue(self, now: MonotonicTime) -> List<Text> {
-  claim every name: Text { result.has(name) == @is_overdue(name, now) }
+// Returns the names that `is_wanted` accepts, sorted.
+pub fn Unreported.overdue(self, now: MonotonicTime, is_wanted: fn(Str) -> Bool) -> List<Text> {
+  claim every name: Text {
+    result.has(name) == (@is_overdue(name, now) and is_wanted(name))
+  }
 
-  @waits.keys().filter(name => @waits[name].deadline <= now).sorted()
+  @waits.filter((name, wait) => wait.deadline <= now and is_wanted(name)).keys().sorted()
 }
 
 // Whether an overdue file differs from how it was at the first of these calls.

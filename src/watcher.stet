@@ -9,14 +9,21 @@ import ./images { ParserFault }
 import ./ledger { Ledger }
 import ./listener { Approver, Listener }
 import ./parser { Parser }
+import ./queue { Queue }
 import ./renames { Renames }
 import ./reports { Outcome }
-import ./schedule { Schedule }
-import ./tree { Listing, Stamp, join }
-import ./unreported { Unreported }
+import ./schedule { Schedule, quiet_time }
+import ./tree { Listing, Stamp, folders_above, join }
+import ./unreported { Unreported, patience }
 
 // Even with visits due, the watch gets this long to tell us which files are being written.
 const shortest_wait = 10ms
+
+// The queue is served in turns of this long, and then to the end of the check that's under way.
+const turn_time = 200ms
+
+// Events come in batches, and a long turn can leave several. This long is enough to read them all.
+const longest_catch_up = 50ms
 
 // No event tells of a write through another hard link or from another machine, nor that the top's
 // path now leads elsewhere, nor of its removal while a process is in it. So the watcher looks for
@@ -39,7 +46,12 @@ pub data Watcher {
   obstacles: Map<Text, Text> = Map(),  // What was last said of each path that's to be tried again.
   stamps: Map<Text, Stamp> = Map(),    // How each path was just before its last check.
   awaited: Set<Text> = Set(),          // The paths that it has to get through to have caught up.
+  reported: Set<Text> = Set(),         // The paths that a line has been printed for.
+  queue: Queue = Queue.new(),
+  // Until then it lets others go first.
+  queue_resumes: MonotonicTime = MonotonicTime.distant_past(),
   next_sweep: MonotonicTime = MonotonicTime.distant_past(),
+  last_sweep_took: Duration = 0s,
 }
 
 pub data FolderGone { is_approved: Bool }
@@ -96,8 +108,43 @@ pub fn Watcher.run(edit self) {
       @sweep()
     }
 
-    @note_next_changes(edit watch)
+    if not @queue.is_empty() and not @is_giving_way(Clock.monotonic()) { @take_turn() }
+
+    until = Clock.monotonic() + longest_catch_up
+    while @note_next_changes(edit watch) and not @queue.is_empty() and Clock.monotonic() < until {}
   }
+}
+
+fn Watcher.take_turn(edit self) {
+  // It visits at least one path that's queued, and leaves the rest in the queue.
+  claim if succeeds and not (old @queue).is_empty() { Watcher.visit returned _ }
+  claim every name: Text {
+    if succeeds and (old @queue).has(name) {
+      @queue.has(name) or Watcher.visit(name: name) returned _
+    }
+  }
+
+  claim @schedule.keeps_the_visits_of(old @schedule)
+
+  end = Clock.monotonic() + turn_time
+  while @queue.take_next() is some(name) {
+    @visit(name)
+    if Clock.monotonic() >= end { break }
+  }
+
+  // A change is noticed as late as the turn ran over. So that the next check doesn't add to that
+  // delay, the change gets as long to lead to its line, which never takes more than this.
+  now = Clock.monotonic()
+  @queue_resumes = now + min(now - end, quiet_time + patience)
+}
+
+fn Watcher.is_giving_way(self, now: MonotonicTime) -> Bool {
+  claim if result { now < @queue_resumes }
+
+  now < @queue_resumes and @unreported.any(name => {
+    is_same_upload = @has_called_unfinished(name) and @schedule.is_waiting_for_quiet(name, now)
+    @reported.has(name) and not is_same_upload
+  })
 }
 
 fn Watcher.update_approvals(edit self, watched: io.Stat?) {
@@ -156,9 +203,11 @@ fn Watcher.look_into(edit self, folder: Str) -> List<Text> {
 }
 
 fn Watcher.report_overdue(edit self, now: MonotonicTime) {
-  // It looks at each file that's overdue, and at no other.
+  // It looks at each file that's overdue, unless that's only waiting its turn, and at no other.
   claim every name: Text {
-    if succeeds and (old @unreported).is_overdue(name, now) {
+    if succeeds
+        and (old @unreported).is_overdue(name, now)
+        and not (old self).is_only_queued(name) {
       Watcher.report_if_unfinished(name: name) returned _
     }
   }
@@ -166,8 +215,13 @@ fn Watcher.report_overdue(edit self, now: MonotonicTime) {
   claim before Watcher.report_if_unfinished(_, name, _) { (old @unreported).is_overdue(name, now) }
   claim @schedule.keeps_the_visits_of(old @schedule)
 
-  overdue = @unreported.overdue(now)
+  overdue = @unreported.overdue(now, name => not @is_only_queued(name))
   for name in overdue { @report_if_unfinished(name, now) }
+}
+
+// Whether the path is in the queue, and no change to it has been noticed since it was put there.
+fn Watcher.is_only_queued(self, name: Str) -> Bool {
+  @queue.has(name) and not @schedule.plans(name)
 }
 
 // Says that an overdue file is still being written, if it is. The writing may have just ended, or
@@ -222,6 +276,7 @@ fn Watcher.report_if_unfinished(edit self, name: Str, now: MonotonicTime) {
   if stamp.is_folder or not is_unfinished { return }
 
   @listener.hear(name, :unchecked(still_open), stamp)
+  @note_report(name)
   @obstacles[name] = still_open
   @unreported.forget(name)
   @awaited.swap_remove(name)
@@ -229,22 +284,55 @@ fn Watcher.report_if_unfinished(edit self, name: Str, now: MonotonicTime) {
 }
 
 fn Watcher.visit_due(edit self, now: MonotonicTime) {
-  // Each planned visit is made if its time has come, and is kept if it hasn't. Only a usable
-  // approved file that hasn't changed is passed over.
+  // Each planned visit is made or queued if its time has come, and is kept if it hasn't. Only a
+  // usable approved file that hasn't changed is passed over.
   claim every name: Text {
     if succeeds and (old @schedule).plans(name) {
       if (old @schedule).is_due(name, now) {
-        Watcher.visit(name: name) returned _ or Watcher.is_still_approved(name: name) returned true
+        Watcher.visit(name: name) returned _
+          or (@queue.has(name) and Watcher.can_wait(name: name) returned true)
+          or Watcher.is_still_approved(name: name) returned true
       } else {
         @schedule.plans(name)
       }
     }
   }
 
+  // A path only leaves the queue for its visit.
+  claim every name: Text {
+    if succeeds and (old @queue).has(name) {
+      @queue.has(name) or Watcher.visit(name: name) returned _
+    }
+  }
+
+  // No queue stands between a write and its check, if the file has a report to lose.
+  claim every name: Text {
+    if succeeds
+        and (old @schedule).is_due(name, now)
+        and (old @reported).has(name)
+        and (old @unreported).has(name) {
+      Watcher.visit(name: name) returned _
+    }
+  }
+
   due = @schedule.take_due(now)
   for name in due {
-    if @is_still_approved(name) { @awaited.swap_remove(name) } else { @visit(name) }
+    if @is_still_approved(name) {
+      @awaited.swap_remove(name)
+    } else if @can_wait(name) {
+      @queue.add(name)
+    } else {
+      @queue.remove(name)
+      @visit(name)
+    }
   }
+}
+
+// A path can wait if it has no report that may be wrong. Only a printer queues any: approvals that
+// arrive together take effect together, and --once prints nothing until it's done.
+fn Watcher.can_wait(self, name: Str) -> Bool {
+  @listener is :printer
+    and (not @reported.has(name) or (not @obstacles.has(name) and @is_unchanged(name)))
 }
 
 // After lost events, reading every approved file again would hold up the withdrawals.
@@ -270,7 +358,8 @@ fn Watcher.is_unchanged(self, name: Str) -> Bool {
   tree.stamp_of(top, name) == checked
 }
 
-fn Watcher.note_next_changes(edit self, edit watch: TreeWatch) {
+// Returns whether there were any.
+fn Watcher.note_next_changes(edit self, edit watch: TreeWatch) -> Bool {
   // No event that the watch gave is dropped, and none cancels a visit.
   claim if succeeds and last TreeWatch.next returned some(changes) {
     every change in changes { is_followed_up(change, @schedule) }
@@ -279,9 +368,7 @@ fn Watcher.note_next_changes(edit self, edit watch: TreeWatch) {
   claim if succeeds { TreeWatch.next.calls.size == 1 }
   claim @schedule.keeps_the_visits_of(old @schedule)
 
-  times = [@schedule.next_due(), @unreported.next_deadline(), @listener.next_due(), @next_sweep]
-  deadline = times.filter_map(time => time).min() else @next_sweep
-  changes = next_changes(edit watch, deadline)
+  changes = next_changes(edit watch, @next_task())
   now = Clock.monotonic()  // So files that arrive together are visited in the same round.
   for done, change in changes {
     invariant every i in 0..done { is_followed_up(changes[i], @schedule) }
@@ -289,6 +376,16 @@ fn Watcher.note_next_changes(edit self, edit watch: TreeWatch) {
     @note(change, now)
     if @listener is :approver(_) { @note_withdrawals(change, now) }
   }
+
+  not changes.is_empty()
+}
+
+// When there will be something to do, even if no event comes.
+fn Watcher.next_task(self) -> MonotonicTime {
+  if not @queue.is_empty() { return Clock.monotonic() }
+
+  times = [@schedule.next_due(), @unreported.next_deadline(), @listener.next_due(), @next_sweep]
+  times.filter_map(time => time).min() else @next_sweep
 }
 
 fn Watcher.fail_if_canceled(self) {
@@ -396,6 +493,7 @@ fn Watcher.note(edit self, change: Change, now: MonotonicTime) {
       // Any of those files may have changed, so it's owed a new report too.
       @obstacles.retain((_, reason) => reason == still_open)
       @schedule.request("", now)
+      @next_sweep = now  // That finds the files that have gone, and those that mustn't be queued.
     }
     :watch_ended => fail @gone()
   }
@@ -411,9 +509,7 @@ fn Watcher.note_withdrawals(edit self, change: Change, now: MonotonicTime) {
 
   name = system.decode_file_name(change.name)
   has_gone = change.kind is :removed | :moved_away
-  if change.kind is :events_lost {
-    @next_sweep = now
-  } else if change.is_folder and has_gone {
+  if change.is_folder and has_gone {
     known = @approver().paths_from(name)
     for path in known { @schedule.note_removal(path, now) }
   } else if has_gone {
@@ -545,15 +641,24 @@ fn Watcher.visit(edit self, name: Str) {
     @awaited.swap_remove(name)
   }
 
+  if finding is :file(_) | :obstacle(_) { @note_report(name) }
   if finding is :file(_) | :obstacle(_) and stamp is some(reported) {
     @stamps[name] = reported
     @sweep_for_other_names(reported)
   }
 }
 
+fn Watcher.note_report(edit self, name: Str) {
+  if @listener is :printer { @reported.add(name) }
+}
+
 // Whatever happened to one name happened to the file's others, which needn't wait for a sweep.
 fn Watcher.sweep_for_other_names(edit self, stamp: Stamp) {
-  if stamp.links > 1 and not stamp.is_folder { @next_sweep = Clock.monotonic() }
+  if stamp.links <= 1 or stamp.is_folder { return }
+
+  // A sweep after every turn could take longer than the queue itself.
+  rest = if @queue.is_empty() { 0s } else { @last_sweep_took * 10 }
+  @next_sweep = min(@next_sweep, Clock.monotonic() + rest)
 }
 
 // Plans a visit and a deadline for each path that isn't as it was at its last check.
@@ -561,18 +666,23 @@ fn Watcher.sweep(edit self) {
   claim last tree.survey(top: old @top) returned found and every name, stamp in found {
     (@schedule.plans(name) and @unreported.has(name))
       or (stamp is some(current) and (old @stamps).get(name) == current)
+      or (@queue.has(name) and not (old @reported).has(name))
   }
 
   claim every name: Text { @unreported.keeps_the_deadline(name, old @unreported) }
   claim @schedule.keeps_the_visits_of(old @schedule)
   claim every name, stamp in @stamps { (old @stamps).get(name) == stamp }
 
-  // A visit to a folder leads to one to everything in it.
-  known = @listener.remembered()
-  found =
-    tree.survey(@top, known, folder => not @schedule.plans(folder) and not @is_too_deep(folder))
+  // A visit to a folder leads to one to everything in it, but no report may wait for a queued one.
+  start = Clock.monotonic()
+  known = @listener.remembered() + @reported_below_the_queue()
+  found = tree.survey(@top, known, folder => {
+    not @schedule.plans(folder) and not @queue.has(folder) and not @is_too_deep(folder)
+  })
+
   now = Clock.monotonic()
   for name, stamp in found {
+    if @queue.has(name) and not @reported.has(name) { continue }
     if stamp is none or stamp != @stamps.get(name) {
       // If it's known to have changed, this may be the same change.
       if not @unreported.has(name) { @unreported.note_change(name, now) }
@@ -581,7 +691,16 @@ fn Watcher.sweep(edit self) {
   }
 
   @stamps.retain((name, _) => found.has(name))
+
+  // A name that has gone may come back, and shouldn't then find itself at the back of a queue.
+  if @queue.is_empty() { @reported.retain(name => found.has(name)) }
   @next_sweep = now + sweep_interval
+  @last_sweep_took = Clock.monotonic() - start
+}
+
+fn Watcher.reported_below_the_queue(self) -> List<Text> {
+  if @queue.is_empty() { return [] }
+  @reported.keys().filter(name => folders_above(name).any(folder => @queue.has(folder)))
 }
 
 // `name` is a path below the top folder, or "" for the top itself.
