@@ -5,6 +5,7 @@ import reopen
 import semaphore { Semaphore }
 import system
 import tasks
+import ./approvals { Approvals }
 import ./images { ParserFault, ParserTurns }
 import ./ledger { Book, Ledger }
 import ./listener { Approver, Listener }
@@ -31,6 +32,9 @@ Options is cli.Cli {
 // only hears from two, whose claims say what they may tell it.
 claim never uses Stdout except [Listener.hear, Approver.apply, print_all, cli.read, cli.report]
 claim never uses Listener.hear except [Watcher.visit, Watcher.report_if_unfinished]
+
+// Only one function can have an approved folder count as empty, and its claim says when.
+claim never uses Approvals.settle except [Watcher.look_into]
 
 // A single baseline is the one that was read at the start.
 claim before Book.for_file(used) {

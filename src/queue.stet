@@ -25,10 +25,12 @@ pub fn Queue.remove(edit self, name: Str) {
 
 // Removes and returns the name that has waited longest.
 pub fn Queue.take_next(edit self) -> Text? {
-  claim if result is some(name) { (old self).has(name) } else { @is_empty() }
+  claim if result is some(name) { (old self).has(name) } else { (old self).is_empty() }
   claim every other: Text { @has(other) == (result != other and (old self).has(other)) }
 
   while @order.pop_front() is some(name) {
+    invariant identical(@names, old @names) and every other in @names { @order.has(other) }
+
     if @names.swap_remove(name) { return name }
   }
 

@@ -4,7 +4,6 @@ import io
 import system
 import tasks
 import unix { Change }
-import ./approvals { Approvals }
 import ./images { ParserFault }
 import ./ledger { Ledger }
 import ./listener { Approver, Listener }
@@ -15,6 +14,7 @@ import ./reports { Outcome }
 import ./schedule { Schedule, quiet_time }
 import ./tree { Listing, Stamp, folders_above, join }
 import ./unreported { Unreported, patience }
+import ./approvals { Approvals }
 
 // Even with visits due, the watch gets this long to tell us which files are being written.
 const shortest_wait = 10ms
@@ -48,7 +48,7 @@ pub data Watcher {
   awaited: Set<Text> = Set(),          // The paths that it has to get through to have caught up.
   reported: Set<Text> = Set(),         // The paths that a line has been printed for.
   queue: Queue = Queue.new(),
-  // Until then it lets others go first.
+  // Until this time, the queue gives way to the changed files that have a report.
   queue_resumes: MonotonicTime = MonotonicTime.distant_past(),
   next_sweep: MonotonicTime = MonotonicTime.distant_past(),
   last_sweep_took: Duration = 0s,
@@ -128,12 +128,14 @@ fn Watcher.take_turn(edit self) {
 
   end = Clock.monotonic() + turn_time
   while @queue.take_next() is some(name) {
+    invariant identical(@queue, old @queue) or Watcher.visit returned _
+
     @visit(name)
     if Clock.monotonic() >= end { break }
   }
 
-  // A change is noticed as late as the turn ran over. So that the next check doesn't add to that
-  // delay, the change gets as long to lead to its line, which never takes more than this.
+  // A change may be noticed as late as the turn ran over, so it gets that long to lead to its line
+  // before the next check can add to the delay. No line needs more than these two waits.
   now = Clock.monotonic()
   @queue_resumes = now + min(now - end, quiet_time + patience)
 }
@@ -239,6 +241,7 @@ fn Watcher.report_if_unfinished(edit self, name: Str, now: MonotonicTime) {
 
   claim if (old self).has_called_unfinished(name) { Listener.hear never called }
   claim if succeeds and Listener.hear called { @has_called_unfinished(name) }
+  claim if succeeds and Listener.hear called and @listener is :printer { @reported.has(name) }
   claim @schedule.keeps_the_visits_of(old @schedule)
 
   // It's said exactly when the file has changed again, or was just written and may be open.
@@ -305,16 +308,6 @@ fn Watcher.visit_due(edit self, now: MonotonicTime) {
     }
   }
 
-  // No queue stands between a write and its check, if the file has a report to lose.
-  claim every name: Text {
-    if succeeds
-        and (old @schedule).is_due(name, now)
-        and (old @reported).has(name)
-        and (old @unreported).has(name) {
-      Watcher.visit(name: name) returned _
-    }
-  }
-
   due = @schedule.take_due(now)
   for name in due {
     if @is_still_approved(name) {
@@ -331,6 +324,13 @@ fn Watcher.visit_due(edit self, now: MonotonicTime) {
 // A path can wait if it has no report that may be wrong. Only a printer queues any: approvals that
 // arrive together take effect together, and --once prints nothing until it's done.
 fn Watcher.can_wait(self, name: Str) -> Bool {
+  // No queue stands between a change and its check, if the file has a report to lose.
+  claim if result and @reported.has(name) {
+    not @unreported.has(name)
+      and @stamps.get(name) is some(checked)
+      and tree.stamp_of(name: name) returned some(checked)
+  }
+
   @listener is :printer
     and (not @reported.has(name) or (not @obstacles.has(name) and @is_unchanged(name)))
 }
@@ -538,6 +538,7 @@ fn Watcher.visit(edit self, name: Str) {
   }
 
   claim Listener.hear.calls.size <= 1
+  claim if succeeds and Listener.hear called and @listener is :printer { @reported.has(name) }
 
   // Whatever it finds, it reports or plans the visits that will, and it cancels none.
   claim @schedule.keeps_the_visits_of(old @schedule)
