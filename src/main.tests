@@ -2288,3 +2288,55 @@ test "each new image gets its turn, once, however often another changes"
     }
   }))
 }
+
+test "only a file directly in an approved folder keeps the one above from applying" with scenarios {
+  images = [
+    ("approved/generic.img", "root=a"),
+    ("approved/db/1.img", "root=c"),
+    ("approved/web/eu/42.img", "root=b"),
+    ("pub/web/a.img", "root=a"),
+  ]
+
+  with_images(images, () => {
+    expect check_once()
+      == CommandResult { exit_code: 0, stdout: matched("web/a.img", "generic.img") }
+
+    as_publisher(() => io.rename("approved/web/eu/42.img", "approved/web/42.img"))
+    write_file("pub/web/b.img", packed("root=b"))
+    stdout = root_changed("web/a.img", "web/42.img") + matched("web/b.img", "web/42.img")
+    expect check_once() == CommandResult { exit_code: 3, stdout }
+  })
+}
+
+test "--once checks top folders that stay in place, however they're written" with scenarios {
+  with_images(
+    [("base", "root=a"), ("approved/web/41.img", "root=b"), ("pub/web/a.img", "root=b")],
+    () => {
+      expect run_command("--once approved/. ./pub/web/..")
+        == CommandResult { exit_code: 0, stdout: matched("web/a.img", "web/41.img") }
+
+      write_file("pub/a.img", packed("root=a") + zeros(64))
+      expect run_command("--once base pub")
+        == printing(3, [Version.approved.report("a.img"), Version.drifted.report("web/a.img")])
+    },
+  )
+}
+
+test "each host has its own approvals, and one without any has none of its neighbors'"
+    with scenarios {
+  images = [
+    ("approved/web/40.img", "root=a"),
+    ("approved/hosts/h0/0.img", "root=b"),
+    ("approved/hosts/h1/0.img", "root=b"),
+    ("pub/web/a.img", "root=b"),
+    ("pub/hosts/h1/a.img", "root=b"),
+    ("pub/hosts/h2/a.img", "root=b"),
+  ]
+
+  with_images(images, () => {
+    stdout = matched("hosts/h1/a.img", "hosts/h1/0.img")
+      + no_baseline("hosts/h2/a.img")
+      + root_changed("web/a.img", "web/40.img")
+    expect check_once() == CommandResult { exit_code: 3, stdout }
+  })
+}
