@@ -76,8 +76,8 @@ If the file is closed when the 5 s are up, the upload may have ended, so the lin
 ## Limits
 - **Every check reads the whole file.** Each section is hashed, and an image that disagrees with its own table is `malformed`.
 - **An image that names a section twice gets no comparison at all,** not even of its other sections.
-- **One large image holds up the others,** since files are checked one at a time. Padding is read too, at about 2 GB/s even where the file is sparse, so a terabyte of it takes some 8 minutes. That delays every report, "it's still being written" too. A check is given up as soon as its own file changes. The approved folder is checked separately, so there a large file holds up the other approvals and withdrawals, and a large published one doesn't. So do many files that are approved together, since they take effect together.
-- **Many images that are rewritten together wait for each other,** and each keeps its old report until its own check. An image that changes meanwhile waits for them too. Files that have no report yet, as at the start, don't hold them up beyond the check that's under way: they wait in a queue, and get a turn after each round of the others.
+- **One large image holds up the others,** since files are checked one at a time. Padding is read too, at about 2 GB/s even where the file is sparse, so a terabyte of it takes some 8 minutes. That delays every report, "it's still being written" too. A check is given up as soon as its own file changes. The approved folder is checked separately, so there a large file holds up the other approvals and withdrawals, and a large published one doesn't. So do many files that are approved together, since they take effect together. Moving approved files away takes about 3 s for each 100,000.
+- **Many images that are rewritten together wait for each other,** and each keeps its old report until its own check. An image that changes meanwhile waits for them too. Files that have no report yet, as at the start, wait in a queue, which gets a short turn after each round of the others. So a change is noticed when the check that's under way ends, and its line waits at most for the turn that's under way when it's due.
 - **A name that's removed and made again every few seconds may keep its old report,** if none of those files is ever finished. Each has its own 5 s, and one that's removed within them gets no line. An approved name that's treated that way may keep what it approved.
 - **With an approved folder, every sound image's section table stays in memory.** That's about 1 KB for a short one, and 8 MB for the longest. Each change to the approved folder compares them all again, which takes a few seconds for 100,000 images with 100 baselines each.
 - **A change with no event waits up to 30 s for the sweep.** A sweep asks the disk about every file, which may be slow on a network disk. It can't tell a new mode or a new or removed hard link from a write, so those get each of a file's names another report. If an approval changes meanwhile, such a file's new line waits for the sweep too, unless it has only gained or lost hard links.
@@ -95,10 +95,11 @@ If the file is closed when the 5 s are up, the upload may have ended, so the lin
 - Every file, published or approved, is read with those same renames.
 - Two tables that each name every section once after renaming have no drift exactly when they then have the same names and digests. So an old name raises no false alarm, and hides no change.
 
-**Choosing a baseline.** These proofs are about the watcher's own list of approved files. That the list agrees with the disk is only tested, and REVIEWS.md has cases where it doesn't.
-- The baseline that a line names is usable, and is directly in the nearest folder above the image that has any file. No folder above the image is one that can't be read.
+**Choosing a baseline.** These proofs are about the watcher's own list of approved files. That the list agrees with the disk is only tested.
+- The baseline that a line names is usable, and is directly in the nearest folder above the image that has any file, or is in doubt. No folder above the image is one that can't be read.
 - No other usable file there has fewer sections added, removed and changed, or as few and a later name.
 - A sound image is `ok` exactly when it matches one of those files, and "no usable baseline applies" exactly when there's none.
+- A folder that loses a name is in doubt, or still has a file. It only comes to count as empty after one listing of it found no unknown file, and found that it held still. Making that listing is only tested.
 - Checking an approved file lists it as usable, with the digests that were read, exactly when it's found sound. Listing an unusable file or a folder that can't be read, so that the folder above doesn't apply, is only tested.
 
 **Reading an image.** These proofs stop at the C parser, and take its table as given. They assume that the file can be read, and doesn't change meanwhile.
@@ -112,22 +113,25 @@ If the file is closed when the 5 s are up, the upload may have ended, so the lin
 - A check gives `ok` only for a file that was just opened under that name, found sound, and has the names and digests of the baseline, after renaming. A single baseline is the one that was found sound at the start.
 - When a change to the approved list takes effect, each image that the watcher remembers gets a new line exactly when its line would now differ, unless the file can't be found or seems to have been written. That changes do take effect, and that no image is forgotten while it's there, is only tested.
 - `--once` prints each report that it has gathered, sorted by name. It chooses the exit code 0 exactly when there's at least one and all are `ok`. Passing that code on to the shell is only tested.
+- `--once` only prints reports if it has looked at each top folder after the checks, and found it in place. Telling whether it's in place is only tested.
 - `drift` is printed only for a sound file that differs, and is the comparison above. `malformed` is printed only for a file that was found to be.
 - When its turn comes, a regular file is read if it can be opened. It then gets its verdict, unless it looks malformed and may still be open for writing. `--once` skips the files that it isn't waiting for.
 - Apart from its help, it prints nothing but reports on standard output.
 
-**Following events.** The watcher plans a *visit* to each path that needs a look, and makes the visits in rounds. Each proof is about one event, one sweep or one round, and takes the system's events and the files that a sweep finds as given. They leave out the cases in which the watcher exits, and the files that `--once` skips. They hold for both folders, but what's found in the approved one is recorded and not printed.
+**Following events.** The watcher plans a *visit* to each path that needs a look, and makes the visits in rounds, or puts them in a queue. Each proof is about one event, one sweep, one round or one turn of the queue, and takes the system's events and the files that a sweep finds as given. They leave out the cases in which the watcher exits, and the files that `--once` skips. They hold for both folders, but what's found in the approved one is recorded and not printed.
 - It starts by planning a look at the whole tree, and plans another if events are lost.
 - An event that a file was created, written, closed, moved in or given a new mode leaves a visit planned to that path. No event cancels a visit.
-- A sweep leaves a visit planned to each file that it finds, unless the file has the size, times and identity that it had just before its last check.
-- Each round makes every visit that's due, and keeps the rest.
+- A sweep leaves a visit planned to each file that it finds, unless the file has the size, times and identity that it had just before its last check, or is in the queue and has no report yet.
+- Each round makes or queues every visit that's due, and keeps the rest. It only passes over an approved file that looks as it did when it was read, and has had no write noticed since.
+- A round never queues a file that it knows to have a report, if a write to it has been noticed or it doesn't look as it did at its last check. Each line that a visit or a deadline prints is noted as a report. That it isn't forgotten while the file is there is only tested.
+- A round or a turn only takes a path from the queue to visit it, and each turn visits at least one.
 - Unless the path has gone, a visit prints a report, plans another visit, or for a folder, plans one to each name in it.
 - If a file can't be checked for now, the visit says why. It only keeps quiet if it has already given that reason, if the file changed while it was read, or if an upload is open and hasn't stalled.
 
 **Files that keep changing.** These proofs are about one step too, with the same limits. Telling from the events whether a file is in the middle of a write, or has stalled, is only tested.
 - When an event, a sweep or a visit shows that a file was written, it gets a deadline 5 s later, unless it already has one.
 - Further writes don't put that deadline off, unless a file arrives or leaves under that name.
-- Each file that's past its deadline is looked at. It's reported as still being written exactly when it has changed since the first look after the deadline, or seems to be in the middle of a write and may be open. A file that can't be found, or already has that report, gets none. The visit for its verdict stays planned.
+- Each file that's past its deadline is looked at, unless it's in the queue with no other visit planned. It's reported as still being written exactly when it has changed since the first look after the deadline, or seems to be in the middle of a write and may be open. A file that can't be found, or already has that report, gets none. The visit for its verdict stays planned.
 - That line isn't repeated while the file stays unfinished, unless a file arrives or leaves under that name.
 
 ## What's checked at run time
@@ -139,12 +143,15 @@ Every section range from the parser is checked to lie inside the file, on every 
 - Noticing that a file changed while it was read, and giving up the check then.
 - That the steps above add up to the right reports at the right times: a file that keeps being written loses its old report in about 5 s, is called unfinished only then or after a stall, and ends with its true verdict. A generated test reads the reports while it writes, closes and reopens a file, as its owner and as another user.
 - That the list of approved files keeps up with the disk, that the lines follow in seconds, and that each file's last report is the line that `--once` prints. Generated tests change both folders at once, and compare the watcher and `--once` with a plain model, with and without `--rename`.
+- That an approved folder that has a file throughout never lets the one above apply. A generated test renames, replaces and exchanges its files while large ones are read, and a script renames one nonstop.
+- That a withdrawal tells within seconds after 100,000 approved files have gone.
+- That a queue of new images delays another's line only as "Limits" says, and that each of them gets its turn.
 - Telling from its size, times and identity whether an image has been written since its check.
 - That `--once` gathers the first report on each file from the start, and that it ends.
 - Taking the values of `--rename` from the command line, and exiting with 2 if they're refused.
 - Refusing folders that are inside each other, and not blaming one folder's file for a crash that the other's caused.
 - Writing the JSON, and joining a folder's path to a name in it.
 - That the system's events arrive, that a sweep finds every file and reads its size, times and identity, and that the rounds and sweeps go on and start on time. Generated tests publish, rewrite, link and move files, with and without events, and expect the last report on each to be true.
-- Noticing a folder that's too deep to watch, or that a top folder's path has come to lead elsewhere.
+- Noticing a folder that's too deep to watch, or that a top folder has been removed or its path has come to lead elsewhere.
 
 The tests in src/ use the real parser and a simulated disk, which also fails. The scripts in test/ use real files, real crashes and the largest table.

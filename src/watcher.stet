@@ -4,6 +4,7 @@ import io
 import system
 import tasks
 import unix { Change }
+import ./approvals { Approvals }
 import ./images { ParserFault }
 import ./ledger { Ledger }
 import ./listener { Approver, Listener }
@@ -14,7 +15,6 @@ import ./reports { Outcome }
 import ./schedule { Schedule, quiet_time }
 import ./tree { Listing, Stamp, folders_above, join }
 import ./unreported { Unreported, patience }
-import ./approvals { Approvals }
 
 // Even with visits due, the watch gets this long to tell us which files are being written.
 const shortest_wait = 10ms
