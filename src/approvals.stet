@@ -164,6 +164,13 @@ fn Approvals.folder_for(self, name: Str) -> Text? {
   above = folders_above(name)
   if above.any(folder => @unreadable_folders.has(folder)) { return none }
   nearest = try above.last_where(folder => @may_have_files(folder))
+
+  // Without these steps the proof takes over a minute.
+  prove is_below(name, nearest)
+  prove every folder: Text {
+    if @may_have_files(folder) and is_below(name, folder) { folder.size <= nearest.size }
+  }
+
   if @folders.has(nearest) { copy nearest } else { none }
 }
 
