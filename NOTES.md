@@ -1,32 +1,23 @@
 # Notes
 
-## Open questions
-- **Should a withdrawal wait for a batch of new approvals?** Approvals that arrive together take effect together, so that replacing a folder causes no lines in between. So a withdrawal that comes while hundreds of large ones are being read waits for them all, though rule 12 says seconds. Putting it first would give lines from a half-read batch, so for now it waits, and README.md gives that limit.
-
 ## Rules that must always hold
 1. Two images that differ only in the order of their sections, or in trailing zero padding, never produce a drift report.
 2. Every section that was added, removed or changed is named in the report exactly once, under one kind of change, and no other is named.
 3. An image that names a section twice, before or after renaming, is reported as malformed, and neither copy is compared.
 4. Every section range that the parser reports lies inside the file.
 5. A file that crashes the parser doesn't stop the watcher, and the next file gets a fresh parser.
-6. Every new or changed file under the folder gets a report, and one that couldn't be checked is never reported as matching.
-7. However long someone keeps writing to an image, its old report is replaced within seconds.
-8. Once the writing has stopped, the last report on the image is its true verdict, and never "still being written".
-9. One unbroken upload is said to be still being written once at most.
-10. With an approved folder, an image is reported `ok` exactly when it's sound and matches a usable baseline of its own, and the line names that baseline.
-11. Once both folders have stopped changing, the last report on each published file is the line that `--once` would print.
-12. When an approved file is added, changed or removed, each image whose line would now differ gets the new line within seconds, however large the published images are and however many approved files or folders have just gone, and no other gets one. An image that has been removed gets no line, and one that's being written waits for its own verdict.
-13. An image that differs from its baseline only in having a section's old name in place of its new one, or the reverse, is `ok`, unless rule 3 applies to either file.
-14. A file that's `malformed` without `--rename` gets the same line with it.
-15. Without `--rename`, every section keeps its own name.
-16. `--once` never exits with 0 if a top folder was removed or replaced during its checks and not put back.
-17. An approved folder that has had a file throughout never lets the folder above apply.
-18. A queue of new images never keeps `ok` standing on one that was overwritten, and the new ones get their turn however often another file changes.
+6. Every new or changed file under the folder gets a report, however often another file changes. One that couldn't be checked is never reported as matching.
+7. An image that's overwritten loses its old report within seconds, however long the writing lasts and however many new images are waiting. One unbroken upload is said to be still being written once at most.
+8. Once the writing has stopped, the last report on an image is its true verdict, and never "still being written". Once both folders have stopped changing, the last report on each published file is the line that `--once` would print.
+9. With an approved folder, an image is reported `ok` exactly when it's sound and matches a usable baseline of its own, and the line names that baseline. An approved folder that has had a file throughout never lets the folder above apply.
+10. An image that differs from its baseline only in having a section's old name in place of its new one, or the reverse, is `ok`, unless rule 3 applies to either file. A file that's `malformed` without `--rename` gets the same line with it.
+11. `--once` never exits with 0 if a top folder was removed or replaced during its checks and not put back.
+12. When an approved file is added, changed or removed, each image whose line would now differ gets the new line, and no other gets one. An image that has been removed gets no line, and one that's being written waits for its own verdict. The line comes within seconds, however large the published images are and however many approved files or folders have just gone, except for two waits:
+    - A withdrawal, like any other change, waits for the approvals that are being read together.
+    - An image that has gained one hard link and lost one since its check waits for the sweep.
 
 ## Other rules that a user would notice
-- The owner has decided that the container's layout is the one in FORMAT.md, and that these limits under "Limits" in README.md stay: sections are hashed, an image that names a section twice gets no comparison, the sweep runs every 30 s and may repeat a report, one large image may hold up the others, many images that are rewritten together may wait for each other, a hung parser isn't replaced, a name that's removed and made again every few seconds may keep its old report, and the watcher exits when it can't open the top folder or that path leads elsewhere.
-- The owner has decided that an image that has only gained or lost a hard link isn't being written. So it gets its new line in seconds, without being read again. A write that also kept its size and its time of modification is noticed by the next sweep, and not before that line.
-- The owner has decided that a file with two names for one section is `malformed`, even if the two agree, and is no baseline.
+- An image whose number of hard links has changed, and nothing else, doesn't count as written. So when an approval changes, it gets its new line in seconds, without being read again. A write that also kept its size and its time of modification is noticed by the next sweep, and not before that line.
 - The argument after `--rename` is its value even if it starts with a dash, as a section's name may. The same OLD is refused a second time even with the same NEW.
 - An approved file keeps what it approved until it would get a new report, were it published. So a new one doesn't count, even as a file in its folder, until it has been read or called unfinished.
 - When a name goes from an approved folder, that folder is listed again just before the change takes effect, and its new files are read at once, unless they're being written. The first reading ends the same way, for every folder. Until one of those files has been read, or a listing finds none while the folder holds still, the folder has no usable baseline and keeps the one above from applying. It's listed again every 0.2 s, and the first report waits up to 5 s for that.
