@@ -9,7 +9,7 @@ import server/scenarios {
   start_command, wait, write_file,
 }
 import ./parser { Parsers }
-import ./samples { image, zeros }
+import ./samples { Row, head, image, zeros }
 
 fn approved() -> List<u8> { image([("boot", "1"), ("kernel", "2"), ("root", "3")]) }
 
@@ -1770,6 +1770,10 @@ test "a name may have an =, a space or a leading dash" with scenarios {
     write_file("pub/a.img", image([("-old boot", "a")]))
     expect check_renaming("--rename '-old boot=boot'")
       == CommandResult { exit_code: 0, stdout: ok("a.img") }
+
+    write_file("pub/a.img", packed("-old=a"))
+    expect check_renaming("--rename -old=boot")
+      == CommandResult { exit_code: 0, stdout: ok("a.img") }
   })
 }
 
@@ -1782,6 +1786,7 @@ test "a --rename that can't be used is refused before any report" with scenarios
       "each side of \"{too_long}\" has to be 1 to 31 printable ASCII characters",
     ),
     ("--rename rootfs=root --rename rootfs=system", `the old name "rootfs" is given twice`),
+    ("--rename rootfs=root --rename rootfs=root", `the old name "rootfs" is given twice`),
     ("--rename rootfs=root --rename system=rootfs", `"rootfs" is both an old name and a new one`),
   )
 
@@ -2337,6 +2342,76 @@ test "each host has its own approvals, and one without any has none of its neigh
     stdout = matched("hosts/h1/a.img", "hosts/h1/0.img")
       + no_baseline("hosts/h2/a.img")
       + root_changed("web/a.img", "web/40.img")
+    expect check_once() == CommandResult { exit_code: 3, stdout }
+  })
+}
+
+test "each way to break the format has its own reason" with scenarios {
+  with_images([("base", "root=a-0000173846")], () => {
+    whole = packed("root=a-0000173846")
+    write_file("pub/empty.img", "")
+    write_file("pub/header.img", whole[..11])
+    write_file("pub/name.img", head([Row { name: "ro\tot", offset: 92, size: 0 }]))
+    write_file("pub/overlap.img", head([Row { name: "root", offset: 0, size: 12 }]))
+    write_file("pub/padded.img", whole + zeros(4))
+    write_file("pub/range.img", whole[..103])
+    write_file("pub/stray.img", concat([whole, "\0\0\0x"]))
+    write_file("pub/table.img", packed("root= boot=")[..92])
+    write_file("pub/version.img", concat(["FLEETIMG", [2, 0, 0, 0]]))
+    expect run_command("--once base pub") == printing(3, [
+      `{"status":"malformed","image":"empty.img","reason":"it isn't a fleet image"}`,
+      `{"status":"malformed","image":"header.img","reason":"the header is cut short"}`,
+      `{"status":"malformed","image":"name.img","reason":"a section's name isn't valid"}`,
+      `{"status":"malformed","image":"overlap.img","reason":"the section root overlaps another or the table"}`,
+      `{"status":"ok","image":"padded.img"}`,
+      `{"status":"malformed","image":"range.img","reason":"a section reaches outside the file"}`,
+      `{"status":"malformed","image":"stray.img","reason":"byte 107 is in no section, and isn't zero"}`,
+      `{"status":"malformed","image":"table.img","reason":"the section table is cut short"}`,
+      `{"status":"malformed","image":"version.img","reason":"the format version is unknown"}`,
+    ])
+  })
+}
+
+test "a baseline may have no sections" with scenarios {
+  with_images([("base", "")], () => {
+    write_file("pub/full.img", image([("root", "a"), ("boot", "b")], gap: 84))
+    write_file("pub/none.img", packed("") + zeros(9))
+    expect run_command("--once base pub") == printing(3, [
+      `{"status":"drift","image":"full.img","added":["boot","root"],"removed":[],"changed":[]}`,
+      `{"status":"ok","image":"none.img"}`,
+    ])
+  })
+}
+
+test "a file's name may be hidden, or need escaping" with scenarios {
+  paths = ["base", "pub/.hidden", `pub/a "b".img`, `pub/a\b.img`]
+  with_images(paths.map(path => (path, "root=a")), () => {
+    expect run_command("--once base pub") == printing(0, [
+      `{"status":"ok","image":".hidden"}`,
+      `{"status":"ok","image":"a \"b\".img"}`,
+      `{"status":"ok","image":"a\\b.img"}`,
+    ])
+  })
+}
+
+test "a single baseline may be one of the published files" with scenarios {
+  with_images([("pub/41.img", "boot=a root=b")], () => {
+    write_file("pub/web/a.img", image([("root", "b"), ("boot", "a")], gap: 84) + zeros(2))
+    expect run_command("--once pub/41.img pub")
+      == CommandResult { exit_code: 0, stdout: ok("41.img") + ok("web/a.img") }
+  })
+}
+
+test "a name may be a file in one folder and a subfolder in the other" with scenarios {
+  images = [
+    ("approved/web", "root=a"),
+    ("approved/db/1.img", "root=b"),
+    ("pub/db", "root=b"),
+    ("pub/web/a.img", "root=a"),
+  ]
+
+  with_images(images, () => {
+    stdout = root_changed("db", "web") + matched("web/a.img", "web")
     expect check_once() == CommandResult { exit_code: 3, stdout }
   })
 }
