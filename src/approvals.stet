@@ -124,11 +124,11 @@ pub fn Approvals.settle(edit self, folder: Str, is_complete: Bool) {
 
 // Returns the folders in doubt, except those that approve nothing anyway.
 pub fn Approvals.doubts(self) -> List<Text> {
-  @doubtful_folders.keys().filter(folder => not @is_closed(folder))
+  @doubtful_folders.keys().filter(folder => not @is_unreadable(folder))
 }
 
 // Whether the folder, or one above it, can't be read.
-pub fn Approvals.is_closed(self, folder: Str) -> Bool {
+pub fn Approvals.is_unreadable(self, folder: Str) -> Bool {
   @unreadable_folders.has(folder)
     or folders_above(folder).any(above => @unreadable_folders.has(above))
 }

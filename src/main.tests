@@ -178,8 +178,8 @@ test "a folder that can't be read doesn't hinder the search for a file's names" 
     as_publisher(() => {
       Step.link(:good, :in_us).run()
       Step.replace(:other, :approved).run()
-      io.make_folders("pub/closed")
-      file_details.chmod("pub/closed", 0o200)
+      io.make_folders("pub/denied")
+      file_details.chmod("pub/denied", 0o200)
     })
 
     _ = watching.output_after(1m)

@@ -10,7 +10,11 @@ pub const quiet_time = 2s
 // No event says that a failing disk or a busy parser has recovered.
 const retry_time = 30s
 
-type Cause = being_written | ready | retry
+type Cause =
+  | unsettled  // The path has just changed or gone, and more may follow.
+  | ready
+  | retry
+
 data Visit { due: MonotonicTime, cause: Cause }
 
 pub type Schedule { visits: Map<Text, Visit> = Map() }
@@ -23,9 +27,10 @@ pub type Schedule { visits: Map<Text, Visit> = Map() }
 
 pub fn Schedule.plans(self, name: Str) -> Bool { @visits.has(name) }
 
-// Whether the file has changed within the last 2 s, and no close has been seen since.
+// Whether the visit is being held back in case more follows. That's so for 2 s after a change that
+// no close has ended, and for 0.2 s after a removal.
 pub fn Schedule.is_waiting_for_quiet(self, name: Str, now: MonotonicTime) -> Bool {
-  @visits.get(name) is some(visit) and visit.cause == :being_written and now < visit.due
+  @visits.get(name) is some(visit) and visit.cause == :unsettled and now < visit.due
 }
 
 pub spec fn Schedule.is_due(self, name: Str, time: MonotonicTime) -> Bool {
@@ -54,7 +59,7 @@ pub fn Schedule.note_writing(edit self, name: Str, now: MonotonicTime) {
   claim (old self).cause_of(name) == :ready or @is_due(name, now + 2s)
 
   if @visits.get(name)?.cause == :ready { return }
-  @visits[name] = Visit { due: now + quiet_time, cause: :being_written }
+  @visits[name] = Visit { due: now + quiet_time, cause: :unsettled }
 }
 
 // The file was closed, or renamed into place.
@@ -72,15 +77,15 @@ pub fn Schedule.note_removal(edit self, name: Str, now: MonotonicTime) {
   claim (old self).cause_of(name) == :ready or @is_due(name, now + 200ms)
 
   if @visits.get(name)?.cause == :ready { return }
-  @visits[name] = Visit { due: now + settle_time, cause: :being_written }
+  @visits[name] = Visit { due: now + settle_time, cause: :unsettled }
 }
 
 // Something else calls for a look at the path, unless one is coming soon anyway.
 pub fn Schedule.request(edit self, name: Str, now: MonotonicTime) {
   claim @plans(name) and @differs_only_at(name, old self)
-  claim (old self).cause_of(name) is some(:being_written | :ready) or @is_due(name, now)
+  claim (old self).cause_of(name) is some(:unsettled | :ready) or @is_due(name, now)
 
-  if @visits.get(name)?.cause is some(:being_written | :ready) { return }
+  if @visits.get(name)?.cause is some(:unsettled | :ready) { return }
   @visits[name] = Visit { due: now, cause: :ready }
 }
 
@@ -88,14 +93,14 @@ pub fn Schedule.request(edit self, name: Str, now: MonotonicTime) {
 // way. This puts off no visit but a retry, however often it's called.
 pub fn Schedule.note_difference(edit self, name: Str, now: MonotonicTime) {
   claim @plans(name) and @differs_only_at(name, old self)
-  claim if (old self).cause_of(name) is some(:being_written | :ready) {
+  claim if (old self).cause_of(name) is some(:unsettled | :ready) {
     identical(self, old self)
   } else {
     @is_due(name, now + 2s)
   }
 
-  if @visits.get(name)?.cause is some(:being_written | :ready) { return }
-  @visits[name] = Visit { due: now + quiet_time, cause: :being_written }
+  if @visits.get(name)?.cause is some(:unsettled | :ready) { return }
+  @visits[name] = Visit { due: now + quiet_time, cause: :unsettled }
 }
 
 // The path couldn't be checked this time.

@@ -19,6 +19,17 @@ test "each write puts off the visit to a file that's still open" {
   expect schedule.next_due() == at(3s)
 }
 
+test "a removal waits for quiet as a write does, but only briefly" {
+  var schedule = Schedule.new()
+  schedule.note_removal("a", at(0s))
+  schedule.request("a", at(100ms))
+  expect schedule.is_waiting_for_quiet("a", at(199ms))
+  expect not schedule.is_waiting_for_quiet("a", at(200ms))
+
+  schedule.note_writing("a", at(100ms))
+  expect schedule.next_due() == at(2100ms)
+}
+
 test "rewriting a file over and over doesn't put off its visit" {
   var schedule = Schedule.new()
   for step in 0..10 {

@@ -174,7 +174,7 @@ fn Watcher.settle_doubts(edit self) {
     subfolders = @look_into(copy folders.key_at(done))
     done += 1
     if is_first {
-      folders.extend(subfolders.filter(folder => not @approver().draft.is_closed(folder)))
+      folders.extend(subfolders.filter(folder => not @approver().draft.is_unreadable(folder)))
     }
   }
 }
