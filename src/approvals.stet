@@ -1,4 +1,5 @@
 // What's in the approved folder, and which of it an image is compared with.
+import sorted { SortedSet }
 import system
 import ./sections { Drift, Manifest, compare, distance }
 import ./tree { folders_above, is_below, parent }
@@ -11,6 +12,7 @@ pub type Approvals {
   folders: Map<Text, Files> = Map(),
   unreadable_folders: Set<Text> = Set(),
   doubtful_folders: Set<Text> = Set(),
+  sorted_folders: SortedSet<Text> = SortedSet.new(),  // Those that have files or can't be read.
 }
   claim every folder, files in @folders {
     not files.is_empty() and every path, _ in files { parent(path) == folder }
@@ -77,12 +79,18 @@ pub fn Approvals.add_file(edit self, path: Str, take manifest: Manifest?) {
     and identical(@usable(path), old manifest)
     and @differs_only_at(path, old self)
 
-  @folders.get_or_insert(parent(path), Map())[path] = manifest
+  edit files = @folders.get_or_insert(parent(path), Map())
+  if files.is_empty() { _ = @sorted_folders.add(parent(path)) }
+  files[path] = manifest
 }
 
 // If it isn't known whether the path is a folder, it counts as both, which approves the least.
 pub fn Approvals.add_unchecked(edit self, path: Str, is_folder: Bool?) {
-  if is_folder != false { @unreadable_folders.add(path) }
+  if is_folder != false {
+    @unreadable_folders.add(path)
+    _ = @sorted_folders.add(path)
+  }
+
   if is_folder != true { @add_file(path, none) }
 }
 
@@ -92,12 +100,46 @@ pub fn Approvals.remove(edit self, path: Str) {
     and not @unreadable_folders.has(path)
     and @differs_only_at(path, old self)
 
-  @unreadable_folders.swap_remove(path)
+  if @unreadable_folders.swap_remove(path) { @unlist_if_bare(path) }
 
   folder = parent(path)
   var files = @folders.swap_remove(folder) else return
   if files.swap_remove(path) is not none { @doubtful_folders.add(folder) }
-  if not files.is_empty() { @folders[folder] = files }
+  if files.is_empty() { @unlist_if_bare(folder) } else { @folders[folder] = files }
+}
+
+fn Approvals.unlist_if_bare(edit self, folder: Str) {
+  if not @folders.has(folder) and not @unreadable_folders.has(folder) {
+    _ = @sorted_folders.remove(folder)
+  }
+}
+
+// Returns the path of each file, and of each folder that can't be read.
+pub fn Approvals.paths(self) -> List<Text> {
+  var paths = @unreadable_folders.keys()
+  for _, files in @folders { paths.append(files.keys()) }
+  paths
+}
+
+// Returns those of its paths that are the subfolder's own, or are below it. It looks at no others,
+// since each of thousands of folders may go at once.
+pub fn Approvals.paths_from(self, subfolder: Str) -> List<Text> {
+  var paths = @paths_in(subfolder)
+  if @has_file(subfolder) { paths.push(subfolder) }
+
+  // "0" is the character after "/".
+  for folder in @sorted_folders.iter().at_least("{subfolder}/").less_than("{subfolder}0") {
+    paths.append(@paths_in(folder))
+  }
+
+  paths
+}
+
+// Returns the files directly in the folder, and the folder itself if it can't be read.
+fn Approvals.paths_in(self, folder: Str) -> List<Text> {
+  var paths: List<Text> = if @folders.get(folder) is some(files) { files.keys() } else { [] }
+  if @unreadable_folders.has(folder) { paths.push(folder) }
+  paths
 }
 
 pub fn Approvals.doubt(edit self, folder: Str) {

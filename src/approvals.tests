@@ -76,3 +76,35 @@ test "what may be a file or a folder approves nothing as either" {
   for path in ["web/eu", "db/eu"] { approvals.add_unchecked(path, is_folder: none) }
   expect approvals.choice(each("web/image", "db/eu/image"), "a") is none
 }
+
+// "web.old" and "web0" sort on either side of what's below "web".
+table Entry | path: Str {
+  web       | "web"
+  in_web    | "web/1"
+  eu        | "web/eu"
+  in_eu     | "web/eu/1"
+  in_old    | "web.old/1"
+  in_web0   | "web0/1"
+}
+
+type Edit = add_file | add_unchecked(is_folder: Bool?) | remove
+
+test "the paths from a folder are those that were added there, and not removed" (
+  edits: List<(Edit, Entry)>,
+) {
+  var approvals = Approvals.new(), model = Set<Text>()
+  for (change, entry) in edits {
+    match change {
+      :add_file => approvals.add_file(entry.path, none)
+      :add_unchecked(is_folder) => approvals.add_unchecked(entry.path, is_folder)
+      :remove => approvals.remove(entry.path)
+    }
+
+    if change is :remove { model.swap_remove(entry.path) } else { model.add(entry.path) }
+    expect Set.of(approvals.paths()) == model
+    for folder in ["web", "web/eu"] {
+      expect Set.of(approvals.paths_from(folder))
+        == model.filter(path => path == folder or path.starts_with("{folder}/"))
+    }
+  }
+}

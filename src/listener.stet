@@ -1,6 +1,5 @@
 // What's done with all that a watcher finds.
 import io
-import sorted { SortedSet }
 import system
 import ./approvals { Approvals }
 import ./ledger { Ledger }
@@ -21,7 +20,6 @@ const gathering_time = 200ms
 pub data Approver {
   published: Path,
   draft: Approvals = Approvals.new(),
-  paths: SortedSet<Text> = SortedSet.new(),  // The draft's files, and its unreadable folders.
   due: MonotonicTime? = MonotonicTime.distant_past(),
   first_deadline: MonotonicTime? = none,  // How long the first reports wait for a folder in doubt.
 }
@@ -89,7 +87,7 @@ pub fn Listener.remembered(self) -> List<Text> {
   match self {
     :printer => Ledger.names()
     :collector(_) => []
-    :approver(approver) => approver.paths.keys()
+    :approver(approver) => approver.draft.paths()
   }
 }
 
@@ -99,15 +97,6 @@ pub fn Listener.next_due(self) -> MonotonicTime? {
 
 fn log_unusable(name: Str, reason: Str) {
   Log.line("digest-watcher: can't use the baseline {name}: {system.unquoted_line(reason)}")
-}
-
-// Returns those of its paths that are the folder, or are below it. It looks at no others, since
-// each of thousands of folders may go at once.
-pub fn Approver.paths_from(self, folder: Str) -> List<Text> {
-  // "0" is the character after "/".
-  var paths = @paths.iter().at_least("{folder}/").less_than("{folder}0").map(path => copy path)
-  if @paths.has(folder) { paths.push(folder) }
-  paths
 }
 
 fn Approver.withdraw(edit self, name: Str) {
@@ -120,7 +109,6 @@ fn Approver.withdraw(edit self, name: Str) {
 
 fn Approver.note(edit self, name: Str, outcome: Outcome, stamp: Stamp?) {
   @clear(name)
-  _ = @paths.add(name)
   match outcome {
     :sound(manifest) => @draft.add_file(name, manifest)
     :malformed(_) => @draft.add_file(name, none)
@@ -130,7 +118,6 @@ fn Approver.note(edit self, name: Str, outcome: Outcome, stamp: Stamp?) {
 
 fn Approver.clear(edit self, name: Str) {
   @draft.remove(name)
-  _ = @paths.remove(name)
   if @due is none { @due = Clock.monotonic() + gathering_time }
 }
 

@@ -510,7 +510,7 @@ fn Watcher.note_withdrawals(edit self, change: Change, now: MonotonicTime) {
   name = system.decode_file_name(change.name)
   has_gone = change.kind is :removed | :moved_away
   if change.is_folder and has_gone {
-    known = @approver().paths_from(name)
+    known = @approver().draft.paths_from(name)
     for path in known { @schedule.note_removal(path, now) }
   } else if has_gone {
     @schedule.note_removal(name, now)
