@@ -13,8 +13,8 @@ import ./parser { Parser }
 import ./renames { BadRename, Renames }
 import ./reports { Report }
 import ./sections { Manifest }
-import ./tree
-import ./watcher { FolderGone, Watcher }
+import ./top { FolderGone, Top }
+import ./watcher { Watcher }
 
 // Watches a folder of images, and prints a line of JSON about each new or changed one.
 data Options {
@@ -78,7 +78,7 @@ fn check_approved_folder(approved: Path, published: Path) {
 // Only returns once it's canceled.
 fn follow_approved(parser: Parser, renames: Renames, top: Path, published: Path) {
   listener = Listener.approver(Approver { published })
-  var watcher = Watcher { top, listener, parser, renames, awaited: Set.of([""]) }
+  var watcher = Watcher { top, role: :approved, listener, parser, renames, awaited: Set.of([""]) }
   watcher.run() catch failure {
     if not tasks.is_canceled() { fail failure }
   }
@@ -103,7 +103,7 @@ fn print_all(reports: Map<Text, Report>) -> u8 {
 // Only returns with --once, and gives its reports.
 fn follow_published(parser: Parser, renames: Renames, top: Path, once: Bool) -> Map<Text, Report> {
   listener: Listener = if once { :collector(Map()) } else { :printer }
-  var watcher = Watcher { top, listener, parser, renames }
+  var watcher = Watcher { top, role: :published, listener, parser, renames }
   if once { watcher.await_whole_tree() }
   if not ledger.wait_for_baselines() { fail io.error(top, :canceled) }
 
@@ -113,6 +113,8 @@ fn follow_published(parser: Parser, renames: Renames, top: Path, once: Bool) -> 
 }
 
 fn follow(options: Options, parser: Parser, has_approved_folder: Bool) -> Map<Text, Report> {
+  claim if succeeds { options.once }
+
   renames = Renames.parse(options.renames.map(value => value.text()))
   (baseline, published) = (options.baseline.path(), options.folder.path())
   if not has_approved_folder {
@@ -135,38 +137,42 @@ fn follow(options: Options, parser: Parser, has_approved_folder: Bool) -> Map<Te
   }
 }
 
-// While a folder is open, no new one can be given its identity. If it can't be opened, following it
-// will say why.
-fn hold(top: Path) -> io.Folder? {
-  io.Folder.open_to_read(top) catch _ { none }
+// Returns the top folders, the approved one first.
+fn hold_tops(options: Options, has_approved_folder: Bool) -> List<Top> {
+  claim any top in result { top.path == options.folder.path() }
+  claim if has_approved_folder {
+    any top in result { top.path == options.baseline.path() }
+  }
+
+  var tops = List<Top>()
+  if has_approved_folder { tops.push(Top.hold(options.baseline.path(), :approved)) }
+  tops.push(Top.hold(options.folder.path(), :published))
+  tops
+}
+
+spec fn was_found_in_place(path: Path) -> Bool {
+  any Top.fail_unless_in_place(top) returned _ { top.path == path }
 }
 
 fn check(options: Options, parser: Parser) -> u8 {
   // The lines are only printed if, once the checks are done, each top folder is still in place.
   claim before print_all(_) {
-    follow returned _ and tree.still_leads_to(path: options.folder.path()) returned true
+    follow returned _ and was_found_in_place(options.folder.path())
   }
 
   claim before print_all(_) {
-    follow(has_approved_folder: false) returned _
-      or tree.still_leads_to(path: options.baseline.path()) returned true
+    follow(has_approved_folder: false) returned _ or was_found_in_place(options.baseline.path())
   }
 
-  claim before tree.still_leads_to(_, _) { follow returned _ }
-  claim before follow(_, _, _) { hold(top: options.folder.path()) called or not options.once }
+  claim before Top.fail_unless_in_place(_) { follow returned _ }
+  claim before follow(_, _, _) {
+    Top.hold(path: options.folder.path()) called or not options.once
+  }
 
-  (baseline, published) = (options.baseline.path(), options.folder.path())
-  has_approved_folder = (io.stat(baseline) catch _ { none })?.kind == :folder
-
-  // The watcher holds neither, since Linux wouldn't then report its removal.
-  first_approved = if options.once and has_approved_folder { hold(baseline) } else { none }
-  first_published = if options.once { hold(published) } else { none }
+  has_approved_folder = (io.stat(options.baseline.path()) catch _ { none })?.kind == :folder
+  tops = if options.once { hold_tops(options, has_approved_folder) } else { [] }
   reports = follow(options, parser, has_approved_folder)
-  if has_approved_folder and not tree.still_leads_to(baseline, first_approved) {
-    fail FolderGone { is_approved: true }
-  }
-
-  if not tree.still_leads_to(published, first_published) { fail FolderGone { is_approved: false } }
+  for top in tops { top.fail_unless_in_place() }
   print_all(reports)
 }
 
@@ -189,10 +195,7 @@ fn main() -> u8 {
     match failure {
       BadRename(e) => report_error(2, "can't use --rename: {e}")
       BadBaseline(e) => report_error(2, "can't use the baseline: {e.reason}")
-      FolderGone(e) => {
-        folder = if e.is_approved { "approved" } else { "published" }
-        report_error(1, "the {folder} folder was removed or moved")
-      }
+      FolderGone(e) => report_error(1, "the {e.role.name} folder was removed or moved")
       io.Error(e) => report_error(1, "{e}")
     }
   }

@@ -86,22 +86,6 @@ pub fn list(top: io.Folder, folder: Str, is_known: fn(Str) -> Bool) -> Listing {
   listing
 }
 
-// Whether `path` leads to the folder that was opened by it, and that folder is still there.
-pub fn still_leads_to(path: Path, opened: read io.Folder?) -> Bool {
-  opened is some(folder)
-    and folder.stat() is some(was)
-    and io.stat(path) is some(current)
-    and current.is_same_file(was)
-    and not is_removed(folder)
-}
-
-// A path such as "." goes on leading to a folder that has been removed. Only a listing tells that
-// on every kind of disk.
-pub fn is_removed(folder: io.Folder) -> Bool {
-  _ = folder.list_names() catch io.Error { reason: :missing, .. } { return true }
-  false
-}
-
 pub fn join(folder: Str, name: Str) -> Text {
   if folder == "" { name } else { "{folder}/{name}" }
 }

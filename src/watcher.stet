@@ -13,6 +13,7 @@ import ./queue { Queue }
 import ./renames { Renames }
 import ./reports { Outcome }
 import ./schedule { Schedule, quiet_time }
+import ./top { FolderGone, Role, Top }
 import ./tree { Listing, Stamp, folders_above, join }
 import ./unreported { Unreported, patience }
 
@@ -38,6 +39,7 @@ const still_open = "it's still being written"
 
 pub data Watcher {
   top: Path,
+  role: Role,
   listener: Listener,
   parser: read Parser,
   renames: read Renames,
@@ -53,8 +55,6 @@ pub data Watcher {
   next_sweep: MonotonicTime = MonotonicTime.distant_past(),
   last_sweep_took: Duration = 0s,
 }
-
-pub data FolderGone { is_approved: Bool }
 
 // What was found at a path.
 type Finding =
@@ -85,14 +85,14 @@ pub fn Watcher.run(edit self) {
     file_watch.watch_tree returned _ and (Watcher.visit_due called or watcher.schedule.plans(""))
   }
 
-  watched = io.stat(@top)
+  watched = Top.note(@top, @role)
 
   // The watch starts before the first listing, so that no file can arrive between the two.
   var watch = file_watch.watch_tree(@top, [])
   @schedule.request("", Clock.monotonic())
   loop {
     @fail_if_canceled()
-    if @top_has_moved(watched) { fail @gone() }
+    watched.fail_if_moved()
     @report_overdue(Clock.monotonic())
     @visit_due(Clock.monotonic())
     if @awaited.is_empty() {
@@ -104,7 +104,7 @@ pub fn Watcher.run(edit self) {
     }
 
     if @next_sweep <= Clock.monotonic() {
-      if @top_is_removed() { fail @gone() }
+      watched.fail_if_removed()
       @sweep()
     }
 
@@ -149,13 +149,13 @@ fn Watcher.is_giving_way(self, now: MonotonicTime) -> Bool {
   })
 }
 
-fn Watcher.update_approvals(edit self, watched: io.Stat?) {
+fn Watcher.update_approvals(edit self, watched: Top) {
   // What was found under a path that now leads elsewhere never takes effect.
-  claim before Approver.apply(_, _) { last Watcher.top_has_moved returned false }
+  claim before Approver.apply(_, _) { last Top.fail_if_moved returned _ }
 
   now = Clock.monotonic()
   if @listener.next_due() is some(due) and due <= now { @settle_doubts() }
-  if @top_has_moved(watched) { fail @gone() }
+  watched.fail_if_moved()
   @approver().apply(now)
 }
 
@@ -392,19 +392,6 @@ fn Watcher.fail_if_canceled(self) {
   if tasks.is_canceled() { fail io.error(@top, :canceled) }
 }
 
-fn Watcher.gone(self) -> FolderGone { FolderGone { is_approved: @listener is :approver(_) } }
-
-fn Watcher.top_has_moved(self, watched: io.Stat?) -> Bool {
-  // A failing disk says nothing either way, and the next round asks again.
-  current = io.stat(@top) catch _ { return false }
-  not (watched is some(was) and current is some(now) and was.is_same_file(now))
-}
-
-fn Watcher.top_is_removed(self) -> Bool {
-  // If the disk fails, so will the sweep, which then plans a visit to the top.
-  tree.is_removed(io.Folder.open_to_read(@top)) catch _ { false }
-}
-
 fn next_changes(edit watch: TreeWatch, deadline: MonotonicTime) -> List<Change> {
   wait = max(deadline - Clock.monotonic(), shortest_wait)
   tasks.limit_waits(wait, () => watch.next()) else []
@@ -495,7 +482,7 @@ fn Watcher.note(edit self, change: Change, now: MonotonicTime) {
       @schedule.request("", now)
       @next_sweep = now  // That finds the files that have gone, and those that mustn't be queued.
     }
-    :watch_ended => fail @gone()
+    :watch_ended => fail FolderGone { role: @role }
   }
 }
 
