@@ -78,7 +78,8 @@ fn check_approved_folder(approved: Path, published: Path) {
 // Only returns once it's canceled.
 fn follow_approved(parser: Parser, renames: Renames, top: Path, published: Path) {
   listener = Listener.approver(Approver { published })
-  var watcher = Watcher { top, role: :approved, listener, parser, renames, awaited: Set.of([""]) }
+  var watcher = Watcher { top, role: :approved, listener, parser, renames }
+  watcher.files.await("")
   watcher.run() catch failure {
     if not tasks.is_canceled() { fail failure }
   }

@@ -5,6 +5,7 @@ import system
 import tasks
 import unix { Change }
 import ./approvals { Approvals }
+import ./file_states { FileStates, Obstacle }
 import ./images { ParserFault }
 import ./ledger { Ledger }
 import ./listener { Approver, Listener }
@@ -35,8 +36,6 @@ const sweep_interval = 30s
 // one. This leaves room for what the watch adds to a path.
 const longest_folder_path = 4_000
 
-const still_open = "it's still being written"
-
 pub data Watcher {
   top: Path,
   role: Role,
@@ -44,11 +43,8 @@ pub data Watcher {
   parser: read Parser,
   renames: read Renames,
   schedule: Schedule = Schedule.new(),
-  unreported: Unreported = Unreported.new(),
-  obstacles: Map<Text, Text> = Map(),  // What was last said of each path that's to be tried again.
-  stamps: Map<Text, Stamp> = Map(),    // How each path was just before its last check.
-  awaited: Set<Text> = Set(),          // The paths that it has to get through to have caught up.
-  reported: Set<Text> = Set(),         // The paths that a line has been printed for.
+  files: FileStates = FileStates.new(),
+  reported: Set<Text> = Set(),  // The paths that a line has been printed for.
   queue: Queue = Queue.new(),
   // Until this time, the queue gives way to the changed files that have a report.
   queue_resumes: MonotonicTime = MonotonicTime.distant_past(),
@@ -57,22 +53,18 @@ pub data Watcher {
 }
 
 // What was found at a path.
-type Finding =
-  | nothing
-  | changing
-  | folder(names: List<Text>)
-  | file(Outcome)
-  | obstacle(reason: Text)  // It can't be checked now, but that may pass.
+type Finding = nothing | changing | folder(names: List<Text>) | file(Outcome) | obstacle(Obstacle)
 
 // Has it wait for each file that's there now, and each folder that can't be listed.
 pub fn Watcher.await_whole_tree(edit self) {
+  proved require @files.obstacles.is_empty()
   claim last tree.survey(top: old @top) returned found
-    and every name, _ in found { @awaited.has(name) and @schedule.plans(name) }
+    and every name, _ in found { @files.awaited.has(name) and @schedule.plans(name) }
 
   found = tree.survey(@top, [], folder => not @is_too_deep(folder))
   now = Clock.monotonic()
   for name, _ in found {
-    @awaited.add(name)
+    @files.await(name)
     @schedule.request(name, now)
   }
 }
@@ -95,7 +87,7 @@ pub fn Watcher.run(edit self) {
     watched.fail_if_moved()
     @report_overdue(Clock.monotonic())
     @visit_due(Clock.monotonic())
-    if @awaited.is_empty() {
+    if @files.awaited.is_empty() {
       match @listener {
         :printer => {}
         :collector(_) => return
@@ -143,8 +135,9 @@ fn Watcher.take_turn(edit self) {
 fn Watcher.is_giving_way(self, now: MonotonicTime) -> Bool {
   claim if result { now < @queue_resumes }
 
-  now < @queue_resumes and @unreported.any(name => {
-    is_same_upload = @has_called_unfinished(name) and @schedule.is_waiting_for_quiet(name, now)
+  now < @queue_resumes and @files.unreported.any(name => {
+    is_same_upload =
+      @files.has_called_unfinished(name) and @schedule.is_waiting_for_quiet(name, now)
     @reported.has(name) and not is_same_upload
   })
 }
@@ -208,16 +201,19 @@ fn Watcher.report_overdue(edit self, now: MonotonicTime) {
   // It looks at each file that's overdue, unless that's only waiting its turn, and at no other.
   claim every name: Text {
     if succeeds
-        and (old @unreported).is_overdue(name, now)
+        and (old @files.unreported).is_overdue(name, now)
         and not (old self).is_only_queued(name) {
       Watcher.report_if_unfinished(name: name) returned _
     }
   }
 
-  claim before Watcher.report_if_unfinished(_, name, _) { (old @unreported).is_overdue(name, now) }
+  claim before Watcher.report_if_unfinished(_, name, _) {
+    (old @files.unreported).is_overdue(name, now)
+  }
+
   claim @schedule.keeps_the_visits_of(old @schedule)
 
-  overdue = @unreported.overdue(now, name => not @is_only_queued(name))
+  overdue = @files.unreported.overdue(now, name => not @is_only_queued(name))
   for name in overdue { @report_if_unfinished(name, now) }
 }
 
@@ -231,16 +227,16 @@ fn Watcher.is_only_queued(self, name: Str) -> Bool {
 fn Watcher.report_if_unfinished(edit self, name: Str, now: MonotonicTime) {
   // That's all that it says. It never repeats it, and the verdict's visit stays planned.
   claim before Listener.hear(_, subject, outcome, _) {
-    subject == name and outcome == :unchecked(still_open)
+    subject == name and outcome == :unchecked("it's still being written")
   }
 
   claim Listener.hear.calls.size <= 1
   claim every path: Text {
-    if (old self).has_called_unfinished(path) { @has_called_unfinished(path) }
+    if (old @files).has_called_unfinished(path) { @files.has_called_unfinished(path) }
   }
 
-  claim if (old self).has_called_unfinished(name) { Listener.hear never called }
-  claim if succeeds and Listener.hear called { @has_called_unfinished(name) }
+  claim if (old @files).has_called_unfinished(name) { Listener.hear never called }
+  claim if succeeds and Listener.hear called { @files.has_called_unfinished(name) }
   claim if succeeds and Listener.hear called and @listener is :printer { @reported.has(name) }
   claim @schedule.keeps_the_visits_of(old @schedule)
 
@@ -254,36 +250,31 @@ fn Watcher.report_if_unfinished(edit self, name: Str, now: MonotonicTime) {
 
   // The file stays overdue until that has been said, unless it can't be found.
   claim every path: Text {
-    @unreported.keeps_the_deadline(path, old @unreported)
-      or (path == name and (@has_called_unfinished(name) or not (old self).follows(name)))
+    @files.unreported.keeps_the_deadline(path, old @files.unreported)
+      or (path == name and (@files.has_called_unfinished(name) or not (old self).follows(name)))
       or (path == name and tree.stamp_of(name: name) returned none and @schedule.plans(name))
   }
 
-  if @has_called_unfinished(name) or not @follows(name) {
-    @unreported.forget(name)
+  if @files.has_called_unfinished(name) or not @follows(name) {
+    @files.drop_deadline(name)
     return
   }
 
   top = io.Folder.open_to_read(@top)
   stamp = tree.stamp_of(top, name) else {
     // It has gone, or can't be looked at. A visit can tell which, and no write may put that off.
-    @unreported.forget(name)
+    @files.drop_deadline(name)
     @schedule.note_finished(name, now)
     return
   }
 
   // Linux doesn't say whether another user's file is open, so there the events have to do.
-  is_unfinished = @unreported.is_still_changing(name, stamp)
+  is_unfinished = @files.is_still_changing(name, stamp)
     or (@schedule.is_waiting_for_quiet(name, now)
       and (top.is_open_for_writing(name) catch _ { none }) != false)
   if stamp.is_folder or not is_unfinished { return }
 
-  @listener.hear(name, :unchecked(still_open), stamp)
-  @note_report(name)
-  @obstacles[name] = still_open
-  @unreported.forget(name)
-  @awaited.swap_remove(name)
-  @sweep_for_other_names(stamp)
+  @report_obstacle(name, :unfinished, stamp)
 }
 
 fn Watcher.visit_due(edit self, now: MonotonicTime) {
@@ -311,7 +302,7 @@ fn Watcher.visit_due(edit self, now: MonotonicTime) {
   due = @schedule.take_due(now)
   for name in due {
     if @is_still_approved(name) {
-      @awaited.swap_remove(name)
+      @files.stop_awaiting(name)
     } else if @can_wait(name) {
       @queue.add(name)
     } else {
@@ -326,13 +317,13 @@ fn Watcher.visit_due(edit self, now: MonotonicTime) {
 fn Watcher.can_wait(self, name: Str) -> Bool {
   // No queue stands between a change and its check, if the file has a report to lose.
   claim if result and @reported.has(name) {
-    not @unreported.has(name)
-      and @stamps.get(name) is some(checked)
+    not @files.unreported.has(name)
+      and @files.stamps.get(name) is some(checked)
       and tree.stamp_of(name: name) returned some(checked)
   }
 
   @listener is :printer
-    and (not @reported.has(name) or (not @obstacles.has(name) and @is_unchanged(name)))
+    and (not @reported.has(name) or (not @files.obstacles.has(name) and @is_unchanged(name)))
 }
 
 // After lost events, reading every approved file again would hold up the withdrawals.
@@ -347,13 +338,13 @@ fn Watcher.is_still_approved(self, name: Str) -> Bool {
 // Whether no write has been noticed since the file's last check, and it looks as it did then.
 fn Watcher.is_unchanged(self, name: Str) -> Bool {
   claim if result {
-    not @unreported.has(name)
-      and @stamps.get(name) is some(checked)
+    not @files.unreported.has(name)
+      and @files.stamps.get(name) is some(checked)
       and tree.stamp_of(name: name) returned some(checked)
   }
 
-  checked = @stamps.get(name) else return false
-  if @unreported.has(name) { return false }
+  checked = @files.stamps.get(name) else return false
+  if @files.unreported.has(name) { return false }
   top = io.Folder.open_to_read(@top) catch _ { return false }
   tree.stamp_of(top, name) == checked
 }
@@ -384,7 +375,12 @@ fn Watcher.note_next_changes(edit self, edit watch: TreeWatch) -> Bool {
 fn Watcher.next_task(self) -> MonotonicTime {
   if not @queue.is_empty() { return Clock.monotonic() }
 
-  times = [@schedule.next_due(), @unreported.next_deadline(), @listener.next_due(), @next_sweep]
+  times = [
+    @schedule.next_due(),
+    @files.unreported.next_deadline(),
+    @listener.next_due(),
+    @next_sweep,
+  ]
   times.filter_map(time => time).min() else @next_sweep
 }
 
@@ -422,19 +418,19 @@ fn Watcher.note(edit self, change: Change, now: MonotonicTime) {
 
   // The report that follows won't be held back as a repeat, except that an upload is still going.
   claim if is_news_of_a_file(change)
-      and @obstacles.get(system.decode_file_name(change.name)) is some(reason) {
-    change.kind is :written | :closed_after_write | :metadata_changed and reason == still_open
+      and @files.obstacles.get(system.decode_file_name(change.name)) is some(obstacle) {
+    change.kind is :written | :closed_after_write | :metadata_changed and obstacle == :unfinished
   }
 
   claim if change.kind is :events_lost {
-    every _, reason in @obstacles { reason == still_open }
+    every _, obstacle in @files.obstacles { obstacle == :unfinished }
   }
 
-  claim every path, reason in @obstacles { (old @obstacles).get(path) == reason }
+  claim every path, obstacle in @files.obstacles { (old @files.obstacles).get(path) == obstacle }
 
   // No event makes it forget that it has called a file unfinished, while that file keeps its name.
   claim every path: Text {
-    if (old self).has_called_unfinished(path) and not @has_called_unfinished(path) {
+    if (old @files).has_called_unfinished(path) and not @files.has_called_unfinished(path) {
       path == system.decode_file_name(change.name)
         and change.kind is :created | :moved_here | :removed | :moved_away
     }
@@ -442,11 +438,11 @@ fn Watcher.note(edit self, change: Change, now: MonotonicTime) {
 
   // A write gives the file a deadline, and no event moves one while that file keeps its name.
   claim if is_news_of_a_file(change) and change.kind is not :metadata_changed {
-    @unreported.has(system.decode_file_name(change.name))
+    @files.unreported.has(system.decode_file_name(change.name))
   }
 
   claim every path: Text {
-    @unreported.keeps_the_deadline(path, old @unreported)
+    @files.unreported.keeps_the_deadline(path, old @files.unreported)
       or (path == system.decode_file_name(change.name)
         and change.kind is :created | :moved_here | :removed | :moved_away)
   }
@@ -458,16 +454,14 @@ fn Watcher.note(edit self, change: Change, now: MonotonicTime) {
   if change.is_folder and @is_too_deep(name) { @schedule.request(name, now) }
 
   is_file = not change.is_folder and name != ""
+  if change.kind is :created | :moved_here | :removed | :moved_away {
+    @files.note_replacement(name, is_file)
+  } else if is_file {
+    @files.note_touch(name)
+  }
 
-  // One more change to an unfinished file is no news. It may even be our own report on that file.
-  is_same_file = change.kind is not (:created | :moved_here | :removed | :moved_away)
-  is_same_upload = is_same_file and @has_called_unfinished(name)
-  if is_file and not is_same_upload { _ = @obstacles.swap_remove(name) }
-
-  // An awaited name keeps its deadline, or making it again and again would prolong the wait.
-  if not is_same_file and not @awaited.has(name) { @unreported.forget(name) }
   if is_file and change.kind is :created | :written | :closed_after_write | :moved_here {
-    @unreported.note_change(name, now)
+    @files.note_write(name, now)
   }
 
   match change.kind {
@@ -477,8 +471,7 @@ fn Watcher.note(edit self, change: Change, now: MonotonicTime) {
     :removed | :moved_away => {}
     :unreadable => @schedule.request(name, now)
     :events_lost => {
-      // Any of those files may have changed, so it's owed a new report too.
-      @obstacles.retain((_, reason) => reason == still_open)
+      @files.note_lost_events()
       @schedule.request("", now)
       @next_sweep = now  // That finds the files that have gone, and those that mustn't be queued.
     }
@@ -501,7 +494,7 @@ fn Watcher.note_withdrawals(edit self, change: Change, now: MonotonicTime) {
     for path in known { @schedule.note_removal(path, now) }
   } else if has_gone {
     @schedule.note_removal(name, now)
-  } else if change.is_folder and @obstacles.has(name) {
+  } else if change.is_folder and @files.obstacles.has(name) {
     @schedule.request(name, now)
   }
 }
@@ -534,40 +527,43 @@ fn Watcher.visit(edit self, name: Str) {
     fails or match finding {
       :nothing => true
       :changing => @schedule.plans(name)
-        and @unreported.has(name)
-        and @unreported.keeps_the_deadline(name, old @unreported)
+        and @files.unreported.has(name)
+        and @files.unreported.keeps_the_deadline(name, old @files.unreported)
       :folder(names) => every child in names { @schedule.plans(join(name, child)) }
       :file(outcome) => any Listener.hear(_, _, heard, _) returned _ { identical(heard, outcome) }
-      :obstacle(reason) => @schedule.plans(name)
-        and ((old @obstacles).get(name) == reason
-          or any Listener.hear(_, _, heard, _) returned _ { heard == :unchecked(reason) })
+      :obstacle(obstacle) => @schedule.plans(name)
+        and ((old @files.obstacles).get(name) == obstacle
+          or any Listener.hear(_, _, heard, _) returned _ {
+            heard == :unchecked(obstacle.reason())
+          })
     }
   }
 
   claim every other: Text {
-    other == name or @unreported.keeps_the_deadline(other, old @unreported)
+    other == name or @files.unreported.keeps_the_deadline(other, old @files.unreported)
   }
 
   // It only remembers a reason for this path, and only one that it has just found to hold.
-  claim every other, reason in @obstacles {
+  claim every other, obstacle in @files.obstacles {
     if other == name {
-      Watcher.inspect returned :obstacle(reason)
+      fails
+        or Watcher.inspect returned :obstacle(obstacle)
         or (Watcher.inspect returned :changing
-          and (old self).has_called_unfinished(name)
-          and reason == still_open)
+          and (old @files).has_called_unfinished(name)
+          and obstacle == :unfinished)
     } else {
-      (old @obstacles).get(other) == reason
+      (old @files.obstacles).get(other) == obstacle
     }
   }
 
   // While a file stays unfinished, it doesn't say so again, or forget that it has.
   claim every path: Text {
-    if succeeds and (old self).has_called_unfinished(path) {
+    if succeeds and (old @files).has_called_unfinished(path) {
       if path != name {
-        @has_called_unfinished(path)
+        @files.has_called_unfinished(path)
       } else if last Watcher.inspect returned finding
-          and (finding == :changing or finding == :obstacle(still_open)) {
-        @has_called_unfinished(path) and Listener.hear never called
+          and (finding == :changing or finding == :obstacle(:unfinished)) {
+        @files.has_called_unfinished(path) and Listener.hear never called
       }
     }
   }
@@ -575,17 +571,15 @@ fn Watcher.visit(edit self, name: Str) {
   // It only keeps the stamp of what it checked, and takes it first, so a sweep sees a later write.
   claim before Watcher.inspect(_, _, _) { tree.stamp_of(name: name) returned _ }
   claim tree.stamp_of.calls.size <= 1
-  claim every other, stamp in @stamps {
+  claim every other, stamp in @files.stamps {
     if other == name {
-      tree.stamp_of returned some(stamp)
-        and (Watcher.inspect returned :file(_) or Watcher.inspect returned :obstacle(_))
+      fails
+        or (tree.stamp_of returned some(stamp)
+          and (Watcher.inspect returned :file(_) or Watcher.inspect returned :obstacle(_)))
     } else {
-      (old @stamps).get(other) == stamp
+      (old @files.stamps).get(other) == stamp
     }
   }
-
-  last_obstacle = @obstacles.swap_remove(name)
-  _ = @stamps.swap_remove(name)
 
   // The top isn't kept open between visits, since Linux wouldn't then report its removal.
   top = io.Folder.open_to_read(@top)
@@ -593,51 +587,57 @@ fn Watcher.visit(edit self, name: Str) {
   finding = @inspect(top, name)
   @fail_if_canceled()  // A check that was cut short says nothing of the file.
   match finding {
-    :nothing => {}
+    :nothing => @forget(name)
     :changing => {
-      if last_obstacle == still_open { @obstacles[name] = still_open }
       now = Clock.monotonic()
-      @unreported.note_change(name, now)
+      @files.note_abandoned_check(name, now)
       @schedule.note_writing(name, now)
     }
-    :folder(names) => for done, child in names {
-      invariant every i in 0..done { @schedule.plans(join(name, names[i])) }
+    :folder(names) => {
+      @forget(name)
+      for done, child in names {
+        invariant every i in 0..done { @schedule.plans(join(name, names[i])) }
 
-      path = join(name, child)
-      @schedule.request(path, Clock.monotonic())
+        path = join(name, child)
+        @schedule.request(path, Clock.monotonic())
 
-      // Until all of a folder's files are known, the wrong baselines could apply.
-      is_needed = @listener is not :printer and not @has_called_unfinished(path)
-      if is_needed { @awaited.add(path) }
-    }
-    :file(outcome) => @listener.hear(name, outcome, stamp)
-    :obstacle(reason) => {
-      if last_obstacle == reason {
-        @listener.hear_again(name, reason, stamp)
-      } else {
-        @listener.hear(name, :unchecked(reason), stamp)
+        // Until all of a folder's files are known, the wrong baselines could apply.
+        if @listener is not :printer { @files.await(path) }
       }
-
-      @obstacles[name] = reason
+    }
+    :file(outcome) => {
+      @files.note_check(name, stamp)
+      @listener.hear(name, outcome, stamp)
+      @note_report(name, none, stamp)
+    }
+    :obstacle(obstacle) => {
+      @files.note_check(name, stamp)
+      @report_obstacle(name, obstacle, stamp)
       @schedule.retry_later(name, Clock.monotonic())
     }
   }
-
-  if finding is :nothing | :folder(_) { @listener.forget(name) }
-  if finding is not :changing {
-    @unreported.forget(name)
-    @awaited.swap_remove(name)
-  }
-
-  if finding is :file(_) | :obstacle(_) { @note_report(name) }
-  if finding is :file(_) | :obstacle(_) and stamp is some(reported) {
-    @stamps[name] = reported
-    @sweep_for_other_names(reported)
-  }
 }
 
-fn Watcher.note_report(edit self, name: Str) {
+fn Watcher.forget(edit self, name: Str) {
+  @files.forget(name)
+  @listener.forget(name)
+}
+
+fn Watcher.report_obstacle(edit self, name: Str, obstacle: Obstacle, stamp: Stamp?) {
+  if @files.obstacles.get(name) == obstacle {
+    @listener.hear_again(name, obstacle.reason(), stamp)
+  } else {
+    @listener.hear(name, :unchecked(obstacle.reason()), stamp)
+  }
+
+  @note_report(name, obstacle, stamp)
+}
+
+// All that follows any report.
+fn Watcher.note_report(edit self, name: Str, obstacle: Obstacle?, stamp: Stamp?) {
+  @files.note_report(name, obstacle)
   if @listener is :printer { @reported.add(name) }
+  if stamp is some(reported) { @sweep_for_other_names(reported) }
 }
 
 // Whatever happened to one name happened to the file's others, which needn't wait for a sweep.
@@ -652,14 +652,17 @@ fn Watcher.sweep_for_other_names(edit self, stamp: Stamp) {
 // Plans a visit and a deadline for each path that isn't as it was at its last check.
 fn Watcher.sweep(edit self) {
   claim last tree.survey(top: old @top) returned found and every name, stamp in found {
-    (@schedule.plans(name) and @unreported.has(name))
-      or (stamp is some(current) and (old @stamps).get(name) == current)
+    (@schedule.plans(name) and @files.unreported.has(name))
+      or (stamp is some(current) and (old @files.stamps).get(name) == current)
       or (@queue.has(name) and not (old @reported).has(name))
   }
 
-  claim every name: Text { @unreported.keeps_the_deadline(name, old @unreported) }
+  claim every name: Text {
+    @files.unreported.keeps_the_deadline(name, old @files.unreported)
+  }
+
   claim @schedule.keeps_the_visits_of(old @schedule)
-  claim every name, stamp in @stamps { (old @stamps).get(name) == stamp }
+  claim every name, stamp in @files.stamps { (old @files.stamps).get(name) == stamp }
 
   // A visit to a folder leads to one to everything in it, but no report may wait for a queued one.
   start = Clock.monotonic()
@@ -671,14 +674,14 @@ fn Watcher.sweep(edit self) {
   now = Clock.monotonic()
   for name, stamp in found {
     if @queue.has(name) and not @reported.has(name) { continue }
-    if stamp is none or stamp != @stamps.get(name) {
+    if stamp is none or stamp != @files.stamps.get(name) {
       // If it's known to have changed, this may be the same change.
-      if not @unreported.has(name) { @unreported.note_change(name, now) }
+      if not @files.unreported.has(name) { @files.note_write(name, now) }
       @schedule.note_difference(name, now)
     }
   }
 
-  @stamps.retain((name, _) => found.has(name))
+  @files.note_sweep(found)
 
   // A name that has gone may come back, and shouldn't then find itself at the back of a queue.
   if @queue.is_empty() { @reported.retain(name => found.has(name)) }
@@ -742,8 +745,8 @@ fn Watcher.inspect(self, top: io.Folder, name: Str) -> Finding {
       // It, or a folder above it, has been removed or replaced.
       io.Error { reason: :missing | :not_folder | :link, .. } => Finding.nothing
       io.Error { reason: :changed, .. } => Finding.changing
-      io.Error(e) => Finding.obstacle("it can't be read: {e.reason}")
-      ParserFault(:no_answer) => Finding.obstacle(ParserFault.no_answer.message)
+      io.Error(e) => Finding.obstacle(:unreadable("{e.reason}"))
+      ParserFault(:no_answer) => Finding.obstacle(:no_answer)
       ParserFault(fault) => Finding.file(:unchecked(fault.message))
     }
   }
@@ -754,8 +757,8 @@ fn Watcher.inspect_file(self, top: io.Folder, name: Str) -> Finding {
 
   // An unfinished upload isn't a bad image. If the system can't tell, the verdict stands.
   if reading is :malformed(_) and top.is_open_for_writing(name) == true {
-    has_stalled = @has_called_unfinished(name) or @unreported.has_stalled(name, Clock.monotonic())
-    return if has_stalled { :obstacle(still_open) } else { :changing }
+    has_stalled = @files.unreported.has_stalled(name, Clock.monotonic())
+    return if has_stalled { :obstacle(:unfinished) } else { :changing }
   }
 
   :file(Outcome.of(reading))
@@ -763,13 +766,10 @@ fn Watcher.inspect_file(self, top: io.Folder, name: Str) -> Finding {
 
 // A collector only wants the first word on each path that's awaited.
 fn Watcher.follows(self, name: Str) -> Bool {
-  claim if @listener is :printer | :approver(_) or @awaited.has(name) { result }
+  claim if @listener is :printer | :approver(_) or @files.awaited.has(name) { result }
 
-  @listener is not :collector(_) or @awaited.has(name)
+  @listener is not :collector(_) or @files.awaited.has(name)
 }
-
-// Whether the last report on the file is that it's still being written.
-fn Watcher.has_called_unfinished(self, name: Str) -> Bool { @obstacles.get(name) == still_open }
 
 fn Watcher.is_too_deep(self, folder: Str) -> Bool {
   @top.display().size + folder.size > longest_folder_path
