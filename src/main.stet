@@ -29,9 +29,9 @@ Options is cli.Cli {
 }
 
 // Every report comes from one of three functions, whose claims say what they may print. A listener
-// only hears from two, whose claims say what they may tell it.
+// only hears the watcher's news.
 claim never uses Stdout except [Listener.hear, Approver.apply, print_all, cli.read, cli.report]
-claim never uses Listener.hear except [Watcher.visit, Watcher.report_if_unfinished]
+claim never uses Listener.hear except [Watcher.hear]
 
 // Only one function can have an approved folder count as empty, and its claim says when.
 claim never uses Approvals.settle except [Watcher.look_into]

@@ -52,6 +52,23 @@ pub data Watcher {
   last_sweep_took: Duration = 0s,
 }
 
+// What a watcher has to tell of one path. No other module can make one, copy one or drop one, so
+// each is heard exactly once.
+pub unique type News { pub readonly name: Text, pub readonly message: Message } must finish
+
+// A stamp is how the path was just before it was checked.
+pub type Message =
+  | not_yet
+  | gone
+  | folder(paths: List<Text>)  // A visit is planned to each.
+  | report(Outcome, Stamp?)
+  | same_obstacle(Obstacle, Stamp?)  // It has been reported, and isn't to be again.
+
+pub fn News.open(take self) -> (Text, Message) {
+  News { name, message } = take self
+  (name, message)
+}
+
 // What was found at a path.
 type Finding = nothing | changing | folder(names: List<Text>) | file(Outcome) | obstacle(Obstacle)
 
@@ -122,7 +139,7 @@ fn Watcher.take_turn(edit self) {
   while @queue.take_next() is some(name) {
     invariant identical(@queue, old @queue) or Watcher.visit returned _
 
-    @visit(name)
+    @hear(@visit(name))
     if Clock.monotonic() >= end { break }
   }
 
@@ -190,7 +207,7 @@ fn Watcher.look_into(edit self, folder: Str) -> List<Text> {
   }
 
   for path in listing.files {
-    if not @schedule.is_waiting_for_quiet(path, Clock.monotonic()) { @visit(path) }
+    if not @schedule.is_waiting_for_quiet(path, Clock.monotonic()) { @hear(@visit(path)) }
   }
 
   @approver().draft.settle(folder, listing.held_still and listing.files.is_empty())
@@ -214,7 +231,7 @@ fn Watcher.report_overdue(edit self, now: MonotonicTime) {
   claim @schedule.keeps_the_visits_of(old @schedule)
 
   overdue = @files.unreported.overdue(now, name => not @is_only_queued(name))
-  for name in overdue { @report_if_unfinished(name, now) }
+  for name in overdue { @hear(@report_if_unfinished(name, now)) }
 }
 
 // Whether the path is in the queue, and no change to it has been noticed since it was put there.
@@ -224,25 +241,25 @@ fn Watcher.is_only_queued(self, name: Str) -> Bool {
 
 // Says that an overdue file is still being written, if it is. The writing may have just ended, or
 // the watcher may have been held up, and then the visit that's planned gives the only report.
-fn Watcher.report_if_unfinished(edit self, name: Str, now: MonotonicTime) {
+fn Watcher.report_if_unfinished(edit self, name: Str, now: MonotonicTime) -> News {
   // That's all that it says. It never repeats it, and the verdict's visit stays planned.
-  claim before Listener.hear(_, subject, outcome, _) {
-    subject == name and outcome == :unchecked("it's still being written")
+  spec is_said = succeeds and result.message is not :not_yet
+  claim if succeeds { result.name == name }
+  claim if is_said {
+    result.message is :report(:unchecked("it's still being written"), _)
+      and not (old @files).has_called_unfinished(name)
+      and @files.has_called_unfinished(name)
   }
 
-  claim Listener.hear.calls.size <= 1
   claim every path: Text {
     if (old @files).has_called_unfinished(path) { @files.has_called_unfinished(path) }
   }
 
-  claim if (old @files).has_called_unfinished(name) { Listener.hear never called }
-  claim if succeeds and Listener.hear called { @files.has_called_unfinished(name) }
-  claim if succeeds and Listener.hear called and @listener is :printer { @reported.has(name) }
   claim @schedule.keeps_the_visits_of(old @schedule)
 
   // It's said exactly when the file has changed again, or was just written and may be open.
   claim if succeeds and last tree.stamp_of returned some(stamp) and not stamp.is_folder {
-    (Listener.hear called)
+    is_said
       == (Unreported.is_still_changing(name: name) returned true
         or ((old @schedule).is_waiting_for_quiet(name, now)
           and not (io.Folder.is_open_for_writing(path: name) returned false)))
@@ -257,7 +274,7 @@ fn Watcher.report_if_unfinished(edit self, name: Str, now: MonotonicTime) {
 
   if @files.has_called_unfinished(name) or not @follows(name) {
     @files.drop_deadline(name)
-    return
+    return News { name, message: :not_yet }
   }
 
   top = io.Folder.open_to_read(@top)
@@ -265,16 +282,16 @@ fn Watcher.report_if_unfinished(edit self, name: Str, now: MonotonicTime) {
     // It has gone, or can't be looked at. A visit can tell which, and no write may put that off.
     @files.drop_deadline(name)
     @schedule.note_finished(name, now)
-    return
+    return News { name, message: :not_yet }
   }
 
   // Linux doesn't say whether another user's file is open, so there the events have to do.
   is_unfinished = @files.is_still_changing(name, stamp)
     or (@schedule.is_waiting_for_quiet(name, now)
       and (top.is_open_for_writing(name) catch _ { none }) != false)
-  if stamp.is_folder or not is_unfinished { return }
+  if stamp.is_folder or not is_unfinished { return News { name, message: :not_yet } }
 
-  @report_obstacle(name, :unfinished, stamp)
+  News { name, message: @report_obstacle(name, :unfinished, stamp) }
 }
 
 fn Watcher.visit_due(edit self, now: MonotonicTime) {
@@ -307,7 +324,7 @@ fn Watcher.visit_due(edit self, now: MonotonicTime) {
       @queue.add(name)
     } else {
       @queue.remove(name)
-      @visit(name)
+      @hear(@visit(name))
     }
   }
 }
@@ -499,10 +516,11 @@ fn Watcher.note_withdrawals(edit self, change: Change, now: MonotonicTime) {
   }
 }
 
-fn Watcher.visit(edit self, name: Str) {
+fn Watcher.visit(edit self, name: Str) -> News {
   // A file is never called sound or malformed unless this visit opened it and found it so.
-  claim before Listener.hear(_, subject, outcome, _) {
-    subject == name and match outcome {
+  claim if succeeds { result.name == name }
+  claim if succeeds and result.message is :report(outcome, _) {
+    match outcome {
       :sound(image) => last images.examine returned :sound(found) and identical(found, image)
       :malformed(_) => last images.examine returned :malformed(_)
       :unchecked(_) => true
@@ -517,37 +535,36 @@ fn Watcher.visit(edit self, name: Str) {
     any io.Folder.open_to_read(path) returned top { path == old @top and top.name == folder.name }
   }
 
-  claim Listener.hear.calls.size <= 1
-  claim if succeeds and Listener.hear called and @listener is :printer { @reported.has(name) }
-
   // Whatever it finds, it reports or plans the visits that will, and it cancels none.
   claim @schedule.keeps_the_visits_of(old @schedule)
-  claim if succeeds { Watcher.inspect(name: name) returned _ }
-  claim after Watcher.inspect returned finding {
-    fails or match finding {
-      :nothing => true
-      :changing => @schedule.plans(name)
+  claim if succeeds {
+    last Watcher.inspect(_, _, inspected) returned finding and inspected == name and match finding {
+      :nothing => result.message is :gone
+      :changing => result.message is :not_yet
+        and @schedule.plans(name)
         and @files.unreported.has(name)
         and @files.unreported.keeps_the_deadline(name, old @files.unreported)
-      :folder(names) => every child in names { @schedule.plans(join(name, child)) }
-      :file(outcome) => any Listener.hear(_, _, heard, _) returned _ { identical(heard, outcome) }
+      :folder(names) => result.message is :folder(_)
+        and every child in names { @schedule.plans(join(name, child)) }
+      :file(outcome) => result.message is :report(told, _) and identical(told, outcome)
       :obstacle(obstacle) => @schedule.plans(name)
-        and ((old @files.obstacles).get(name) == obstacle
-          or any Listener.hear(_, _, heard, _) returned _ {
-            heard == :unchecked(obstacle.reason())
-          })
+        and if (old @files.obstacles).get(name) == obstacle {
+          result.message is :same_obstacle(_, _)
+        } else {
+          result.message is :report(:unchecked(reason), _) and reason == obstacle.reason()
+        }
     }
   }
 
+  claim if fails { identical(@files, old @files) }
   claim every other: Text {
     other == name or @files.unreported.keeps_the_deadline(other, old @files.unreported)
   }
 
-  // It only remembers a reason for this path, and only one that it has just found to hold.
+  // It only remembers an obstacle for this path, and only one that it has just found.
   claim every other, obstacle in @files.obstacles {
-    if other == name {
-      fails
-        or Watcher.inspect returned :obstacle(obstacle)
+    if succeeds and other == name {
+      Watcher.inspect returned :obstacle(obstacle)
         or (Watcher.inspect returned :changing
           and (old @files).has_called_unfinished(name)
           and obstacle == :unfinished)
@@ -563,7 +580,7 @@ fn Watcher.visit(edit self, name: Str) {
         @files.has_called_unfinished(path)
       } else if last Watcher.inspect returned finding
           and (finding == :changing or finding == :obstacle(:unfinished)) {
-        @files.has_called_unfinished(path) and Listener.hear never called
+        @files.has_called_unfinished(path) and result.message is not :report(_, _)
       }
     }
   }
@@ -572,10 +589,9 @@ fn Watcher.visit(edit self, name: Str) {
   claim before Watcher.inspect(_, _, _) { tree.stamp_of(name: name) returned _ }
   claim tree.stamp_of.calls.size <= 1
   claim every other, stamp in @files.stamps {
-    if other == name {
-      fails
-        or (tree.stamp_of returned some(stamp)
-          and (Watcher.inspect returned :file(_) or Watcher.inspect returned :obstacle(_)))
+    if succeeds and other == name {
+      tree.stamp_of returned some(stamp)
+        and (Watcher.inspect returned :file(_) or Watcher.inspect returned :obstacle(_))
     } else {
       (old @files.stamps).get(other) == stamp
     }
@@ -586,57 +602,74 @@ fn Watcher.visit(edit self, name: Str) {
   stamp = tree.stamp_of(top, name)
   finding = @inspect(top, name)
   @fail_if_canceled()  // A check that was cut short says nothing of the file.
-  match finding {
-    :nothing => @forget(name)
+
+  now = Clock.monotonic()
+  message: Message = match take finding {
+    :nothing => {
+      @files.forget(name)
+      :gone
+    }
     :changing => {
-      now = Clock.monotonic()
       @files.note_abandoned_check(name, now)
       @schedule.note_writing(name, now)
+      :not_yet
     }
     :folder(names) => {
-      @forget(name)
-      for done, child in names {
-        invariant every i in 0..done { @schedule.plans(join(name, names[i])) }
-
-        path = join(name, child)
-        @schedule.request(path, Clock.monotonic())
-
-        // Until all of a folder's files are known, the wrong baselines could apply.
-        if @listener is not :printer { @files.await(path) }
-      }
+      @files.forget(name)
+      paths = names.map(child => join(name, child))
+      for path in paths { @schedule.request(path, now) }
+      :folder(paths)
     }
     :file(outcome) => {
       @files.note_check(name, stamp)
-      @listener.hear(name, outcome, stamp)
       @note_report(name, none, stamp)
+      :report(outcome, stamp)
     }
     :obstacle(obstacle) => {
       @files.note_check(name, stamp)
+      @schedule.retry_later(name, now)
       @report_obstacle(name, obstacle, stamp)
-      @schedule.retry_later(name, Clock.monotonic())
     }
   }
+
+  News { name, message }
 }
 
-fn Watcher.forget(edit self, name: Str) {
-  @files.forget(name)
-  @listener.forget(name)
-}
-
-fn Watcher.report_obstacle(edit self, name: Str, obstacle: Obstacle, stamp: Stamp?) {
-  if @files.obstacles.get(name) == obstacle {
-    @listener.hear_again(name, obstacle.reason(), stamp)
-  } else {
-    @listener.hear(name, :unchecked(obstacle.reason()), stamp)
+fn Watcher.hear(edit self, take news: News) {
+  (name, message) = news.open()
+  if @listener is :printer and message is :report(_, _) | :same_obstacle(_, _) {
+    @reported.add(name)
   }
 
+  match message {
+    :not_yet => {}
+    :gone => @listener.forget(name)
+    :folder(paths) => {
+      // Until all of a folder's files are known, the wrong baselines could apply.
+      if @listener is not :printer {
+        for path in paths { @files.await(path) }
+      }
+
+      @listener.forget(name)
+    }
+    :report(outcome, stamp) => @listener.hear(name, outcome, stamp)
+    :same_obstacle(obstacle, stamp) => @listener.hear_again(name, obstacle.reason(), stamp)
+  }
+}
+
+fn Watcher.report_obstacle(edit self, name: Str, obstacle: Obstacle, stamp: Stamp?) -> Message {
+  is_new = @files.obstacles.get(name) != obstacle
   @note_report(name, obstacle, stamp)
+  if is_new {
+    :report(:unchecked(obstacle.reason()), stamp)
+  } else {
+    :same_obstacle(obstacle, stamp)
+  }
 }
 
 // All that follows any report.
 fn Watcher.note_report(edit self, name: Str, obstacle: Obstacle?, stamp: Stamp?) {
   @files.note_report(name, obstacle)
-  if @listener is :printer { @reported.add(name) }
   if stamp is some(reported) { @sweep_for_other_names(reported) }
 }
 
