@@ -1,5 +1,6 @@
 // What the watchers of the two folders share: the baselines, and enough of each sound image to
 // judge it again without reading it.
+import io
 import tasks
 import ./approvals { Approvals }
 import ./reports { Baselines, Outcome, Report, judge_sound }
@@ -51,8 +52,10 @@ pub fn Book.for_folder() -> Book {
   Book { baselines: :folder(Approvals.new()), has_baselines: false }
 }
 
-// Returns false if the task is canceled first.
-pub fn wait_for_baselines() -> Bool { became_ready.wait_until(forever, () => Ledger.is_ready()) }
+pub fn wait_for_baselines(published: Path) {
+  is_ready = became_ready.wait_until(forever, () => Ledger.is_ready())
+  if not is_ready { fail io.error(published, :canceled) }
+}
 
 fn Book.is_ready(self) -> Bool { @has_baselines }
 

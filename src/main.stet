@@ -6,15 +6,17 @@ import semaphore { Semaphore }
 import system
 import tasks
 import ./approvals { Approvals }
+import ./approver
+import ./collector
 import ./images { ParserFault, ParserTurns }
 import ./ledger { Book, Ledger }
-import ./listener { Approver, Listener }
 import ./parser { Parser }
+import ./printer
 import ./renames { BadRename, Renames }
 import ./reports { Report }
 import ./sections { Manifest }
 import ./top { FolderGone, Top }
-import ./watcher { Watcher }
+import ./watcher { News }
 
 // Watches a folder of images, and prints a line of JSON about each new or changed one.
 data Options {
@@ -28,13 +30,24 @@ Options is cli.Cli {
   renames as "--rename OLD=NEW", baseline as "BASELINE", folder as "FOLDER"
 }
 
-// Every report comes from one of three functions, whose claims say what they may print. A listener
-// only hears the watcher's news.
-claim never uses Stdout except [Listener.hear, Approver.apply, print_all, cli.read, cli.report]
-claim never uses Listener.hear except [Watcher.hear]
+// Every report comes from one of three functions, whose claims say what they may print.
+claim never uses Stdout except [
+  printer.Printer.hear,
+  approver.Approver.apply,
+  print_all,
+  cli.read,
+  cli.report,
+]
+
+// All of a watcher's news goes to one of these, whose claims say what they make of it.
+claim never uses News.open except [
+  printer.Printer.hear,
+  collector.Collector.hear,
+  approver.Approver.hear,
+]
 
 // Only one function can have an approved folder count as empty, and its claim says when.
-claim never uses Approvals.settle except [Watcher.look_into]
+claim never uses Approvals.settle except [approver.Approver.look_into]
 
 // A single baseline is the one that was read at the start.
 claim before Book.for_file(used) {
@@ -77,10 +90,7 @@ fn check_approved_folder(approved: Path, published: Path) {
 
 // Only returns once it's canceled.
 fn follow_approved(parser: Parser, renames: Renames, top: Path, published: Path) {
-  listener = Listener.approver(Approver { published })
-  var watcher = Watcher { top, role: :approved, listener, parser, renames }
-  watcher.files.await("")
-  watcher.run() catch failure {
+  approver.follow(top, published, parser, renames) catch failure {
     if not tasks.is_canceled() { fail failure }
   }
 }
@@ -103,14 +113,7 @@ fn print_all(reports: Map<Text, Report>) -> u8 {
 
 // Only returns with --once, and gives its reports.
 fn follow_published(parser: Parser, renames: Renames, top: Path, once: Bool) -> Map<Text, Report> {
-  listener: Listener = if once { :collector(Map()) } else { :printer }
-  var watcher = Watcher { top, role: :published, listener, parser, renames }
-  if once { watcher.await_whole_tree() }
-  if not ledger.wait_for_baselines() { fail io.error(top, :canceled) }
-
-  watcher.run()
-  :collector(reports) = watcher.listener else panic("only a collector's watcher finishes")
-  reports
+  if once { collector.collect(top, parser, renames) } else { printer.follow(top, parser, renames) }
 }
 
 fn follow(options: Options, parser: Parser, has_approved_folder: Bool) -> Map<Text, Report> {

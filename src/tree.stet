@@ -3,6 +3,10 @@ import file_details
 import io
 import system { FileTime }
 
+// Linux takes paths of up to 4,095 bytes, and a watch silently leaves out a folder with a longer
+// one. This leaves room for what the watch adds to a path.
+const longest_folder_path = 4_000
+
 // Differs once a file has been written or replaced. `changed` is there because a writer can put
 // `modified` back.
 pub data Stamp {
@@ -84,6 +88,10 @@ pub fn list(top: io.Folder, folder: Str, is_known: fn(Str) -> Bool) -> Listing {
   // A file that's renamed during a listing may be left out under both names.
   listing.held_still = top.stat(folder) == before
   listing
+}
+
+pub fn is_too_deep(top: Path, folder: Str) -> Bool {
+  top.display().size + folder.size > longest_folder_path
 }
 
 pub fn join(folder: Str, name: Str) -> Text {
