@@ -188,11 +188,9 @@ fn Printer.sweep_delay(self) -> Duration {
 
 fn Printer.sweep(edit self) {
   // It only leaves out a path that's queued and has no report yet.
-  claim if succeeds {
-    last tree.survey(top: old @watcher.top.path) returned found and every name, stamp in found {
-      @watcher.has_swept(name, stamp, old @watcher)
-        or (@queue.has(name) and not (old @reported).has(name))
-    }
+  claim last tree.survey(top: old @watcher.top.path) returned found and every name, stamp in found {
+    @watcher.has_swept(name, stamp, old @watcher)
+      or (@queue.has(name) and not (old @reported).has(name))
   }
 
   start = Clock.monotonic()

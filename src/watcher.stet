@@ -447,7 +447,12 @@ fn Watcher.note_report(
   }
 }
 
-pub fn Watcher.is_sweep_due(self) -> Bool { @next_sweep <= Clock.monotonic() }
+// If it's time for a sweep, this first makes sure that there's still a folder to sweep.
+pub fn Watcher.is_sweep_due(self) -> Bool {
+  if Clock.monotonic() < @next_sweep { return false }
+  @top.fail_if_removed()
+  true
+}
 
 // Whether a path that a sweep found has a visit and a deadline, or is as it was at its last check.
 pub spec fn Watcher.has_swept(self, name: Str, stamp: Stamp?, before: Watcher) -> Bool {
@@ -466,10 +471,8 @@ pub fn Watcher.sweep(
   is_coming: fn(Str) -> Bool = no_path,
   can_skip: fn(Str) -> Bool = no_path,
 ) -> Map<Text, Stamp?> {
-  claim if succeeds {
-    last tree.survey(top: old @top.path) returned found
-      and every name, stamp in found { @has_swept(name, stamp, old self) or can_skip(name) }
-  }
+  claim last tree.survey(top: old @top.path) returned found
+    and every name, stamp in found { @has_swept(name, stamp, old self) or can_skip(name) }
 
   claim every name: Text {
     @files.unreported.keeps_the_deadline(name, old @files.unreported)
@@ -478,8 +481,6 @@ pub fn Watcher.sweep(
   claim @schedule.keeps_the_visits_of(old @schedule)
   claim every name, stamp in @files.stamps { (old @files.stamps).get(name) == stamp }
 
-  @top.fail_if_removed()
-
   // A visit to a folder leads to one to everything in it.
   found = tree.survey(@top.path, known, folder => {
     not @schedule.plans(folder) and not is_coming(folder) and not is_too_deep(@top.path, folder)
@@ -487,6 +488,10 @@ pub fn Watcher.sweep(
 
   now = Clock.monotonic()
   for name, stamp in found {
+    invariant every path, seen in found {
+      _rest.has(path) or @has_swept(path, seen, old self) or can_skip(path)
+    }
+
     if can_skip(name) { continue }
     if stamp is none or stamp != @files.stamps.get(name) {
       // If it's known to have changed, this may be the same change.
