@@ -10,6 +10,10 @@ import server/scenarios {
 }
 import ./parser { Parsers }
 import ./samples { Row, head, image, zeros }
+import ./scenes/lines {
+  complaint, denied, drift, has_status, in_any_order, last_line_on, lines_of, lines_on, malformed,
+  no_baseline, ok, printing, refusal, still_written, unchecked, unusable,
+}
 
 fn approved() -> List<u8> { image([("boot", "1"), ("kernel", "2"), ("root", "3")]) }
 
@@ -17,14 +21,6 @@ fn approved() -> List<u8> { image([("boot", "1"), ("kernel", "2"), ("root", "3")
 fn with_machine(scene: fn()) {
   good = approved()
   scenarios.run(main, autostart: false, files: [("base", good[..]), ("pub/good", good[..])], scene)
-}
-
-fn lines(each_line: [Str]) -> Text { each_line.map(line => "{line}\n").join("") }
-
-fn ok(name: Str) -> Text { `{"status":"ok","image":"` + name + "\"}\n" }
-
-fn unfinished(name: Str) -> Text {
-  `{"status":"unchecked","image":"` + name + `","reason":"it's still being written"}` + "\n"
 }
 
 type Watching { process: HostProcess, bytes_seen: Size = 0 }
@@ -59,13 +55,12 @@ test "every file that's already there gets one report" with scenarios {
     write_file("pub/eu/west/twice", image([("boot", "1"), ("boot", "2")]))
     write_file("pub/a \"note\"\n", "hello")
     var watching = start_watching()
-    expect watching.output_after(1m) == lines([
-      `{"status":"ok","image":".shuffled"}`,
-      `{"status":"malformed","image":"a \"note\"\n","reason":"it isn't a fleet image"}`,
-      `{"status":"drift","image":"drifted","added":["debug"],"removed":["root"],"changed":["kernel"]}`,
-      `{"status":"ok","image":"good"}`,
-      `{"status":"malformed","image":"eu/west/twice","reason":"the section boot is named twice"}`,
-    ])
+    expect watching.output_after(1m)
+      == ok(".shuffled")
+        + malformed(`a \"note\"\n`, "it isn't a fleet image")
+        + drift("drifted", added: ["debug"], removed: ["root"], changed: ["kernel"])
+        + ok("good")
+        + malformed("eu/west/twice", "the section boot is named twice")
   })
 }
 
@@ -84,8 +79,7 @@ test "a file is reported when it arrives, in any folder, and when it's rewritten
       file.close()
     })
 
-    expect watching.output_after(1s)
-      == lines([`{"status":"drift","image":"good","added":[],"removed":[],"changed":["root"]}`])
+    expect watching.output_after(1s) == drift("good", changed: ["root"])
 
     as_publisher(() => io.rename("pub/eu", "pub/us"))
     expect watching.output_after(1s) == ok("us/west/new")
@@ -100,14 +94,12 @@ test "an image with the approved table doesn't pass if the rest was altered" wit
     var altered = approved()
     altered[altered.size - 1] = '4'
     as_publisher(() => io.save("pub/good", altered))
-    expect watching.output_after(1s) == lines([
-      `{"status":"malformed","image":"good","reason":"the section root doesn't match its digest"}`,
-    ])
+    expect watching.output_after(1s)
+      == malformed("good", "the section root doesn't match its digest")
 
     as_publisher(() => io.save("pub/good", concat([approved(), "\0x"])))
-    expect watching.output_after(1s) == lines([
-      `{"status":"malformed","image":"good","reason":"byte 256 is in no section, and isn't zero"}`,
-    ])
+    expect watching.output_after(1s)
+      == malformed("good", "byte 256 is in no section, and isn't zero")
   })
 }
 
@@ -128,15 +120,15 @@ test "a write through one name of a file gets each of its names a report" with s
     expect watching.output_after(1m) == ok("other") + ok("eu/west/image") + ok("good")
 
     as_publisher(() => Step.rewrite(each(Place.good, :in_west), :drifted, none).run())
-    expect watching.output_after(1m).lines().sorted()
-      == [Version.drifted.report("eu/west/image"), Version.drifted.report("good")]
+    expect in_any_order(watching.output_after(1m))
+      == [drift("eu/west/image", changed: ["root"]), drift("good", changed: ["root"])]
 
     // A new mode can't be told from a write whose time was put back. A folder's move is neither.
     as_publisher(() => file_details.chmod("pub/good", 0o444))
     expect watching.output_after(1m)
-      == lines([Version.drifted.report("good"), Version.drifted.report("eu/west/image")])
+      == drift("good", changed: ["root"]) + drift("eu/west/image", changed: ["root"])
     as_publisher(() => Step.swap_folders.run())
-    expect watching.output_after(1m) == lines([Version.drifted.report("us/west/image")])
+    expect watching.output_after(1m) == drift("us/west/image", changed: ["root"])
   })
 }
 
@@ -149,13 +141,13 @@ test "a write through a name that's outside the folder, or soon gone, is noticed
       file_details.make_hard_link(first_name, "pub/other")
     })
 
-    expect last_report_on("other", watching.output_after(1m)) == Version.approved.report("other")
+    expect last_line_on("other", watching.output_after(1m)) == ok("other")
     as_publisher(() => {
       io.open_to_write(first_name).write_at(0, Version.drifted.bytes())
       io.remove(first_name)
     })
 
-    expect watching.output_after(5m) == lines([Version.drifted.report("other")])
+    expect watching.output_after(5m) == drift("other", changed: ["root"])
   })
 }
 
@@ -169,7 +161,7 @@ test "a folder that opens with no event is still followed" with scenarios {
     expect watching.output_after(5m).ends_with(ok("eu/image"))
 
     as_publisher(() => Step.rewrite(:in_eu, :drifted, none).run())
-    expect watching.output_after(5m) == lines([Version.drifted.report("eu/image")])
+    expect watching.output_after(5m) == drift("eu/image", changed: ["root"])
   })
 }
 
@@ -184,8 +176,8 @@ test "a folder that can't be read doesn't hinder the search for a file's names" 
 
     _ = watching.output_after(1m)
     as_publisher(() => Step.rewrite(:good, :drifted, none).run())
-    expect watching.output_after(1m).lines().sorted()
-      == [Version.drifted.report("good"), Version.drifted.report("us/image")]
+    expect in_any_order(watching.output_after(1m))
+      == [drift("good", changed: ["root"]), drift("us/image", changed: ["root"])]
   })
 }
 
@@ -206,7 +198,7 @@ test "if one call of the disk fails, each name of a changed file gets its report
       expect exit_code == 1 and watching.process.stderr().starts_with(`digest-watcher: "pub": `)
     } else {
       for name in ["good", "us/image"] {
-        expect last_report_on(name, output) == Version.drifted.report(name)
+        expect last_line_on(name, output) == drift(name, changed: ["root"])
       }
     }
   })
@@ -228,9 +220,14 @@ test "several slow uploads at once get one verdict each, when they're complete" 
       })
     })
 
-    meanwhile = if pause == 1s { names.map(name => unfinished(name)).join("") } else { "" }
+    meanwhile = if pause == 1s {
+      names.map(name => unchecked(name, still_written)).join("")
+    } else {
+      ""
+    }
+
     expect watching.output_after(0s) == meanwhile
-    expect watching.output_after(1m).lines().sorted() == (ok("a") + ok("b") + ok("c")).lines()
+    expect in_any_order(watching.output_after(1m)) == [ok("a"), ok("b"), ok("c")]
   })
 }
 
@@ -244,7 +241,7 @@ test "an upload that stalls isn't called malformed" with scenarios {
       file.close()
     })
 
-    expect watching.output_after(1m) == unfinished("slow") + ok("slow")
+    expect watching.output_after(1m) == unchecked("slow", still_written) + ok("slow")
   })
 }
 
@@ -266,7 +263,7 @@ test "however often an upload stalls, that's said once" (stalls: Stalls) with sc
         file.close()
       })
 
-      expect watching.output_after(1m) == unfinished("good") + ok("good")
+      expect watching.output_after(1m) == unchecked("good", still_written) + ok("good")
     }
   })
 }
@@ -289,7 +286,7 @@ test "a close, a new mode or lost events don't get an upload a second such repor
       file.close()
     })
 
-    expect watching.output_after(1m) == unfinished("good") + ok("good")
+    expect watching.output_after(1m) == unchecked("good", still_written) + ok("good")
   })
 }
 
@@ -313,12 +310,12 @@ test "a file that's written without a pause is said to be so after 5 s, once" wi
     written_at_once = each(0, bytes.size)
     file.add(bytes[..written_at_once])
     expect watching.output_after(900ms) + watching.output_while_padding(file, 4) == ""
-    expect watching.output_after(200ms) == unfinished(name)
+    expect watching.output_after(200ms) == unchecked(name, still_written)
     expect watching.output_while_padding(file, 70) == ""
 
     file.write_at(0, bytes)
     file.close()
-    expect watching.output_after(300ms) == lines([Version.drifted.report(name)])
+    expect watching.output_after(300ms) == drift(name, changed: ["root"])
     expect watching.output_after(5m) == ""
   }))
 }
@@ -358,7 +355,7 @@ test "a file that's reopened just within 5 s needs no more writes to be called u
     expect watching.output_while_padding(file, 4) + watching.output_after(900ms) == ""
     file.close()
     reopened = io.open_to_write("pub/good")
-    expect watching.output_after(300ms) == unfinished("good")
+    expect watching.output_after(300ms) == unchecked("good", still_written)
     reopened.close()
   }))
 }
@@ -369,7 +366,7 @@ test "a pause gets a whole image its verdict, and the next write starts the 5 s 
     file = io.open_to_write("pub/good")
     for _ in 0..2 {
       expect watching.output_while_padding(file, 4) == ""
-      expect watching.output_while_padding(file, 20) == unfinished("good")
+      expect watching.output_while_padding(file, 20) == unchecked("good", still_written)
       expect watching.output_after(1100ms) == ok("good")
     }
   }))
@@ -403,7 +400,7 @@ test "a new file under the same name has its own 5 s, and its own report" with s
       abandoned.close()
       file = io.open_to_write("pub/good")
       expect watching.output_while_padding(file, 4) == ""
-      expect watching.output_while_padding(file, 4) == unfinished("good")
+      expect watching.output_while_padding(file, 4) == unchecked("good", still_written)
       io.remove("pub/good")
     }
   }))
@@ -432,9 +429,7 @@ test "a file that keeps being written loses its report even if it can't be looke
   while_watching(watching => as_publisher(() => {
     file = io.open_to_write("pub/good")
     main_host().edit_disk(disk => disk.denied = ["pub/good"])
-    expect watching.output_while_padding(file, 6) == lines([
-      `{"status":"unchecked","image":"good","reason":"it can't be read: access is denied"}`,
-    ])
+    expect watching.output_while_padding(file, 6) == unchecked("good", denied)
   }))
 }
 
@@ -444,7 +439,8 @@ test "the other names of a file that keeps being written don't wait for a sweep"
     _ = watching.output_after(5s)
     file = io.open_to_write("pub/good")
     file.resize(0)
-    expect watching.output_while_padding(file, 8) == unfinished("good") + unfinished("other")
+    expect watching.output_while_padding(file, 8)
+      == unchecked("good", still_written) + unchecked("other", still_written)
     expect watching.output_while_padding(file, 70) == ""
 
     file.write_at(0, approved())
@@ -458,13 +454,10 @@ test "what can't be read is reported once, and checked when it can be" with scen
     write_file("pub/eu/image", approved())
     main_host().edit_disk(disk => disk.denied = ["pub/eu", "pub/good"])
     var watching = start_watching()
-    expect watching.output_after(5m) == lines([
-      `{"status":"unchecked","image":"eu","reason":"it can't be read: access is denied"}`,
-      `{"status":"unchecked","image":"good","reason":"it can't be read: access is denied"}`,
-    ])
+    expect watching.output_after(5m) == unchecked("eu", denied) + unchecked("good", denied)
 
     main_host().edit_disk(disk => disk.denied = [])
-    expect watching.output_after(5m).lines().sorted() == (ok("eu/image") + ok("good")).lines()
+    expect in_any_order(watching.output_after(5m)) == [ok("eu/image"), ok("good")]
   })
 }
 
@@ -477,9 +470,7 @@ test "a folder that arrives unreadable can't hide a file" with scenarios {
       io.rename("staged", "pub/eu")
     })
 
-    expect watching.output_after(5m) == lines([
-      `{"status":"unchecked","image":"eu","reason":"it can't be read: access is denied"}`,
-    ])
+    expect watching.output_after(5m) == unchecked("eu", denied)
 
     as_publisher(() => file_details.chmod("pub/eu", 0o755))
     expect watching.output_after(1s) == ok("eu/image")
@@ -489,16 +480,15 @@ test "a folder that arrives unreadable can't hide a file" with scenarios {
 test "if events are lost, every file gets a report, even one that still can't be read"
     with scenarios {
   while_watching(watching => {
-    denied = `{"status":"unchecked","image":"other","reason":"it can't be read: access is denied"}`
     as_publisher(() => {
       io.save("pub/other", approved())
       file_details.chmod("pub/other", 0o200)
     })
 
-    expect watching.output_after(5m) == lines([denied])
+    expect watching.output_after(5m) == unchecked("other", denied)
 
     Watch.read.answer_next(:ok([Change { id: -1, kind: :events_lost }]))
-    expect watching.output_after(5m) == ok("good") + lines([denied])
+    expect watching.output_after(5m) == ok("good") + unchecked("other", denied)
   })
 }
 
@@ -506,8 +496,7 @@ test "a file that the parser didn't answer for is unchecked, and is tried again"
   while_watching(watching => {
     Parsers.parse.answer_next(:timed_out)
     as_publisher(() => Step.replace(:good, :approved).run())
-    expect watching.output_after(30s)
-      == lines([`{"status":"unchecked","image":"good","reason":"the parser didn't answer"}`])
+    expect watching.output_after(30s) == unchecked("good", "the parser didn't answer")
     expect watching.output_after(1s) == ok("good")
   })
 }
@@ -517,9 +506,7 @@ test "an impossible answer from the parser costs only that file" with scenarios 
     Parsers.parse.answer_next(:malformed)
     as_publisher(() => for place in [Place.good, :other] { Step.replace(place, :approved).run() })
     expect watching.output_after(5m)
-      == lines([
-        `{"status":"unchecked","image":"good","reason":"the parser gave an impossible answer"}`,
-      ]) + ok("other")
+      == unchecked("good", "the parser gave an impossible answer") + ok("other")
   })
 }
 
@@ -527,8 +514,7 @@ test "it stops with a message if the folder goes away" with scenarios {
   while_watching(watching => {
     as_publisher(() => io.rename("pub", "elsewhere"))
     expect watching.process.wait_for_exit(1s) == 1
-    expect watching.process.stderr()
-      == "digest-watcher: the published folder was removed or moved\n"
+    expect watching.process.stderr() == complaint("the published folder was removed or moved")
   })
 }
 
@@ -546,7 +532,7 @@ test "it stops if the folder's path comes to lead to another folder" with scenar
 
     expect watcher.wait_for_exit(31s) == 1
     expect watcher.stdout() == ok("good")
-    expect watcher.stderr() == "digest-watcher: the published folder was removed or moved\n"
+    expect watcher.stderr() == complaint("the published folder was removed or moved")
   })
 }
 
@@ -556,10 +542,6 @@ test "it stops if nobody reads its reports" with scenarios {
     as_publisher(() => io.save("pub/new", approved()))
     expect watching.process.wait_for_exit(1s) == 1
   })
-}
-
-fn refusal(exit_code: Int, message: Str) -> CommandResult {
-  CommandResult { exit_code, stderr: "digest-watcher: {message}\n" }
 }
 
 test "it doesn't start without a sound baseline and a folder" with scenarios {
@@ -578,14 +560,8 @@ test "it doesn't start without a sound baseline and a folder" with scenarios {
   })
 }
 
-// What a publisher may put in a file, and what the watcher should then say of it.
-table Version | status: Str | details: Str {
-  approved    | "ok"        | ""
-  rearranged  | "ok"        | ""
-  drifted     | "drift"     | `,"added":[],"removed":[],"changed":["root"]`
-  repeated    | "malformed" | `,"reason":"the section boot is named twice"`
-  cut_short   | "malformed" | `,"reason":"a section reaches outside the file"`
-}
+// What a publisher may put in a file.
+type Version = approved | rearranged | drifted | repeated | cut_short
 
 fn Version.bytes(self) -> List<u8> {
   match self {
@@ -598,7 +574,12 @@ fn Version.bytes(self) -> List<u8> {
 }
 
 fn Version.report(self, name: Str) -> Text {
-  `{"status":"` + @status + `","image":"` + name + "\"" + @details + "}"
+  match self {
+    :approved | :rearranged => ok(name)
+    :drifted => drift(name, changed: ["root"])
+    :repeated => malformed(name, "the section boot is named twice")
+    :cut_short => malformed(name, "a section reaches outside the file")
+  }
 }
 
 // With so few places, generated steps often meet.
@@ -667,14 +648,10 @@ fn version_at(place: Place) -> Version? {
   Version.all.first_where(version => version.bytes() == bytes) else panic("nobody wrote that")
 }
 
-fn last_report_on(name: Str, output: Str) -> Text? {
-  copy try output.lines().last_where(line => line.contains(`"image":"` + name + "\""))
-}
-
 fn Watching.expect_true_reports(self) {
   for place in Place.all {
     if version_at(place) is some(version) {
-      expect last_report_on(place.path, @process.stdout()) == version.report(place.path)
+      expect last_line_on(place.path, @process.stdout()) == version.report(place.path)
     }
   }
 }
@@ -772,8 +749,8 @@ test "whatever fails, a changed file isn't called ok, and gets its report in the
     // Nothing starts the watcher again, so a fault that kills it would leave nothing to look at.
     simulate(except: [:crash, :power_loss], () => wait(1s))
 
-    reports = watching.output_after(15m).lines()
-    verdicts = reports.filter(line => not line.starts_with(`{"status":"unchecked"`))
+    reports = lines_of(watching.output_after(15m))
+    verdicts = reports.filter(line => not has_status(line, "unchecked"))
     expect verdicts.all(line => line == version.report("good"))
     match watching.process.exit_code() {
       none => { expect reports.last() == version.report("good") }
@@ -781,8 +758,7 @@ test "whatever fails, a changed file isn't called ok, and gets its report in the
       some(exit_code) => {
         expect exit_code == 1
         expect ["pub", "standard output"].any(culprit => {
-          watching.process.stderr()
-            == "digest-watcher: \"{culprit}\": the system reported an error\n"
+          watching.process.stderr() == complaint("\"{culprit}\": the system reported an error")
         })
       }
     }
@@ -824,9 +800,8 @@ fn Operator.note_write(edit self) {
 
 fn Operator.read(edit self, output: Str) {
   now = Clock.monotonic()
-  for line in output.lines() {
-    report = "{line}\n"
-    if report == unfinished("good") {
+  for report in lines_of(output) {
+    if report == unchecked("good", still_written) {
       expect report != @last_report
       expect @has_stalled() or (@maybe_stale_since is some(since) and now - since >= 5s)
     }
@@ -836,7 +811,7 @@ fn Operator.read(edit self, output: Str) {
     @maybe_stale_since = @write_in_this_tick
   }
 
-  if @stale_since is some(since) and @last_report != unfinished("good") {
+  if @stale_since is some(since) and @last_report != unchecked("good", still_written) {
     expect now - since <= 5s + 200ms + tick  // It may have just been closed.
   }
 
@@ -887,29 +862,24 @@ test "however a file is written, its reports are timely and not repeated, and th
     open.write_at(0, bytes)
     open.close()
     operator.read(watching.output_after(300ms))
-    expect operator.last_report == lines([Version.drifted.report("good")])
+    expect operator.last_report == drift("good", changed: ["root"])
   }))
-}
-
-fn printing(exit_code: Int, each_line: [Str]) -> CommandResult {
-  CommandResult { exit_code, stdout: lines(each_line) }
 }
 
 test "--once prints a line for each file, in the order of their bytes" with scenarios {
   with_machine(() => {
     write_file("pub/a/b", Version.rearranged.bytes())
-    expect run_command("--once base pub")
-      == CommandResult { exit_code: 0, stdout: ok("a/b") + ok("good") }
+    expect run_command("--once base pub") == printing(0, [ok("a/b"), ok("good")])
 
     write_file("pub/a.img", Version.drifted.bytes())
     write_file("pub/Z", Version.repeated.bytes())
     write_file("pub/é", approved())
     expect run_command("--once base pub") == printing(3, [
-      Version.repeated.report("Z"),
-      Version.drifted.report("a.img"),
-      Version.approved.report("a/b"),
-      Version.approved.report("good"),
-      Version.approved.report("é"),
+      malformed("Z", "the section boot is named twice"),
+      drift("a.img", changed: ["root"]),
+      ok("a/b"),
+      ok("good"),
+      ok("é"),
     ])
   })
 }
@@ -921,10 +891,7 @@ test "--once doesn't pass a folder with no files, or one that hides some" with s
 
     write_file("pub/eu/image", approved())
     as_publisher(() => file_details.chmod("pub/eu", 0o200))
-    expect run_command("--once base pub") == printing(3, [
-      `{"status":"unchecked","image":"eu","reason":"it can't be read: access is denied"}`,
-      Version.approved.report("good"),
-    ])
+    expect run_command("--once base pub") == printing(3, [unchecked("eu", denied), ok("good")])
   })
 }
 
@@ -958,7 +925,7 @@ test "--once isn't held up by an upload that stalls or never ends" with scenario
       else => watching.output_while_padding(file, 5)
     }
 
-    expect output == ok("good") + unfinished("slow")
+    expect output == ok("good") + unchecked("slow", still_written)
     expect watching.process.exit_code() == 3
   })
 }
@@ -994,7 +961,7 @@ test "--once isn't held up by a name that's made again and again" with scenarios
       output += watching.output_while_padding(io.open_to_write("pub/slow"), 1)
     }
 
-    expect output == ok("good") + unfinished("slow")
+    expect output == ok("good") + unchecked("slow", still_written)
     expect watching.process.exit_code() == 3
   })
 }
@@ -1017,27 +984,6 @@ fn with_images(images: [(Str, Str)], scene: fn()) {
   })
 }
 
-fn matched(name: Str, baseline: Str) -> Text {
-  `{"status":"ok","image":"` + name + `","baseline":"` + baseline + "\"}\n"
-}
-
-fn root_changed(name: Str, baseline: Str) -> Text {
-  `{"status":"drift","image":"`
-    + name
-    + `","baseline":"`
-    + baseline
-    + `","added":[],"removed":[],"changed":["root"]}`
-    + "\n"
-}
-
-fn no_baseline(name: Str) -> Text {
-  `{"status":"unchecked","image":"` + name + `","reason":"no usable baseline applies"}` + "\n"
-}
-
-fn unusable(name: Str, reason: Str) -> Text {
-  "digest-watcher: can't use the baseline {name}: {reason}\n"
-}
-
 fn check_once() -> CommandResult { run_command("--once approved pub") }
 
 test "each image is ok if it matches any baseline of its own" with scenarios {
@@ -1054,11 +1000,12 @@ test "each image is ok if it matches any baseline of its own" with scenarios {
   with_images(images, () => {
     write_file("approved/web/42b.img", packed("root=b boot=a") + zeros(3))
     write_file("pub/web/a.img", packed("root=a boot=a") + zeros(9))
-    stdout = matched("db/a.img", "db/7.img")
-      + matched("web/a.img", "web/41.img")
-      + matched("web/eu/b.img", "web/42b.img")
-      + matched("web2/a.img", "any.img")
-    expect check_once() == CommandResult { exit_code: 0, stdout }
+    expect check_once() == printing(0, [
+      ok("db/a.img", "db/7.img"),
+      ok("web/a.img", "web/41.img"),
+      ok("web/eu/b.img", "web/42b.img"),
+      ok("web2/a.img", "any.img"),
+    ])
   })
 }
 
@@ -1072,8 +1019,8 @@ test "drift is from the closest baseline, or the last of those that tie" with sc
 
   with_images(images, () => {
     expect check_once() == printing(3, [
-      `{"status":"drift","image":"web/near.img","baseline":"web/10.img","added":["debug"],"removed":["boot"],"changed":[]}`,
-      `{"status":"drift","image":"web/tie.img","baseline":"web/9.img","added":[],"removed":[],"changed":["kernel"]}`,
+      drift("web/near.img", "web/10.img", added: ["debug"], removed: ["boot"]),
+      drift("web/tie.img", "web/9.img", changed: ["kernel"]),
     ])
   })
 }
@@ -1090,10 +1037,11 @@ test "a match in another folder doesn't make an image ok" with scenarios {
   ]
 
   with_images(images, () => {
-    stdout = root_changed("db/a.img", "any.img")
-      + root_changed("web/a.img", "web/41.img")
-      + root_changed("web/eu/a.img", "web/eu/41.img")
-    expect check_once() == CommandResult { exit_code: 3, stdout }
+    expect check_once() == printing(3, [
+      drift("db/a.img", "any.img", changed: ["root"]),
+      drift("web/a.img", "web/41.img", changed: ["root"]),
+      drift("web/eu/a.img", "web/eu/41.img", changed: ["root"]),
+    ])
   })
 }
 
@@ -1107,13 +1055,15 @@ test "an unusable file is named, and keeps the folder above from applying" with 
   ]
 
   with_images(images, () => {
-    expect check_once() == CommandResult {
-      exit_code: 3,
-      stdout: matched("a.img", "boot.img")
-        + no_baseline("web/a.img")
-        + lines([Version.repeated.report("web/twice.img")]),
+    expect check_once() == printing(
+      3,
+      [
+        ok("a.img", "boot.img"),
+        unchecked("web/a.img", no_baseline),
+        malformed("web/twice.img", "the section boot is named twice"),
+      ],
       stderr: unusable("web/twice.img", "the section boot is named twice"),
-    }
+    )
   })
 }
 
@@ -1121,12 +1071,12 @@ test "an unusable file doesn't spoil the others in its folder" with scenarios {
   with_images([("approved/web/41.img", "root=a"), ("pub/web/a.img", "root=a")], () => {
     write_file("approved/web/README", "Approved web images, by version.\n")
     as_publisher(() => file_details.make_symlink("41.img", "approved/web/latest"))
-    expect check_once() == CommandResult {
-      exit_code: 0,
-      stdout: matched("web/a.img", "web/41.img"),
+    expect check_once() == printing(
+      0,
+      [ok("web/a.img", "web/41.img")],
       stderr: unusable("web/README", "it isn't a fleet image")
         + unusable("web/latest", "it isn't a regular file"),
-    }
+    )
   })
 }
 
@@ -1135,10 +1085,11 @@ test "with no baseline above it, a sound image is unchecked, and another is malf
   images = [("approved/web/41.img", "root=a"), ("pub/a.img", "root=a"), ("pub/db/a.img", "root=a")]
   with_images(images, () => {
     write_file("pub/db/a.txt", "These are the db images.\n")
-    stdout = no_baseline("a.img")
-      + no_baseline("db/a.img")
-      + lines([`{"status":"malformed","image":"db/a.txt","reason":"it isn't a fleet image"}`])
-    expect check_once() == CommandResult { exit_code: 3, stdout }
+    expect check_once() == printing(3, [
+      unchecked("a.img", no_baseline),
+      unchecked("db/a.img", no_baseline),
+      malformed("db/a.txt", "it isn't a fleet image"),
+    ])
   })
 }
 
@@ -1153,11 +1104,15 @@ test "an approved folder that can't be read approves nothing" with scenarios {
 
   with_images(images, () => {
     as_publisher(() => file_details.chmod("approved/web/eu", 0o200))
-    expect check_once() == CommandResult {
-      exit_code: 3,
-      stdout: matched("web/a", "any") + no_baseline("web/eu/a") + no_baseline("web/eu/west/a"),
-      stderr: unusable("web/eu", "it can't be read: access is denied"),
-    }
+    expect check_once() == printing(
+      3,
+      [
+        ok("web/a", "any"),
+        unchecked("web/eu/a", no_baseline),
+        unchecked("web/eu/west/a", no_baseline),
+      ],
+      stderr: unusable("web/eu", denied),
+    )
 
     as_publisher(() => file_details.chmod("approved", 0o200))
     expect check_once() == refusal(2, `can't use the baseline: "approved": access is denied`)
@@ -1189,10 +1144,10 @@ test "the first report waits for an approved file's upload, but not for ever" wi
     if each(true, false) {
       file.write_at(0, packed("root=a"))
       file.close()
-      expect watching.output_after(300ms) == matched("web/a", "web/1")
+      expect watching.output_after(300ms) == ok("web/a", "web/1")
     } else {
-      expect watching.output_while_padding(file, 2) == no_baseline("web/a")
-      expect watching.process.stderr() == unusable("web/1", "it's still being written")
+      expect watching.output_while_padding(file, 2) == unchecked("web/a", no_baseline)
+      expect watching.process.stderr() == unusable("web/1", still_written)
     }
   }))
 }
@@ -1210,7 +1165,7 @@ fn while_approving(scene: fn(edit Watching) fails io.Error) {
   with_images(images, () => as_publisher(() => {
     var watching = Watching { process: start_command("approved pub") }
     expect watching.output_after(1s)
-      == matched("db/a", "any") + root_changed("web/new", "web/41") + matched("web/old", "web/41")
+      == ok("db/a", "any") + drift("web/new", "web/41", changed: ["root"]) + ok("web/old", "web/41")
     scene(edit watching)
   }))
 }
@@ -1228,18 +1183,18 @@ test "an approval gets a new line for just the images whose line differs, unread
   while_approving(watching => {
     parsed = Parsers.parse.calls.size
     copy_over("approved/web/42", packed("root=42"))
-    expect watching.output_after(500ms) == matched("web/new", "web/42")
+    expect watching.output_after(500ms) == ok("web/new", "web/42")
     expect Parsers.parse.calls.size == parsed + 1
 
     copy_over("approved/web/40", packed("root=41"))
     expect watching.output_after(1m) == ""
 
     copy_over("approved/web/42", packed("root=43"))
-    expect watching.output_after(500ms) == root_changed("web/new", "web/42")
+    expect watching.output_after(500ms) == drift("web/new", "web/42", changed: ["root"])
 
     io.make_folders("approved/db")
     copy_over("approved/db/README", "Nothing is approved yet.")
-    expect watching.output_after(500ms) == no_baseline("db/a")
+    expect watching.output_after(500ms) == unchecked("db/a", no_baseline)
     expect watching.output_after(5m) == ""
     expect watching.process.stderr() == unusable("db/README", "it isn't a fleet image")
   })
@@ -1256,18 +1211,19 @@ test "an approved file that keeps being written is unusable after 5 s" with scen
   while_approving(watching => {
     file = io.open_to_write("approved/web/41")
     expect watching.output_while_padding(file, 4) == ""
-    expect watching.output_while_padding(file, 2) == no_baseline("web/new") + no_baseline("web/old")
+    expect watching.output_while_padding(file, 2)
+      == unchecked("web/new", no_baseline) + unchecked("web/old", no_baseline)
 
     // It holds up no other approval, even if the whole folder has to be read again.
     Watch.read.answer_next(:ok([Change { id: -1, kind: :events_lost }]))
     expect watching.output_while_padding(file, 40) == ""
     copy_over("approved/any", packed("root=other"))
-    expect watching.output_while_padding(file, 1) == root_changed("db/a", "any")
+    expect watching.output_while_padding(file, 1) == drift("db/a", "any", changed: ["root"])
 
     file.close()
     expect watching.output_after(500ms)
-      == root_changed("web/new", "web/41") + matched("web/old", "web/41")
-    expect watching.process.stderr() == unusable("web/41", "it's still being written")
+      == drift("web/new", "web/41", changed: ["root"]) + ok("web/old", "web/41")
+    expect watching.process.stderr() == unusable("web/41", still_written)
   })
 }
 
@@ -1284,13 +1240,13 @@ test "an image that's being written waits for its own verdict, whatever is appro
   while_approving(watching => {
     file = io.open_to_write("pub/web/new")
     seconds = each(1, 9)
-    meanwhile = if seconds > 5 { unfinished("web/new") } else { "" }
+    meanwhile = if seconds > 5 { unchecked("web/new", still_written) } else { "" }
     expect watching.output_while_padding(file, seconds) == meanwhile
 
     copy_over("approved/web/42", packed("root=42"))
     expect watching.output_while_padding(file, 2) == ""
     file.close()
-    expect watching.output_after(5m) == matched("web/new", "web/42")
+    expect watching.output_after(5m) == ok("web/new", "web/42")
   })
 }
 
@@ -1298,7 +1254,7 @@ test "an image that was altered with no event isn't approved for what it was" wi
   while_approving(watching => {
     main_host().edit_disk(disk => disk.write_file("pub/web/new", packed("root=43")))
     copy_over("approved/web/42", packed("root=42"))
-    expect watching.output_after(5m) == root_changed("web/new", "web/42")
+    expect watching.output_after(5m) == drift("web/new", "web/42", changed: ["root"])
   })
 }
 
@@ -1306,7 +1262,7 @@ test "it stops if the approved folder goes away" with scenarios {
   while_approving(watching => {
     if each(true, false) { io.remove_tree("approved") } else { io.rename("approved", "aside") }
     expect watching.process.wait_for_exit(1s) == 1 and watching.output_after(0s) == ""
-    expect watching.process.stderr() == "digest-watcher: the approved folder was removed or moved\n"
+    expect watching.process.stderr() == complaint("the approved folder was removed or moved")
   })
 }
 
@@ -1323,10 +1279,10 @@ test "--once prints nothing if the approved folder goes while it waits" with sce
 test "a withdrawal falls back on the other baselines, and then on the folder above" with scenarios {
   while_approving(watching => {
     copy_over("approved/web/42", packed("root=42"))
-    expect watching.output_after(1s) == matched("web/new", "web/42")
+    expect watching.output_after(1s) == ok("web/new", "web/42")
 
     io.remove("approved/web/41")
-    expect watching.output_after(500ms) == root_changed("web/old", "web/42")
+    expect watching.output_after(500ms) == drift("web/old", "web/42", changed: ["root"])
 
     match each("remove", "rename", "remove its folder", "rename its folder") {
       "remove" => io.remove("approved/web/42")
@@ -1336,11 +1292,13 @@ test "a withdrawal falls back on the other baselines, and then on the folder abo
     }
 
     expect watching.output_after(500ms)
-      == root_changed("web/new", "any") + root_changed("web/old", "any")
+      == drift("web/new", "any", changed: ["root"]) + drift("web/old", "any", changed: ["root"])
 
     io.remove("approved/any")
     expect watching.output_after(1s)
-      == no_baseline("db/a") + no_baseline("web/new") + no_baseline("web/old")
+      == unchecked("db/a", no_baseline)
+        + unchecked("web/new", no_baseline)
+        + unchecked("web/old", no_baseline)
     expect watching.output_after(5m) == ""
   })
 }
@@ -1361,7 +1319,7 @@ test "replacing or renaming what's approved causes no lines in between" with sce
 
     io.rename("approved/web/41", "approved/web/40")
     expect watching.output_after(1m)
-      == root_changed("web/new", "web/40") + matched("web/old", "web/40")
+      == drift("web/new", "web/40", changed: ["root"]) + ok("web/old", "web/40")
   })
 }
 
@@ -1370,7 +1328,7 @@ test "a withdrawal with no event is noticed by the sweep" with scenarios {
     main_host().edit_disk(disk => _ = disk.files.swap_remove("approved/web/41"))
     expect watching.output_after(25s) == ""
     expect watching.output_after(8s)
-      == root_changed("web/new", "any") + root_changed("web/old", "any")
+      == drift("web/new", "any", changed: ["root"]) + drift("web/old", "any", changed: ["root"])
   })
 }
 
@@ -1383,17 +1341,20 @@ test "an approved folder that closes and opens again never lets the one above ap
     io.rename("staged", "approved/db")
     file_details.chmod("approved/web", 0o200)
     expect watching.output_after(5m)
-      == no_baseline("db/a") + no_baseline("web/new") + no_baseline("web/old")
+      == unchecked("db/a", no_baseline)
+        + unchecked("web/new", no_baseline)
+        + unchecked("web/old", no_baseline)
 
     io.make_folders("pub/db/eu")
     io.save("pub/db/eu/a", packed("root=any"))
-    expect watching.output_after(1s) == no_baseline("db/eu/a")
+    expect watching.output_after(1s) == unchecked("db/eu/a", no_baseline)
 
     file_details.chmod("approved/db", 0o755)
-    expect watching.output_after(1s) == matched("db/a", "any") + root_changed("db/eu/a", "db/eu/1")
+    expect watching.output_after(1s)
+      == ok("db/a", "any") + drift("db/eu/a", "db/eu/1", changed: ["root"])
     file_details.chmod("approved/web", 0o755)
     expect watching.output_after(1s)
-      == root_changed("web/new", "web/41") + matched("web/old", "web/41")
+      == drift("web/new", "web/41", changed: ["root"]) + ok("web/old", "web/41")
     expect watching.output_after(5m) == ""
   })
 }
@@ -1404,7 +1365,7 @@ test "an image that can't be looked at when its baseline goes doesn't stay ok" w
     io.remove("approved/any")
     _ = watching.output_after(each(1s, 1m))
     main_host().edit_disk(disk => disk.denied = [])
-    expect last_report_on("db/a", watching.output_after(1m)) == no_baseline("db/a").trim()
+    expect last_line_on("db/a", watching.output_after(1m)) == unchecked("db/a", no_baseline)
   })
 }
 
@@ -1412,22 +1373,23 @@ test "approving an image by a hard link to it takes effect at once, as does undo
     with scenarios {
   while_approving(watching => {
     file_details.make_hard_link("pub/web/new", "approved/web/42")
-    expect watching.output_after(3s) == matched("web/new", "web/42")
+    expect watching.output_after(3s) == ok("web/new", "web/42")
     io.remove("approved/web/42")
-    expect watching.output_after(1s) == root_changed("web/new", "web/41")
+    expect watching.output_after(1s) == drift("web/new", "web/41", changed: ["root"])
   })
 }
 
 test "the folder above doesn't apply while a withdrawn file's successor arrives" with scenarios {
   while_approving(watching => {
     copy_over("pub/web/old", packed("root=any"))
-    expect watching.output_after(1s) == root_changed("web/old", "web/41")
+    expect watching.output_after(1s) == drift("web/old", "web/41", changed: ["root"])
 
     io.remove("approved/web/41")
     copy_over("approved/web/42", packed("root=42"), taking: 1s)
-    expect watching.output_after(0s) == no_baseline("web/new") + no_baseline("web/old")
+    expect watching.output_after(0s)
+      == unchecked("web/new", no_baseline) + unchecked("web/old", no_baseline)
     expect watching.output_after(1m)
-      == matched("web/new", "web/42") + root_changed("web/old", "web/42")
+      == ok("web/new", "web/42") + drift("web/old", "web/42", changed: ["root"])
   })
 }
 
@@ -1536,8 +1498,7 @@ fn modeled_line(naming: Naming, spot: Spot) -> Text? {
   name = spot.name()
   build = try build_at(:published, name)
   if build.repeated_name(naming) is some(section) {
-    reason = "the section {section} is named twice"
-    return `{"status":"malformed","image":"` + name + `","reason":"` + reason + "\"}\n"
+    return malformed(name, "the section {section} is named twice")
   }
 
   var own = List<(Text, Build)>()
@@ -1550,36 +1511,22 @@ fn modeled_line(naming: Naming, spot: Spot) -> Text? {
     }
   }
 
-  var line = no_baseline(name), fewest = 99
+  var line = unchecked(name, no_baseline), fewest = 99
   for (path, baseline) in own {
     if baseline.repeated_name(naming) is not none { continue }
-    var added = List<Text>(), removed = List<Text>(), changed = List<Text>()
+    var added = List<Str>(), removed = List<Str>(), changed = List<Str>()
     for section in ["boot", "debug", "root", "rootfs", "system"] {
       match (baseline.contents(naming, section), build.contents(naming, section)) {
-        (none, some(_)) => added.push("\"{section}\"")
-        (some(_), none) => removed.push("\"{section}\"")
-        (was, now) => if was != now { changed.push("\"{section}\"") }
+        (none, some(_)) => added.push(section)
+        (some(_), none) => removed.push(section)
+        (was, now) => if was != now { changed.push(section) }
       }
     }
 
     count = added.size + removed.size + changed.size
     if count > fewest { continue }
     fewest = count
-    line = if count == 0 {
-      matched(name, path)
-    } else {
-      `{"status":"drift","image":"`
-        + name
-        + `","baseline":"`
-        + path
-        + `","added":[`
-        + added.join(",")
-        + `],"removed":[`
-        + removed.join(",")
-        + `],"changed":[`
-        + changed.join(",")
-        + "]}\n"
-    }
+    line = if count == 0 { ok(name, path) } else { drift(name, path, added, removed, changed) }
   }
 
   line
@@ -1599,8 +1546,7 @@ fn with_files(naming: Naming, approved: Files, published: Files, scene: fn(edit 
     for (spot, build) in approved { write_file("approved/{spot.name()}", packed(build.sections)) }
     for (spot, build) in published { write_file("pub/{spot.name()}", packed(build.sections)) }
     var watching = Watching { process: start_command("{naming.options} approved pub") }
-    expect watching.output_after(3s).lines().sorted()
-      == modeled_lines(naming).join("").lines().sorted()
+    expect in_any_order(watching.output_after(3s)) == modeled_lines(naming).sorted()
     scene(edit watching)
   })
 }
@@ -1616,7 +1562,7 @@ test "each change to what's approved gets exactly the lines that differ" (
       before = modeled_lines(naming)
       as_publisher(() => move.run(:approved))
       differing = modeled_lines(naming).filter(line => not before.has(line))
-      expect watching.output_after(1s).lines().sorted() == differing.join("").lines().sorted()
+      expect in_any_order(watching.output_after(1s)) == differing.sorted()
     }
 
     expect watching.output_after(1m) == ""
@@ -1641,12 +1587,12 @@ test "after both folders change at once, each last report is true, and is what -
       wait(3s)
       last_reports = all_spots()
         .filter(spot => build_at(:published, spot.name()) is not none)
-        .filter_map(spot => last_report_on(spot.name(), watching.process.stdout()))
-      expect lines(last_reports.map(line => line[..])) == modeled_lines(naming).join("")
+        .filter_map(spot => last_line_on(spot.name(), watching.process.stdout()))
+      expect last_reports == modeled_lines(naming)
     }
 
     expected = modeled_lines(naming)
-    passes = expected.size > 0 and expected.all(line => line.starts_with(`{"status":"ok"`))
+    passes = expected.size > 0 and expected.all(line => has_status(line, "ok"))
     once = run_command("--once {naming.options} approved pub")
     expect once.stdout == expected.join("") and once.exit_code == if passes { 0 } else { 3 }
   })
@@ -1658,7 +1604,7 @@ test "whatever fails, no image is ok by the wrong baseline, and a withdrawal tel
     [("approved/any", "root=1"), ("approved/web/1", "root=1"), ("pub/web/a", "root=1")],
     () => {
       var watching = Watching { process: start_command("approved pub") }
-      expect watching.output_after(1s) == matched("web/a", "web/1")
+      expect watching.output_after(1s) == ok("web/a", "web/1")
       as_publisher(() => {
         copy_over("approved/web/2", packed("root=2"))
         io.remove("approved/web/1")
@@ -1667,16 +1613,18 @@ test "whatever fails, no image is ok by the wrong baseline, and a withdrawal tel
       // Nothing starts the watcher again, so a fault that kills it would leave nothing to look at.
       simulate(except: [:crash, :power_loss], () => wait(1s))
 
-      reports = watching.output_after(15m).lines().map(line => "{line}\n")
-      verdicts = reports.filter(line => not line.starts_with(`{"status":"unchecked"`))
-      expect verdicts.all(line => line == root_changed("web/a", "web/2"))
+      reports = lines_of(watching.output_after(15m))
+      verdicts = reports.filter(line => not has_status(line, "unchecked"))
+      expect verdicts.all(line => line == drift("web/a", "web/2", changed: ["root"]))
       match watching.process.exit_code() {
-        none => { expect reports.last() == root_changed("web/a", "web/2") }
+        none => {
+          expect reports.last() == drift("web/a", "web/2", changed: ["root"])
+        }
         some(exit_code) => {
           expect exit_code == 1
           expect ["approved", "pub", "standard output"].any(culprit => {
             watching.process.stderr()
-              .ends_with("digest-watcher: \"{culprit}\": the system reported an error\n")
+              .ends_with(complaint("\"{culprit}\": the system reported an error"))
           })
         }
       }
@@ -1687,10 +1635,10 @@ test "whatever fails, no image is ok by the wrong baseline, and a withdrawal tel
 test "renaming one approved file over another causes no lines in between" with scenarios {
   while_approving(watching => {
     copy_over("approved/web/40", packed("root=42"))
-    expect watching.output_after(1s) == matched("web/new", "web/40")
+    expect watching.output_after(1s) == ok("web/new", "web/40")
     io.rename("approved/web/41", "approved/web/40")
     expect watching.output_after(1m)
-      == root_changed("web/new", "web/40") + matched("web/old", "web/40")
+      == drift("web/new", "web/40", changed: ["root"]) + ok("web/old", "web/40")
   })
 }
 
@@ -1706,7 +1654,7 @@ test "a section's old name matches its new one, in the image or in the baseline"
   ]
 
   with_images(images, () => {
-    expect check_renaming() == CommandResult { exit_code: 0, stdout: ok("new.img") + ok("old.img") }
+    expect check_renaming() == printing(0, [ok("new.img"), ok("old.img")])
     expect read_file_bytes("pub/old.img") == packed("rootfs=b boot=a")
   })
 }
@@ -1715,8 +1663,8 @@ test "without --rename, the two names are different sections" with scenarios {
   images = [("base", "root=b"), ("pub/both", "root=b rootfs=b"), ("pub/old", "rootfs=b")]
   with_images(images, () => {
     expect run_command("--once base pub") == printing(3, [
-      `{"status":"drift","image":"both","added":["rootfs"],"removed":[],"changed":[]}`,
-      `{"status":"drift","image":"old","added":["rootfs"],"removed":["root"],"changed":[]}`,
+      drift("both", added: ["rootfs"]),
+      drift("old", added: ["rootfs"], removed: ["root"]),
     ])
   })
 }
@@ -1734,11 +1682,11 @@ test "drift gives the new names, and is sorted by them" with scenarios {
   with_images(images, () => {
     expect run_command("--rename rootfs=root --rename initrd=ramdisk --once base pub")
       == printing(3, [
-        `{"status":"drift","image":"capital.img","added":["Rootfs"],"removed":["root"],"changed":[]}`,
-        `{"status":"drift","image":"changed.img","added":[],"removed":[],"changed":["root"]}`,
-        `{"status":"drift","image":"less.img","added":[],"removed":["root"],"changed":[]}`,
-        `{"status":"drift","image":"longer.img","added":["rootfs2"],"removed":["root"],"changed":[]}`,
-        `{"status":"drift","image":"more.img","added":["kernel","ramdisk"],"removed":[],"changed":[]}`,
+        drift("capital.img", added: ["Rootfs"], removed: ["root"]),
+        drift("changed.img", changed: ["root"]),
+        drift("less.img", removed: ["root"]),
+        drift("longer.img", added: ["rootfs2"], removed: ["root"]),
+        drift("more.img", added: ["kernel", "ramdisk"]),
       ])
   })
 }
@@ -1753,27 +1701,25 @@ test "the closest baseline is chosen after renaming" with scenarios {
   ]
 
   with_images(images, () => {
-    stdout = matched("web/a.img", "web/41.img")
-      + matched("web/b.img", "web/42.img")
-      + root_changed("web/c.img", "web/42.img")
     expect run_command("--once --rename rootfs=root --rename system=root approved pub")
-      == CommandResult { exit_code: 3, stdout }
+      == printing(3, [
+        ok("web/a.img", "web/41.img"),
+        ok("web/b.img", "web/42.img"),
+        drift("web/c.img", "web/42.img", changed: ["root"]),
+      ])
   })
 }
 
 test "a name may have an =, a space or a leading dash" with scenarios {
   with_images([("base", "boot=a"), ("pub/a.img", "boot=a rootfs=b")], () => {
-    expect check_renaming("--rename rootfs=root=a") == printing(3, [
-      `{"status":"drift","image":"a.img","added":["root=a"],"removed":[],"changed":[]}`,
-    ])
+    expect check_renaming("--rename rootfs=root=a")
+      == printing(3, [drift("a.img", added: ["root=a"])])
 
     write_file("pub/a.img", image([("-old boot", "a")]))
-    expect check_renaming("--rename '-old boot=boot'")
-      == CommandResult { exit_code: 0, stdout: ok("a.img") }
+    expect check_renaming("--rename '-old boot=boot'") == printing(0, [ok("a.img")])
 
     write_file("pub/a.img", packed("-old=a"))
-    expect check_renaming("--rename -old=boot")
-      == CommandResult { exit_code: 0, stdout: ok("a.img") }
+    expect check_renaming("--rename -old=boot") == printing(0, [ok("a.img")])
   })
 }
 
@@ -1821,17 +1767,15 @@ test "a file with two names for one section is malformed, even if they agree" wi
 
   with_images(images, () => {
     options = "--rename rootfs=root --rename system=root"
-    malformed = `{"status":"malformed","image":"both","reason":"` + reason + "\"}\n"
-    expect check_renaming(options)
-      == CommandResult { exit_code: 3, stdout: malformed + ok("web/a") }
+    expect check_renaming(options) == printing(3, [malformed("both", reason), ok("web/a")])
 
     // So it can't be a baseline.
     expect run_command("{options} pub/both pub") == refusal(2, "can't use the baseline: {reason}")
-    expect run_command("--once {options} approved pub") == CommandResult {
-      exit_code: 3,
-      stdout: malformed + no_baseline("web/a"),
+    expect run_command("--once {options} approved pub") == printing(
+      3,
+      [malformed("both", reason), unchecked("web/a", no_baseline)],
       stderr: unusable("web/both", reason),
-    }
+    )
   })
 }
 
@@ -1848,10 +1792,10 @@ test "a file that's malformed without --rename gets the same line with it" with 
     spoiled[spoiled.size - 1] = 'x'
     write_file("pub/spoiled", spoiled)
     expect check_renaming(each("", "--rename rootfs=root")) == printing(3, [
-      `{"status":"malformed","image":"old twice","reason":"the section rootfs is named twice"}`,
-      `{"status":"malformed","image":"other twice","reason":"the section boot is named twice"}`,
-      `{"status":"malformed","image":"spoiled","reason":"the section rootfs doesn't match its digest"}`,
-      `{"status":"malformed","image":"stray","reason":"byte 174 is in no section, and isn't zero"}`,
+      malformed("old twice", "the section rootfs is named twice"),
+      malformed("other twice", "the section boot is named twice"),
+      malformed("spoiled", "the section rootfs doesn't match its digest"),
+      malformed("stray", "byte 174 is in no section, and isn't zero"),
     ])
   })
 }
@@ -1863,11 +1807,11 @@ test "images and baselines that arrive later are renamed too" with scenarios {
     wait(1s)
     copy_over("pub/a", packed("root=41"))
     copy_over("pub/b", packed("rootfs=42"))
-    expect single.output_after(1s) == ok("a") + lines([Version.drifted.report("b")])
-    expect folder.output_after(0s) == matched("a", "41") + root_changed("b", "41")
+    expect single.output_after(1s) == ok("a") + drift("b", changed: ["root"])
+    expect folder.output_after(0s) == ok("a", "41") + drift("b", "41", changed: ["root"])
 
     copy_over("approved/42", packed(each("root=42", "rootfs=42")))
-    expect folder.output_after(1s) == matched("b", "42")
+    expect folder.output_after(1s) == ok("b", "42")
 
     // A baseline that only changes to the other name changes no line.
     copy_over("approved/41", packed("root=41"))
@@ -1889,8 +1833,6 @@ SlowParsers is Parsers {
 
 fn taking(time: Duration, bytes: [u8]) -> List<u8> { bytes + zeros(1000 + time.ms() - bytes.size) }
 
-const published_gone = "digest-watcher: the published folder was removed or moved\n"
-
 test "--once doesn't pass a folder that's swapped while it reads"
     with scenarios, Parsers = SlowParsers {} {
   images = [
@@ -1906,7 +1848,8 @@ test "--once doesn't pass a folder that's swapped while it reads"
     io.rename("pub", "old")
     io.rename("new", "pub")
     expect process.wait_for_exit(1m) == 1
-    expect process.stdout() == "" and process.stderr() == published_gone
+    expect process.stdout() == ""
+      and process.stderr() == complaint("the published folder was removed or moved")
   }))
 }
 
@@ -1995,7 +1938,7 @@ test "an approved file's successor applies, if it comes during the first reading
       }
     }
 
-    expect watching.output_after(1m) == root_changed("web/a", "web/42")
+    expect watching.output_after(1m) == drift("web/a", "web/42", changed: ["root"])
     expect watching.process.exit_code() == if is_once { 3 } else { none }
   })
 }
@@ -2004,7 +1947,7 @@ test "an approved file's successor applies, if it's renamed while a large one is
     with scenarios, Parsers = SlowParsers {} {
   with_slow_approval(() => {
     var watching = Watching { process: start_command("approved pub") }
-    expect watching.output_after(3s) == root_changed("web/a", "web/41")
+    expect watching.output_after(3s) == drift("web/a", "web/41", changed: ["root"])
 
     copy_over("approved/db/0", packed("root=db"))
     copy_over("approved/db/2", taking(2s, packed("root=db")))
@@ -2012,7 +1955,7 @@ test "an approved file's successor applies, if it's renamed while a large one is
     io.remove("approved/web/41")
     wait(1s)
     io.rename("approved/web/42.tmp", "approved/web/42")
-    expect watching.output_after(1m) == root_changed("web/a", "web/42")
+    expect watching.output_after(1m) == drift("web/a", "web/42", changed: ["root"])
   })
 }
 
@@ -2086,10 +2029,11 @@ fn while_reading_approvals(options: Str, scene: fn(Watching) fails io.Error) {
   }))
 }
 
-fn Watching.expect_only_its_own_baselines(self) {
-  for line in @process.stdout().lines() {
-    expect line.starts_with(`{"status":"drift","image":"web/eu/a","baseline":"web/eu/`)
-      or "{line}\n" == no_baseline("web/eu/a")
+fn Watching.expect_only_its_own_baselines(self, newest: Int) {
+  allowed =
+    List.filled_by(newest + 1, number => drift("web/eu/a", "web/eu/{number}", changed: ["root"]))
+  for line in lines_of(@process.stdout()) {
+    expect allowed.has(line) or line == unchecked("web/eu/a", no_baseline)
   }
 }
 
@@ -2106,12 +2050,12 @@ test "an approved folder that has a file throughout never lets the one above app
     }
 
     wait(40s)
-    watching.expect_only_its_own_baselines()
-    last = watching.process.stdout().lines().last() else ""
+    watching.expect_only_its_own_baselines(number)
+    last = lines_of(watching.process.stdout()).pop() else ""
     if is_once {
-      expect watching.process.exit_code() == 3 and last.starts_with(`{"status":"drift"`)
+      expect watching.process.exit_code() == 3 and has_status(last, "drift")
     } else {
-      expect "{last}\n" == root_changed("web/eu/a", "web/eu/{number}")
+      expect last == drift("web/eu/a", "web/eu/{number}", changed: ["root"])
     }
   })
 }
@@ -2134,7 +2078,7 @@ test "an approved folder that never holds still approves nothing more, and --onc
       wait(gap)
     }
 
-    watching.expect_only_its_own_baselines()
+    watching.expect_only_its_own_baselines(number)
     expect watching.process.stdout() != ""
     expect watching.process.exit_code() == if is_once { 3 } else { none }
   })
@@ -2149,7 +2093,7 @@ test "if events are lost, a withdrawal doesn't wait for the unchanged approvals"
     }
 
     var watching = Watching { process: start_command("approved pub") }
-    expect watching.output_after(20s) == root_changed("web/a", "web/41")
+    expect watching.output_after(20s) == drift("web/a", "web/41", changed: ["root"])
 
     is_removed = each(true, false)
     main_host().edit_disk(disk => {
@@ -2160,7 +2104,7 @@ test "if events are lost, a withdrawal doesn't wait for the unchanged approvals"
     // The next watch to ask for events gets this.
     Watch.read.answer_next(:ok([Change { id: -1, kind: :events_lost }]))
     io.make_folders("approved/nudge")
-    line = if is_removed { matched("web/a", "any") } else { no_baseline("web/a") }
+    line = if is_removed { ok("web/a", "any") } else { unchecked("web/a", no_baseline) }
     expect watching.output_after(3s) == line
   })
 }
@@ -2171,17 +2115,14 @@ fn publish_queue(count: Int, time: Duration) {
   io.rename("staged", "pub/new")
 }
 
-fn lines_on(name: Str, output: Str) -> Text {
-  lines(output.lines().filter(line => line.contains(`"image":"` + name + "\"")))
-}
-
 test "an image that keeps being written doesn't stay ok behind a queue of new ones"
     with scenarios, Parsers = SlowParsers {} {
   while_watching(watching => as_publisher(() => {
     publish_queue(100, 150ms)
     wait(1s)
     file = io.open_to_write("pub/good")
-    expect lines_on("good", watching.output_while_padding(file, 6)) == unfinished("good")
+    expect lines_on("good", watching.output_while_padding(file, 6))
+      == [unchecked("good", still_written)]
   }))
 }
 
@@ -2192,7 +2133,7 @@ test "an image that's replaced just after the start doesn't wait for the others'
     var watching = start_watching()
     expect watching.output_after(100ms) == ok("good")
     Step.replace(:good, :drifted).run()
-    expect lines_on("good", watching.output_after(1s)) == lines([Version.drifted.report("good")])
+    expect lines_on("good", watching.output_after(1s)) == [drift("good", changed: ["root"])]
   }))
 }
 
@@ -2223,12 +2164,9 @@ fn Tampering.run(self, name: Str) -> Text {
     :rewrite => copy_over(path, bytes)
     :make_unreadable => {
       file_details.chmod(path, 0o200)
-      return `{"status":"unchecked","image":"`
-        + name
-        + `","reason":"it can't be read: access is denied"}`
-        + "\n"
+      return unchecked(name, denied)
     }
-    :keep_writing => return unfinished(name)
+    :keep_writing => return unchecked(name, still_written)
     :lose_its_events | :raise_no_event => {
       main_host().edit_disk(disk => disk.write_file("pub/{name}", bytes))
       if self is :lose_its_events {
@@ -2238,7 +2176,7 @@ fn Tampering.run(self, name: Str) -> Text {
     }
   }
 
-  lines([Version.drifted.report(name)])
+  drift(name, changed: ["root"])
 }
 
 test "a queue of new images only delays another's line by the check that's under way" (delay: Ticks)
@@ -2265,12 +2203,12 @@ test "a queue of new images only delays another's line by the check that's under
     limit = tampering.usual_time + check_time + min(check_time, tampering.usual_time) + 300ms
     end = Clock.monotonic() + limit
     var output = ""
-    while Clock.monotonic() < end and lines_on(name, output) == "" {
+    while Clock.monotonic() < end and lines_on(name, output).is_empty() {
       if upload is some(file) { file.add(zeros(1)) }
       output += watching.output_after(min(1s, end - Clock.monotonic()))
     }
 
-    expect lines_on(name, output) == line
+    expect lines_on(name, output) == [line]
   }))
 }
 
@@ -2289,7 +2227,7 @@ test "each new image gets its turn, once, however often another changes"
 
     output = watching.output_after(0s)
     for number in 0..10 {
-      expect lines_on("new/{number}", output) == ok("new/{number}")
+      expect lines_on("new/{number}", output) == [ok("new/{number}")]
     }
   }))
 }
@@ -2303,13 +2241,14 @@ test "only a file directly in an approved folder keeps the one above from applyi
   ]
 
   with_images(images, () => {
-    expect check_once()
-      == CommandResult { exit_code: 0, stdout: matched("web/a.img", "generic.img") }
+    expect check_once() == printing(0, [ok("web/a.img", "generic.img")])
 
     as_publisher(() => io.rename("approved/web/eu/42.img", "approved/web/42.img"))
     write_file("pub/web/b.img", packed("root=b"))
-    stdout = root_changed("web/a.img", "web/42.img") + matched("web/b.img", "web/42.img")
-    expect check_once() == CommandResult { exit_code: 3, stdout }
+    expect check_once() == printing(3, [
+      drift("web/a.img", "web/42.img", changed: ["root"]),
+      ok("web/b.img", "web/42.img"),
+    ])
   })
 }
 
@@ -2318,11 +2257,11 @@ test "--once checks top folders that stay in place, however they're written" wit
     [("base", "root=a"), ("approved/web/41.img", "root=b"), ("pub/web/a.img", "root=b")],
     () => {
       expect run_command("--once approved/. ./pub/web/..")
-        == CommandResult { exit_code: 0, stdout: matched("web/a.img", "web/41.img") }
+        == printing(0, [ok("web/a.img", "web/41.img")])
 
       write_file("pub/a.img", packed("root=a") + zeros(64))
       expect run_command("--once base pub")
-        == printing(3, [Version.approved.report("a.img"), Version.drifted.report("web/a.img")])
+        == printing(3, [ok("a.img"), drift("web/a.img", changed: ["root"])])
     },
   )
 }
@@ -2339,10 +2278,11 @@ test "each host has its own approvals, and one without any has none of its neigh
   ]
 
   with_images(images, () => {
-    stdout = matched("hosts/h1/a.img", "hosts/h1/0.img")
-      + no_baseline("hosts/h2/a.img")
-      + root_changed("web/a.img", "web/40.img")
-    expect check_once() == CommandResult { exit_code: 3, stdout }
+    expect check_once() == printing(3, [
+      ok("hosts/h1/a.img", "hosts/h1/0.img"),
+      unchecked("hosts/h2/a.img", no_baseline),
+      drift("web/a.img", "web/40.img", changed: ["root"]),
+    ])
   })
 }
 
@@ -2359,15 +2299,15 @@ test "each way to break the format has its own reason" with scenarios {
     write_file("pub/table.img", packed("root= boot=")[..92])
     write_file("pub/version.img", concat(["FLEETIMG", [2, 0, 0, 0]]))
     expect run_command("--once base pub") == printing(3, [
-      `{"status":"malformed","image":"empty.img","reason":"it isn't a fleet image"}`,
-      `{"status":"malformed","image":"header.img","reason":"the header is cut short"}`,
-      `{"status":"malformed","image":"name.img","reason":"a section's name isn't valid"}`,
-      `{"status":"malformed","image":"overlap.img","reason":"the section root overlaps another or the table"}`,
-      `{"status":"ok","image":"padded.img"}`,
-      `{"status":"malformed","image":"range.img","reason":"a section reaches outside the file"}`,
-      `{"status":"malformed","image":"stray.img","reason":"byte 107 is in no section, and isn't zero"}`,
-      `{"status":"malformed","image":"table.img","reason":"the section table is cut short"}`,
-      `{"status":"malformed","image":"version.img","reason":"the format version is unknown"}`,
+      malformed("empty.img", "it isn't a fleet image"),
+      malformed("header.img", "the header is cut short"),
+      malformed("name.img", "a section's name isn't valid"),
+      malformed("overlap.img", "the section root overlaps another or the table"),
+      ok("padded.img"),
+      malformed("range.img", "a section reaches outside the file"),
+      malformed("stray.img", "byte 107 is in no section, and isn't zero"),
+      malformed("table.img", "the section table is cut short"),
+      malformed("version.img", "the format version is unknown"),
     ])
   })
 }
@@ -2376,29 +2316,23 @@ test "a baseline may have no sections" with scenarios {
   with_images([("base", "")], () => {
     write_file("pub/full.img", image([("root", "a"), ("boot", "b")], gap: 84))
     write_file("pub/none.img", packed("") + zeros(9))
-    expect run_command("--once base pub") == printing(3, [
-      `{"status":"drift","image":"full.img","added":["boot","root"],"removed":[],"changed":[]}`,
-      `{"status":"ok","image":"none.img"}`,
-    ])
+    expect run_command("--once base pub")
+      == printing(3, [drift("full.img", added: ["boot", "root"]), ok("none.img")])
   })
 }
 
 test "a file's name may be hidden, or need escaping" with scenarios {
   paths = ["base", "pub/.hidden", `pub/a "b".img`, `pub/a\b.img`]
   with_images(paths.map(path => (path, "root=a")), () => {
-    expect run_command("--once base pub") == printing(0, [
-      `{"status":"ok","image":".hidden"}`,
-      `{"status":"ok","image":"a \"b\".img"}`,
-      `{"status":"ok","image":"a\\b.img"}`,
-    ])
+    expect run_command("--once base pub")
+      == printing(0, [ok(".hidden"), ok(`a \"b\".img`), ok(`a\\b.img`)])
   })
 }
 
 test "a single baseline may be one of the published files" with scenarios {
   with_images([("pub/41.img", "boot=a root=b")], () => {
     write_file("pub/web/a.img", image([("root", "b"), ("boot", "a")], gap: 84) + zeros(2))
-    expect run_command("--once pub/41.img pub")
-      == CommandResult { exit_code: 0, stdout: ok("41.img") + ok("web/a.img") }
+    expect run_command("--once pub/41.img pub") == printing(0, [ok("41.img"), ok("web/a.img")])
   })
 }
 
@@ -2411,7 +2345,7 @@ test "a name may be a file in one folder and a subfolder in the other" with scen
   ]
 
   with_images(images, () => {
-    stdout = root_changed("db", "web") + matched("web/a.img", "web")
-    expect check_once() == CommandResult { exit_code: 3, stdout }
+    expect check_once()
+      == printing(3, [drift("db", "web", changed: ["root"]), ok("web/a.img", "web")])
   })
 }
