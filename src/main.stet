@@ -184,7 +184,7 @@ fn report_error(exit_code: u8, message: Str) -> u8 {
   io.report(exit_code, "digest-watcher: {system.unquoted_line(message)}")
 }
 
-fn main() -> u8 {
+pub fn main() -> u8 {
   options = cli.read<Options>("digest-watcher") catch e {
     // If its value was forgotten, --rename has taken BASELINE for it.
     if e.reason is :too_few and Env.args().any(arg => arg == "--rename") {

@@ -3,7 +3,6 @@ import file_details
 import io
 import system
 import tasks
-import unix { Change, Watch }
 import server/scenarios {
   CommandResult, HostProcess, main_host, read_file_bytes, run_command, set_disk_fault,
   start_command, wait, write_file,
@@ -14,47 +13,19 @@ import ./scenes/lines {
   complaint, denied, drift, has_status, in_any_order, last_line_on, lines_of, lines_on, malformed,
   no_baseline, ok, printing, refusal, still_written, unchecked, unusable,
 }
-
-fn approved() -> List<u8> { image([("boot", "1"), ("kernel", "2"), ("root", "3")]) }
-
-// Runs a test on a machine whose published folder starts with one good image.
-fn with_machine(scene: fn()) {
-  good = approved()
-  scenarios.run(main, autostart: false, files: [("base", good[..]), ("pub/good", good[..])], scene)
-}
-
-type Watching { process: HostProcess, bytes_seen: Size = 0 }
-
-fn start_watching() -> Watching { Watching { process: start_command("base pub") } }
-
-// Waits, and returns what has been printed since the last call.
-fn Watching.output_after(edit self, time: Duration) -> Text {
-  wait(time)
-  output = @process.stdout()
-  copy output[replace(edit @bytes_seen, output.size)..]
-}
-
-// Runs a test on a watcher that has finished with the first image.
-fn while_watching(scene: fn(edit Watching)) {
-  with_machine(() => {
-    var watching = start_watching()
-    expect watching.output_after(1s) == ok("good")
-    scene(edit watching)
-  })
-}
-
-// Changes files as another program on the watcher's machine.
-fn as_publisher(change: fn() fails io.Error) {
-  main_host().run_function(() => change() catch e { panic("the publisher failed: {e}") })
+import ./scenes/machine {
+  Pause, SlowParsers, Ticks, Watching, approved, check_once, copy_over, drifted, lose_events,
+  move_in, packed, remove_with_no_event, start_watching, taking, tick, while_watching,
+  with_good_image, with_images, write_with_no_event,
 }
 
 test "every file that's already there gets one report" with scenarios {
-  with_machine(() => {
+  with_good_image(() => {
     write_file("pub/.shuffled", image([("root", "3"), ("boot", "1"), ("kernel", "2")]) + zeros(999))
     write_file("pub/drifted", image([("boot", "1"), ("kernel", "new"), ("debug", "4")]))
     write_file("pub/eu/west/twice", image([("boot", "1"), ("boot", "2")]))
     write_file("pub/a \"note\"\n", "hello")
-    var watching = start_watching()
+    var watching = start_watching("base pub")
     expect watching.output_after(1m)
       == ok(".shuffled")
         + malformed(`a \"note\"\n`, "it isn't a fleet image")
@@ -66,25 +37,21 @@ test "every file that's already there gets one report" with scenarios {
 
 test "a file is reported when it arrives, in any folder, and when it's rewritten" with scenarios {
   while_watching(watching => {
-    as_publisher(() => {
-      io.make_folders("pub/eu/west")
-      io.save("pub/eu/west/new", approved())
-    })
+    io.make_folders("pub/eu/west")
+    io.save("pub/eu/west/new", approved())
 
     expect watching.output_after(1s) == ok("eu/west/new")
 
-    as_publisher(() => {
-      file = io.open_to_write("pub/good")
-      file.write_at(0, image([("boot", "1"), ("kernel", "2"), ("root", "4")]))
-      file.close()
-    })
+    file = io.open_to_write("pub/good")
+    file.write_at(0, image([("boot", "1"), ("kernel", "2"), ("root", "4")]))
+    file.close()
 
     expect watching.output_after(1s) == drift("good", changed: ["root"])
 
-    as_publisher(() => io.rename("pub/eu", "pub/us"))
+    io.rename("pub/eu", "pub/us")
     expect watching.output_after(1s) == ok("us/west/new")
 
-    as_publisher(() => io.remove_tree("pub/us"))
+    io.remove_tree("pub/us")
     expect watching.output_after(1m) == ""
   })
 }
@@ -93,11 +60,11 @@ test "an image with the approved table doesn't pass if the rest was altered" wit
   while_watching(watching => {
     var altered = approved()
     altered[altered.size - 1] = '4'
-    as_publisher(() => io.save("pub/good", altered))
+    io.save("pub/good", altered)
     expect watching.output_after(1s)
       == malformed("good", "the section root doesn't match its digest")
 
-    as_publisher(() => io.save("pub/good", concat([approved(), "\0x"])))
+    io.save("pub/good", concat([approved(), "\0x"]))
     expect watching.output_after(1s)
       == malformed("good", "byte 256 is in no section, and isn't zero")
   })
@@ -105,29 +72,27 @@ test "an image with the approved table doesn't pass if the rest was altered" wit
 
 test "a change of mode gets a file a new report" with scenarios {
   while_watching(watching => {
-    as_publisher(() => file_details.chmod("pub/good", 0o444))
+    file_details.chmod("pub/good", 0o444)
     expect watching.output_after(1m) == ok("good")
   })
 }
 
 test "a write through one name of a file gets each of its names a report" with scenarios {
   while_watching(watching => {
-    as_publisher(() => {
-      Step.link(:good, :in_west).run()
-      Step.replace(:other, :approved).run()
-    })
+    Step.link(:good, :in_west).run()
+    Step.replace(:other, :approved).run()
 
     expect watching.output_after(1m) == ok("other") + ok("eu/west/image") + ok("good")
 
-    as_publisher(() => Step.rewrite(each(Place.good, :in_west), :drifted, none).run())
+    Step.rewrite(each(Place.good, :in_west), :drifted, none).run()
     expect in_any_order(watching.output_after(1m))
       == [drift("eu/west/image", changed: ["root"]), drift("good", changed: ["root"])]
 
     // A new mode can't be told from a write whose time was put back. A folder's move is neither.
-    as_publisher(() => file_details.chmod("pub/good", 0o444))
+    file_details.chmod("pub/good", 0o444)
     expect watching.output_after(1m)
       == drift("good", changed: ["root"]) + drift("eu/west/image", changed: ["root"])
-    as_publisher(() => Step.swap_folders.run())
+    Step.swap_folders.run()
     expect watching.output_after(1m) == drift("us/west/image", changed: ["root"])
   })
 }
@@ -136,46 +101,40 @@ test "a write through one name of a file gets each of its names a report" with s
 test "a write through a name that's outside the folder, or soon gone, is noticed" with scenarios {
   while_watching(watching => {
     first_name: Path = each("pub/first", "built")
-    as_publisher(() => {
-      io.save(first_name, approved())
-      file_details.make_hard_link(first_name, "pub/other")
-    })
+    io.save(first_name, approved())
+    file_details.make_hard_link(first_name, "pub/other")
 
     expect last_line_on("other", watching.output_after(1m)) == ok("other")
-    as_publisher(() => {
-      io.open_to_write(first_name).write_at(0, Version.drifted.bytes())
-      io.remove(first_name)
-    })
+    io.open_to_write(first_name).write_at(0, drifted())
+    io.remove(first_name)
 
     expect watching.output_after(5m) == drift("other", changed: ["root"])
   })
 }
 
 test "a folder that opens with no event is still followed" with scenarios {
-  with_machine(() => {
+  with_good_image(() => {
     write_file("pub/eu/image", approved())
     main_host().edit_disk(disk => disk.denied = ["pub/eu"])
-    var watching = start_watching()
+    var watching = start_watching("base pub")
     wait(1s)
     main_host().edit_disk(disk => disk.denied = [])
     expect watching.output_after(5m).ends_with(ok("eu/image"))
 
-    as_publisher(() => Step.rewrite(:in_eu, :drifted, none).run())
+    Step.rewrite(:in_eu, :drifted, none).run()
     expect watching.output_after(5m) == drift("eu/image", changed: ["root"])
   })
 }
 
 test "a folder that can't be read doesn't hinder the search for a file's names" with scenarios {
   while_watching(watching => {
-    as_publisher(() => {
-      Step.link(:good, :in_us).run()
-      Step.replace(:other, :approved).run()
-      io.make_folders("pub/denied")
-      file_details.chmod("pub/denied", 0o200)
-    })
+    Step.link(:good, :in_us).run()
+    Step.replace(:other, :approved).run()
+    io.make_folders("pub/denied")
+    file_details.chmod("pub/denied", 0o200)
 
     _ = watching.output_after(1m)
-    as_publisher(() => Step.rewrite(:good, :drifted, none).run())
+    Step.rewrite(:good, :drifted, none).run()
     expect in_any_order(watching.output_after(1m))
       == [drift("good", changed: ["root"]), drift("us/image", changed: ["root"])]
   })
@@ -183,13 +142,11 @@ test "a folder that can't be read doesn't hinder the search for a file's names" 
 
 test "if one call of the disk fails, each name of a changed file gets its report" with scenarios {
   while_watching(watching => {
-    as_publisher(() => Step.link(:good, :in_us).run())
+    Step.link(:good, :in_us).run()
     _ = watching.output_after(1m)
-    as_publisher(() => {
-      file = io.open_to_write("pub/good")
-      file.write_at(0, Version.drifted.bytes())
-      file.close()
-    })
+    file = io.open_to_write("pub/good")
+    file.write_at(0, drifted())
+    file.close()
 
     calls_that_work = each(0..60)
     main_host().edit_disk(disk => disk.failing_calls = [calls_that_work])
@@ -208,16 +165,14 @@ test "several slow uploads at once get one verdict each, when they're complete" 
   while_watching(watching => {
     names: List<Text> = ["a", "b", "c"]
     pause = each(500ms, 800ms, 1s)  // So they take 3 s, 4.8 s or 6 s.
-    as_publisher(() => {
-      _ = tasks.map(names, name => {
-        file = io.create_new("pub/{name}", none)
-        for piece in approved().chunks(50) {
-          file.add(piece)
-          _ = tasks.sleep(pause)
-        }
+    _ = tasks.map(names, name => {
+      file = io.create_new("pub/{name}", none)
+      for piece in approved().chunks(50) {
+        file.add(piece)
+        _ = tasks.sleep(pause)
+      }
 
-        file.close()
-      })
+      file.close()
     })
 
     meanwhile = if pause == 1s {
@@ -233,13 +188,11 @@ test "several slow uploads at once get one verdict each, when they're complete" 
 
 test "an upload that stalls isn't called malformed" with scenarios {
   while_watching(watching => {
-    as_publisher(() => {
-      file = io.create_new("pub/slow", none)
-      file.add(approved()[..100])
-      _ = tasks.sleep(5m)
-      file.add(approved()[100..])
-      file.close()
-    })
+    file = io.create_new("pub/slow", none)
+    file.add(approved()[..100])
+    _ = tasks.sleep(5m)
+    file.add(approved()[100..])
+    file.close()
 
     expect watching.output_after(1m) == unchecked("slow", still_written) + ok("slow")
   })
@@ -250,18 +203,16 @@ type Stalls = List<Pause> where it.size <= 5
 test "however often an upload stalls, that's said once" (stalls: Stalls) with scenarios {
   while_watching(watching => {
     for _upload in 0..2 {
-      as_publisher(() => {
-        file = io.open_to_write("pub/good")
-        file.resize(0)
-        _ = tasks.sleep(3s)
-        for at, stall in stalls {
-          file.add(approved()[at..at + 1])
-          _ = tasks.sleep(stall.time * 20)
-        }
+      file = io.open_to_write("pub/good")
+      file.resize(0)
+      _ = tasks.sleep(3s)
+      for at, stall in stalls {
+        file.add(approved()[at..at + 1])
+        _ = tasks.sleep(stall.time * 20)
+      }
 
-        file.add(approved()[stalls.size..])
-        file.close()
-      })
+      file.add(approved()[stalls.size..])
+      file.close()
 
       expect watching.output_after(1m) == unchecked("good", still_written) + ok("good")
     }
@@ -271,42 +222,29 @@ test "however often an upload stalls, that's said once" (stalls: Stalls) with sc
 test "a close, a new mode or lost events don't get an upload a second such report" with scenarios {
   while_watching(watching => {
     interruption = each("close", "mode", "lost events")
-    as_publisher(() => {
-      file = io.open_to_write("pub/good")
-      file.resize(0)
-      _ = tasks.sleep(3s)
-      match interruption {
-        "close" => io.open_to_write("pub/good").close()
-        "mode" => file_details.chmod("pub/good", 0o600)
-        else => Watch.read.answer_next(:ok([Change { id: -1, kind: :events_lost }]))
-      }
+    file = io.open_to_write("pub/good")
+    file.resize(0)
+    _ = tasks.sleep(3s)
+    match interruption {
+      "close" => io.open_to_write("pub/good").close()
+      "mode" => file_details.chmod("pub/good", 0o600)
+      else => lose_events()
+    }
 
-      _ = tasks.sleep(1m)
-      file.add(approved())
-      file.close()
-    })
+    _ = tasks.sleep(1m)
+    file.add(approved())
+    file.close()
 
     expect watching.output_after(1m) == unchecked("good", still_written) + ok("good")
   })
 }
 
-// Adds a zero byte each second, and returns what the watcher printed meanwhile.
-fn Watching.output_while_padding(edit self, file: io.File, seconds: Int) -> Text {
-  var output = ""
-  for _ in 0..seconds {
-    file.add(zeros(1))
-    output += @output_after(1s)
-  }
-
-  output
-}
-
 test "a file that's written without a pause is said to be so after 5 s, once" with scenarios {
-  while_watching(watching => as_publisher(() => {
+  while_watching(watching => {
     name = each("good", "new")
     file = io.open_to_write("pub/{name}")
     file.resize(0)
-    bytes = Version.drifted.bytes()
+    bytes = drifted()
     written_at_once = each(0, bytes.size)
     file.add(bytes[..written_at_once])
     expect watching.output_after(900ms) + watching.output_while_padding(file, 4) == ""
@@ -317,23 +255,23 @@ test "a file that's written without a pause is said to be so after 5 s, once" wi
     file.close()
     expect watching.output_after(300ms) == drift(name, changed: ["root"])
     expect watching.output_after(5m) == ""
-  }))
+  })
 }
 
 test "an upload that's closed just within 5 s gets its verdict alone" with scenarios {
-  while_watching(watching => as_publisher(() => {
+  while_watching(watching => {
     file = io.open_to_write("pub/good")
     expect watching.output_while_padding(file, 4) == ""
     file.add(zeros(1))
     expect watching.output_after(950ms) == ""
     file.close()
     expect watching.output_after(5m) == ok("good")
-  }))
+  })
 }
 
 test "a short upload gets its verdict alone, even if it starts with a close or a new folder"
     with scenarios {
-  while_watching(watching => as_publisher(() => {
+  while_watching(watching => {
     (folder, name) = each(("staged", "eu/image"), ("pub", "image"))
     io.make_folders("./{folder}")
     io.open_to_write("./{folder}/image").close()
@@ -344,12 +282,12 @@ test "a short upload gets its verdict alone, even if it starts with a close or a
     file.write_at(0, approved())
     file.close()
     expect watching.output_after(5m) == ok(name)
-  }))
+  })
 }
 
 test "a file that's reopened just within 5 s needs no more writes to be called unfinished"
     with scenarios {
-  while_watching(watching => as_publisher(() => {
+  while_watching(watching => {
     file = io.open_to_write("pub/good")
     file.resize(0)
     expect watching.output_while_padding(file, 4) + watching.output_after(900ms) == ""
@@ -357,23 +295,23 @@ test "a file that's reopened just within 5 s needs no more writes to be called u
     reopened = io.open_to_write("pub/good")
     expect watching.output_after(300ms) == unchecked("good", still_written)
     reopened.close()
-  }))
+  })
 }
 
 test "a pause gets a whole image its verdict, and the next write starts the 5 s afresh"
     with scenarios {
-  while_watching(watching => as_publisher(() => {
+  while_watching(watching => {
     file = io.open_to_write("pub/good")
     for _ in 0..2 {
       expect watching.output_while_padding(file, 4) == ""
       expect watching.output_while_padding(file, 20) == unchecked("good", still_written)
       expect watching.output_after(1100ms) == ok("good")
     }
-  }))
+  })
 }
 
 test "a file that leaves within 5 s isn't said to be unfinished under its old name" with scenarios {
-  while_watching(watching => as_publisher(() => {
+  while_watching(watching => {
     io.make_folders("pub/eu")
     _ = watching.output_after(1s)
     file = io.open_to_write("pub/eu/image")
@@ -387,11 +325,11 @@ test "a file that leaves within 5 s isn't said to be unfinished under its old na
     }
 
     expect watching.output_while_padding(file, 9) == ""
-  }))
+  })
 }
 
 test "a new file under the same name has its own 5 s, and its own report" with scenarios {
-  while_watching(watching => as_publisher(() => {
+  while_watching(watching => {
     for _ in 0..2 {
       io.remove("pub/good")
       abandoned = io.open_to_write("pub/good")
@@ -403,11 +341,11 @@ test "a new file under the same name has its own 5 s, and its own report" with s
       expect watching.output_while_padding(file, 4) == unchecked("good", still_written)
       io.remove("pub/good")
     }
-  }))
+  })
 }
 
 test "a file isn't called unfinished just because the watcher was held up" with scenarios {
-  while_watching(watching => as_publisher(() => {
+  while_watching(watching => {
     file = io.open_to_write("pub/good")
     expect watching.output_while_padding(file, 1) == ""
     io.save("pub/other", approved())
@@ -421,20 +359,20 @@ test "a file isn't called unfinished just because the watcher was held up" with 
     expect watching.output_after(9s) == ""
     set_disk_fault(:ok)
     expect watching.output_after(5m) == ok("other") + ok("good")
-  }))
+  })
 }
 
 test "a file that keeps being written loses its report even if it can't be looked at"
     with scenarios {
-  while_watching(watching => as_publisher(() => {
+  while_watching(watching => {
     file = io.open_to_write("pub/good")
     main_host().edit_disk(disk => disk.denied = ["pub/good"])
     expect watching.output_while_padding(file, 6) == unchecked("good", denied)
-  }))
+  })
 }
 
 test "the other names of a file that keeps being written don't wait for a sweep" with scenarios {
-  while_watching(watching => as_publisher(() => {
+  while_watching(watching => {
     Step.link(:good, :other).run()
     _ = watching.output_after(5s)
     file = io.open_to_write("pub/good")
@@ -446,14 +384,14 @@ test "the other names of a file that keeps being written don't wait for a sweep"
     file.write_at(0, approved())
     file.close()
     expect watching.output_after(5m) == ok("good") + ok("other")
-  }))
+  })
 }
 
 test "what can't be read is reported once, and checked when it can be" with scenarios {
-  with_machine(() => {
+  with_good_image(() => {
     write_file("pub/eu/image", approved())
     main_host().edit_disk(disk => disk.denied = ["pub/eu", "pub/good"])
-    var watching = start_watching()
+    var watching = start_watching("base pub")
     expect watching.output_after(5m) == unchecked("eu", denied) + unchecked("good", denied)
 
     main_host().edit_disk(disk => disk.denied = [])
@@ -463,16 +401,14 @@ test "what can't be read is reported once, and checked when it can be" with scen
 
 test "a folder that arrives unreadable can't hide a file" with scenarios {
   while_watching(watching => {
-    as_publisher(() => {
-      io.make_folders("staged")
-      io.save("staged/image", approved())
-      file_details.chmod("staged", 0o200)
-      io.rename("staged", "pub/eu")
-    })
+    io.make_folders("staged")
+    io.save("staged/image", approved())
+    file_details.chmod("staged", 0o200)
+    io.rename("staged", "pub/eu")
 
     expect watching.output_after(5m) == unchecked("eu", denied)
 
-    as_publisher(() => file_details.chmod("pub/eu", 0o755))
+    file_details.chmod("pub/eu", 0o755)
     expect watching.output_after(1s) == ok("eu/image")
   })
 }
@@ -480,14 +416,12 @@ test "a folder that arrives unreadable can't hide a file" with scenarios {
 test "if events are lost, every file gets a report, even one that still can't be read"
     with scenarios {
   while_watching(watching => {
-    as_publisher(() => {
-      io.save("pub/other", approved())
-      file_details.chmod("pub/other", 0o200)
-    })
+    io.save("pub/other", approved())
+    file_details.chmod("pub/other", 0o200)
 
     expect watching.output_after(5m) == unchecked("other", denied)
 
-    Watch.read.answer_next(:ok([Change { id: -1, kind: :events_lost }]))
+    lose_events()
     expect watching.output_after(5m) == ok("good") + unchecked("other", denied)
   })
 }
@@ -495,7 +429,7 @@ test "if events are lost, every file gets a report, even one that still can't be
 test "a file that the parser didn't answer for is unchecked, and is tried again" with scenarios {
   while_watching(watching => {
     Parsers.parse.answer_next(:timed_out)
-    as_publisher(() => Step.replace(:good, :approved).run())
+    Step.replace(:good, :approved).run()
     expect watching.output_after(30s) == unchecked("good", "the parser didn't answer")
     expect watching.output_after(1s) == ok("good")
   })
@@ -504,7 +438,7 @@ test "a file that the parser didn't answer for is unchecked, and is tried again"
 test "an impossible answer from the parser costs only that file" with scenarios {
   while_watching(watching => {
     Parsers.parse.answer_next(:malformed)
-    as_publisher(() => for place in [Place.good, :other] { Step.replace(place, :approved).run() })
+    for place in [Place.good, :other] { Step.replace(place, :approved).run() }
     expect watching.output_after(5m)
       == unchecked("good", "the parser gave an impossible answer") + ok("other")
   })
@@ -512,40 +446,38 @@ test "an impossible answer from the parser costs only that file" with scenarios 
 
 test "it stops with a message if the folder goes away" with scenarios {
   while_watching(watching => {
-    as_publisher(() => io.rename("pub", "elsewhere"))
+    io.rename("pub", "elsewhere")
     expect watching.process.wait_for_exit(1s) == 1
     expect watching.process.stderr() == complaint("the published folder was removed or moved")
   })
 }
 
 test "it stops if the folder's path comes to lead to another folder" with scenarios {
-  with_machine(() => {
+  with_good_image(() => {
     write_file("site/pub/good", approved())
-    watcher = start_command("base site/pub")
-    expect watcher.wait_for_exit(5m) is none
+    watching = start_watching("base site/pub")
+    expect watching.process.wait_for_exit(5m) is none
 
     // No event tells of this.
-    as_publisher(() => {
-      io.rename("site", "retired")
-      if each(true, false) { io.make_folders("site/pub") }
-    })
+    io.rename("site", "retired")
+    if each(true, false) { io.make_folders("site/pub") }
 
-    expect watcher.wait_for_exit(31s) == 1
-    expect watcher.stdout() == ok("good")
-    expect watcher.stderr() == complaint("the published folder was removed or moved")
+    expect watching.process.wait_for_exit(31s) == 1
+    expect watching.process.stdout() == ok("good")
+    expect watching.process.stderr() == complaint("the published folder was removed or moved")
   })
 }
 
 test "it stops if nobody reads its reports" with scenarios {
   while_watching(watching => {
     watching.process.close_output()
-    as_publisher(() => io.save("pub/new", approved()))
+    io.save("pub/new", approved())
     expect watching.process.wait_for_exit(1s) == 1
   })
 }
 
 test "it doesn't start without a sound baseline and a folder" with scenarios {
-  with_machine(() => {
+  with_good_image(() => {
     write_file("twice", image([("boot", "1"), ("boot", "1")]))
     expect run_command("twice pub")
       == refusal(2, "can't use the baseline: the section boot is named twice")
@@ -590,12 +522,6 @@ table Place  | path: Str {
   in_west    | "eu/west/image"
   in_us      | "us/image"
   in_us_west | "us/west/image"
-}
-
-table Pause | time: Duration {
-  instant   | 1ms
-  settling  | 200ms
-  quiet     | 2s
 }
 
 type Step =
@@ -662,20 +588,16 @@ fn has_other_names(place: Place) -> Bool {
 
 test "whatever is published, the last report on each file is true" (rounds: Rounds) with scenarios {
   while_watching(watching => {
-    as_publisher(() => {
-      Step.replace(:in_eu, :drifted).run()
-      Step.link(:good, :in_us).run()
-    })
+    Step.replace(:in_eu, :drifted).run()
+    Step.link(:good, :in_us).run()
 
     for steps in rounds {
-      as_publisher(
-        () => for step in steps {
-          step.run()
+      for step in steps {
+        step.run()
 
-          // If the name went before its check, no event would lead to the others. That's next.
-          if step is :rewrite(place, _, _) and has_other_names(place) { _ = tasks.sleep(1s) }
-        }
-      )
+        // If the name went before its check, no event would lead to the others. That's next.
+        if step is :rewrite(place, _, _) and has_other_names(place) { _ = tasks.sleep(1s) }
+      }
 
       wait(3s)
       watching.expect_true_reports()
@@ -700,12 +622,12 @@ type AnyRounds = List<AnySteps> where it.size <= 3
 
 fn AnyStep.run(self) {
   match self {
-    :plain(step) => as_publisher(() => step.run())
-    :link_built(place) => as_publisher(() => {
+    :plain(step) => step.run()
+    :link_built(place) => {
       Step.remove(place).run()
       file_details.make_hard_link("built", path_of(place))
-    })
-    :rebuild(version, keeps_its_time) => as_publisher(() => {
+    }
+    :rebuild(version, keeps_its_time) => {
       file = io.open_to_write("built")
       before = file_details.metadata_of(file)
       file.resize(0)
@@ -713,10 +635,10 @@ fn AnyStep.run(self) {
       if keeps_its_time {
         file_details.set_times("built", before.modified, before.accessed)
       }
-    })
+    }
     :appear(place, version) => {
-      as_publisher(() => Step.remove(place).run())
-      main_host().edit_disk(disk => disk.write_file("pub/{place.path}", version.bytes()))
+      Step.remove(place).run()
+      write_with_no_event("pub/{place.path}", version.bytes())
     }
   }
 }
@@ -744,7 +666,7 @@ test "whatever fails, a changed file isn't called ok, and gets its report in the
     with scenarios {
   while_watching(watching => {
     version = each(Version.drifted, :repeated)
-    as_publisher(() => Step.replace(:good, version).run())
+    Step.replace(:good, version).run()
 
     // Nothing starts the watcher again, so a fault that kills it would leave nothing to look at.
     simulate(except: [:crash, :power_loss], () => wait(1s))
@@ -767,12 +689,9 @@ test "whatever fails, a changed file isn't called ok, and gets its report in the
 
 // What an uploader may do to its file, over and over. A write opens the file if it isn't open.
 type Act = write | write_and_close | reopen_and_write | set_mode
-type Ticks = Int where 1 <= it <= 30
 type Repeats = Int where 1 <= it <= 8
 data Stretch { act: Act, repeats: Repeats, gap: Ticks }
 type Stretches = List<Stretch> where it.size <= 4
-
-const tick = 100ms
 
 // What an operator knows of the file "good", who reads the reports at every tick. A report may have
 // been decided just before the write that starts its tick, or just after.
@@ -831,11 +750,11 @@ test "however a file is written, its reports are timely and not repeated, and th
   starts_whole: Bool,
   is_ours: Bool,
 ) with scenarios {
-  while_watching(watching => as_publisher(() => {
+  while_watching(watching => {
     if not is_ours { give_to_another_user("pub/good") }
     _ = watching.output_after(1s)
 
-    bytes = Version.drifted.bytes()
+    bytes = drifted()
     var operator = Operator {}, file: io.File? = io.open_to_write("pub/good")
     if file is some(open) {
       open.write_at(0, if starts_whole { bytes } else { zeros(9) })
@@ -863,15 +782,15 @@ test "however a file is written, its reports are timely and not repeated, and th
     open.close()
     operator.read(watching.output_after(300ms))
     expect operator.last_report == drift("good", changed: ["root"])
-  }))
+  })
 }
 
 test "--once prints a line for each file, in the order of their bytes" with scenarios {
-  with_machine(() => {
+  with_good_image(() => {
     write_file("pub/a/b", Version.rearranged.bytes())
     expect run_command("--once base pub") == printing(0, [ok("a/b"), ok("good")])
 
-    write_file("pub/a.img", Version.drifted.bytes())
+    write_file("pub/a.img", drifted())
     write_file("pub/Z", Version.repeated.bytes())
     write_file("pub/é", approved())
     expect run_command("--once base pub") == printing(3, [
@@ -885,37 +804,37 @@ test "--once prints a line for each file, in the order of their bytes" with scen
 }
 
 test "--once doesn't pass a folder with no files, or one that hides some" with scenarios {
-  with_machine(() => {
-    as_publisher(() => io.make_folders("empty/eu"))
+  with_good_image(() => {
+    io.make_folders("empty/eu")
     expect run_command("--once base empty") == printing(3, [])
 
     write_file("pub/eu/image", approved())
-    as_publisher(() => file_details.chmod("pub/eu", 0o200))
+    file_details.chmod("pub/eu", 0o200)
     expect run_command("--once base pub") == printing(3, [unchecked("eu", denied), ok("good")])
   })
 }
 
 test "--once exits with 1 and 2 as the watcher does" with scenarios {
-  with_machine(() => {
+  with_good_image(() => {
     expect run_command("--once x pub")
       == refusal(2, `can't use the baseline: "x": no such file or folder`)
     expect run_command("--once base x") == refusal(1, `"x": no such file or folder`)
     expect run_command("--once base pub/good") == refusal(1, `"pub/good": it isn't a folder`)
 
-    process = start_command("--once base pub")
-    process.close_output()
-    expect process.wait_for_exit(1s) == 1
+    watching = start_watching("--once base pub")
+    watching.process.close_output()
+    expect watching.process.wait_for_exit(1s) == 1
   })
 }
 
 // Runs a test on --once, which has been waiting for a second for the empty, open file "slow".
 fn while_checking_once(scene: fn(edit Watching, take io.File) fails io.Error) {
-  with_machine(() => as_publisher(() => {
+  with_good_image(() => {
     file = io.open_to_write("pub/slow")
-    var watching = Watching { process: start_command("--once base pub") }
+    var watching = start_watching("--once base pub")
     expect watching.output_while_padding(file, 1) == ""
     scene(edit watching, file)
-  }))
+  })
 }
 
 test "--once isn't held up by an upload that stalls or never ends" with scenarios {
@@ -965,26 +884,6 @@ test "--once isn't held up by a name that's made again and again" with scenarios
     expect watching.process.exit_code() == 3
   })
 }
-
-// Returns an image whose sections are given as in "boot=a root=b".
-fn packed(sections: Str) -> List<u8> {
-  image(sections.words().map(word => (word.cut('=').0, word.cut('=').1 else "")))
-}
-
-// Runs a test on a machine with the folders "approved" and "pub", and these images.
-fn with_images(images: [(Str, Str)], scene: fn()) {
-  scenarios.run(main, autostart: false, () => {
-    as_publisher(() => {
-      io.make_folders("approved")
-      io.make_folders("pub")
-    })
-
-    for (path, sections) in images { write_file(path, packed(sections)) }
-    scene()
-  })
-}
-
-fn check_once() -> CommandResult { run_command("--once approved pub") }
 
 test "each image is ok if it matches any baseline of its own" with scenarios {
   images = [
@@ -1070,7 +969,7 @@ test "an unusable file is named, and keeps the folder above from applying" with 
 test "an unusable file doesn't spoil the others in its folder" with scenarios {
   with_images([("approved/web/41.img", "root=a"), ("pub/web/a.img", "root=a")], () => {
     write_file("approved/web/README", "Approved web images, by version.\n")
-    as_publisher(() => file_details.make_symlink("41.img", "approved/web/latest"))
+    file_details.make_symlink("41.img", "approved/web/latest")
     expect check_once() == printing(
       0,
       [ok("web/a.img", "web/41.img")],
@@ -1103,7 +1002,7 @@ test "an approved folder that can't be read approves nothing" with scenarios {
   ]
 
   with_images(images, () => {
-    as_publisher(() => file_details.chmod("approved/web/eu", 0o200))
+    file_details.chmod("approved/web/eu", 0o200)
     expect check_once() == printing(
       3,
       [
@@ -1114,7 +1013,7 @@ test "an approved folder that can't be read approves nothing" with scenarios {
       stderr: unusable("web/eu", denied),
     )
 
-    as_publisher(() => file_details.chmod("approved", 0o200))
+    file_details.chmod("approved", 0o200)
     expect check_once() == refusal(2, `can't use the baseline: "approved": access is denied`)
   })
 }
@@ -1122,7 +1021,7 @@ test "an approved folder that can't be read approves nothing" with scenarios {
 test "neither folder may be inside the other, even by way of a link" with scenarios {
   images = [("pub/approved/41.img", "root=a"), ("pub/a.img", "root=a"), ("pub2/a.img", "root=a")]
   with_images(images, () => {
-    as_publisher(() => file_details.make_symlink("pub/approved", "link"))
+    file_details.make_symlink("pub/approved", "link")
     folders = each("pub/approved ./pub", "pub pub/approved", "pub pub/", "link pub", "pub link")
     expect run_command(each("", "--once ") + folders) == refusal(
       2,
@@ -1136,10 +1035,10 @@ test "neither folder may be inside the other, even by way of a link" with scenar
 }
 
 test "the first report waits for an approved file's upload, but not for ever" with scenarios {
-  with_images([("approved/any", "root=b"), ("pub/web/a", "root=a")], () => as_publisher(() => {
+  with_images([("approved/any", "root=b"), ("pub/web/a", "root=a")], () => {
     io.make_folders("approved/web")
     file = io.open_to_write("approved/web/1")
-    var watching = Watching { process: start_command("approved pub") }
+    var watching = start_watching("approved pub")
     expect watching.output_while_padding(file, 4) == ""
     if each(true, false) {
       file.write_at(0, packed("root=a"))
@@ -1149,7 +1048,7 @@ test "the first report waits for an approved file's upload, but not for ever" wi
       expect watching.output_while_padding(file, 2) == unchecked("web/a", no_baseline)
       expect watching.process.stderr() == unusable("web/1", still_written)
     }
-  }))
+  })
 }
 
 // Runs a test on a watcher that has reported on these images.
@@ -1162,21 +1061,12 @@ fn while_approving(scene: fn(edit Watching) fails io.Error) {
     ("pub/web/old", "root=41"),
   ]
 
-  with_images(images, () => as_publisher(() => {
-    var watching = Watching { process: start_command("approved pub") }
+  with_images(images, () => {
+    var watching = start_watching("approved pub")
     expect watching.output_after(1s)
       == ok("db/a", "any") + drift("web/new", "web/41", changed: ["root"]) + ok("web/old", "web/41")
     scene(edit watching)
-  }))
-}
-
-// Writes in place, as `cp` does.
-fn copy_over(path: Path, bytes: [u8], taking: Duration = 0s) {
-  file = io.open_to_write(path)
-  file.resize(0)
-  _ = tasks.sleep(taking)
-  file.add(bytes)
-  file.close()
+  })
 }
 
 test "an approval gets a new line for just the images whose line differs, unread" with scenarios {
@@ -1215,7 +1105,7 @@ test "an approved file that keeps being written is unusable after 5 s" with scen
       == unchecked("web/new", no_baseline) + unchecked("web/old", no_baseline)
 
     // It holds up no other approval, even if the whole folder has to be read again.
-    Watch.read.answer_next(:ok([Change { id: -1, kind: :events_lost }]))
+    lose_events()
     expect watching.output_while_padding(file, 40) == ""
     copy_over("approved/any", packed("root=other"))
     expect watching.output_while_padding(file, 1) == drift("db/a", "any", changed: ["root"])
@@ -1252,7 +1142,7 @@ test "an image that's being written waits for its own verdict, whatever is appro
 
 test "an image that was altered with no event isn't approved for what it was" with scenarios {
   while_approving(watching => {
-    main_host().edit_disk(disk => disk.write_file("pub/web/new", packed("root=43")))
+    write_with_no_event("pub/web/new", packed("root=43"))
     copy_over("approved/web/42", packed("root=42"))
     expect watching.output_after(5m) == drift("web/new", "web/42", changed: ["root"])
   })
@@ -1267,13 +1157,13 @@ test "it stops if the approved folder goes away" with scenarios {
 }
 
 test "--once prints nothing if the approved folder goes while it waits" with scenarios {
-  with_images([("approved/any", "root=a"), ("pub/a", "root=a")], () => as_publisher(() => {
+  with_images([("approved/any", "root=a"), ("pub/a", "root=a")], () => {
     file = io.open_to_write("pub/slow")
-    var watching = Watching { process: start_command("--once approved pub") }
+    var watching = start_watching("--once approved pub")
     expect watching.output_while_padding(file, 1) == ""
     io.rename("approved", "aside")
     expect watching.output_after(1s) == "" and watching.process.exit_code() == 1
-  }))
+  })
 }
 
 test "a withdrawal falls back on the other baselines, and then on the folder above" with scenarios {
@@ -1325,7 +1215,7 @@ test "replacing or renaming what's approved causes no lines in between" with sce
 
 test "a withdrawal with no event is noticed by the sweep" with scenarios {
   while_approving(watching => {
-    main_host().edit_disk(disk => _ = disk.files.swap_remove("approved/web/41"))
+    remove_with_no_event("approved/web/41")
     expect watching.output_after(25s) == ""
     expect watching.output_after(8s)
       == drift("web/new", "any", changed: ["root"]) + drift("web/old", "any", changed: ["root"])
@@ -1545,7 +1435,7 @@ fn with_files(naming: Naming, approved: Files, published: Files, scene: fn(edit 
   with_images([], () => {
     for (spot, build) in approved { write_file("approved/{spot.name()}", packed(build.sections)) }
     for (spot, build) in published { write_file("pub/{spot.name()}", packed(build.sections)) }
-    var watching = Watching { process: start_command("{naming.options} approved pub") }
+    var watching = start_watching("{naming.options} approved pub")
     expect in_any_order(watching.output_after(3s)) == modeled_lines(naming).sorted()
     scene(edit watching)
   })
@@ -1560,7 +1450,7 @@ test "each change to what's approved gets exactly the lines that differ" (
   with_files(naming, approved, published, watching => {
     for move in moves {
       before = modeled_lines(naming)
-      as_publisher(() => move.run(:approved))
+      move.run(:approved)
       differing = modeled_lines(naming).filter(line => not before.has(line))
       expect in_any_order(watching.output_after(1s)) == differing.sorted()
     }
@@ -1577,12 +1467,10 @@ test "after both folders change at once, each last report is true, and is what -
 ) with scenarios {
   with_files(naming, approved, published, watching => {
     for (approving, publishing) in shifts {
-      as_publisher(() => {
-        _ = tasks.all(
-          () => for move in approving { move.run(:approved) },
-          () => for move in publishing { move.run(:published) },
-        )
-      })
+      _ = tasks.all(
+        () => for move in approving { move.run(:approved) },
+        () => for move in publishing { move.run(:published) },
+      )
 
       wait(3s)
       last_reports = all_spots()
@@ -1603,12 +1491,10 @@ test "whatever fails, no image is ok by the wrong baseline, and a withdrawal tel
   with_images(
     [("approved/any", "root=1"), ("approved/web/1", "root=1"), ("pub/web/a", "root=1")],
     () => {
-      var watching = Watching { process: start_command("approved pub") }
+      var watching = start_watching("approved pub")
       expect watching.output_after(1s) == ok("web/a", "web/1")
-      as_publisher(() => {
-        copy_over("approved/web/2", packed("root=2"))
-        io.remove("approved/web/1")
-      })
+      copy_over("approved/web/2", packed("root=2"))
+      io.remove("approved/web/1")
 
       // Nothing starts the watcher again, so a fault that kills it would leave nothing to look at.
       simulate(except: [:crash, :power_loss], () => wait(1s))
@@ -1743,7 +1629,7 @@ test "a --rename that can't be used is refused before any report" with scenarios
 }
 
 test "the help describes --rename, and a forgotten value is an error that names it" with scenarios {
-  with_machine(() => {
+  with_good_image(() => {
     expect run_command("--help").stdout.contains("--rename OLD=NEW")
 
     forgotten =
@@ -1801,9 +1687,9 @@ test "a file that's malformed without --rename gets the same line with it" with 
 }
 
 test "images and baselines that arrive later are renamed too" with scenarios {
-  with_images([("base", "rootfs=41"), ("approved/41", "rootfs=41")], () => as_publisher(() => {
-    var single = Watching { process: start_command("--rename rootfs=root base pub") }
-    var folder = Watching { process: start_command("--rename rootfs=root approved pub") }
+  with_images([("base", "rootfs=41"), ("approved/41", "rootfs=41")], () => {
+    var single = start_watching("--rename rootfs=root base pub")
+    var folder = start_watching("--rename rootfs=root approved pub")
     wait(1s)
     copy_over("pub/a", packed("root=41"))
     copy_over("pub/b", packed("rootfs=42"))
@@ -1816,22 +1702,8 @@ test "images and baselines that arrive later are renamed too" with scenarios {
     // A baseline that only changes to the other name changes no line.
     copy_over("approved/41", packed("root=41"))
     expect folder.output_after(1m) == ""
-  }))
+  })
 }
-
-// Makes an image slow to check, as a large one is. Each byte past the first 1,000 takes 1 ms.
-type SlowParsers {}
-
-SlowParsers is Parsers {
-  fn parse(self, parser: Parser, head: [u8], file_size: Size) -> Parsers.parse {
-    if file_size > 1000 { _ = tasks.sleep(Duration.from_ms(file_size - 1000)) }
-    parser.parse(head, file_size)
-  }
-
-  forward new, ping
-}
-
-fn taking(time: Duration, bytes: [u8]) -> List<u8> { bytes + zeros(1000 + time.ms() - bytes.size) }
 
 test "--once doesn't pass a folder that's swapped while it reads"
     with scenarios, Parsers = SlowParsers {} {
@@ -1841,16 +1713,16 @@ test "--once doesn't pass a folder that's swapped while it reads"
     ("new/a", "root=a"),
     ("new/web-42", "root=b"),
   ]
-  with_images(images, () => as_publisher(() => {
+  with_images(images, () => {
     write_file("pub/a", taking(2s, packed("root=a")))
-    process = start_command("--once base pub")
+    watching = start_watching("--once base pub")
     wait(500ms)
     io.rename("pub", "old")
     io.rename("new", "pub")
-    expect process.wait_for_exit(1m) == 1
-    expect process.stdout() == ""
-      and process.stderr() == complaint("the published folder was removed or moved")
-  }))
+    expect watching.process.wait_for_exit(1m) == 1
+    expect watching.process.stdout() == ""
+      and watching.process.stderr() == complaint("the published folder was removed or moved")
+  })
 }
 
 // The ways that "site/current", a link to "release", can come to lead elsewhere.
@@ -1895,34 +1767,32 @@ test "however and whenever a top folder goes, --once prints nothing and exits wi
     ("approved/current/a", Side.published),
   )
 
-  with_images([], () => as_publisher(() => {
+  with_images([], () => {
     for site in Side.all { make_site("./{site.top}") }
     expect run_command("--once {baseline} pub/current").exit_code == 0
 
-    process = start_command("--once {baseline} pub/current")
+    watching = start_watching("--once {baseline} pub/current")
     wait(each(500ms, 1500ms))  // It's reading the baseline, or the image.
     each(Upheaval.all).run("./{side.top}")
-    expect process.wait_for_exit(1m) == 1 and process.stdout() == ""
-  }))
+    expect watching.process.wait_for_exit(1m) == 1 and watching.process.stdout() == ""
+  })
 }
 
 // Runs a test on a machine where "approved/db/1" takes 2 s to read, and "pub/web/a" only matches a
 // file in the folder above its own.
 fn with_slow_approval(scene: fn() fails io.Error) {
   images = [("approved/any", "root=any"), ("approved/web/41", "root=41"), ("pub/web/a", "root=any")]
-  with_images(images, () => as_publisher(() => {
+  with_images(images, () => {
     write_file("approved/db/1", taking(2s, packed("root=db")))
     scene()
-  }))
+  })
 }
 
 test "an approved file's successor applies, if it comes during the first reading"
     with scenarios, Parsers = SlowParsers {} {
   with_slow_approval(() => {
     is_once = each(true, false)
-    var watching = Watching {
-      process: start_command("{if is_once { "--once" } else { "" }} approved pub"),
-    }
+    var watching = start_watching("{if is_once { "--once" } else { "" }} approved pub")
 
     wait(500ms)
     match each("rename", "copy", "swap") {
@@ -1946,7 +1816,7 @@ test "an approved file's successor applies, if it comes during the first reading
 test "an approved file's successor applies, if it's renamed while a large one is read"
     with scenarios, Parsers = SlowParsers {} {
   with_slow_approval(() => {
-    var watching = Watching { process: start_command("approved pub") }
+    var watching = start_watching("approved pub")
     expect watching.output_after(3s) == drift("web/a", "web/41", changed: ["root"])
 
     copy_over("approved/db/0", packed("root=db"))
@@ -2007,7 +1877,7 @@ fn Shuffle.run(self, edit number: Int) {
       expect io.swap(system.any_path(staged), system.any_path(folder))
     }
     :approve_a_large_file => copy_over("approved/db/eu/1", taking(2s, bytes))
-    :lose_events => Watch.read.answer_next(:ok([Change { id: -1, kind: :events_lost }]))
+    :lose_events => lose_events()
   }
 
   if self is not (:approve_a_large_file | :lose_events) { number += 1 }
@@ -2021,12 +1891,12 @@ fn while_reading_approvals(options: Str, scene: fn(Watching) fails io.Error) {
     ("approved/web/eu/0", "root=own"),
     ("pub/web/eu/a", "root=any"),
   ]
-  with_images(images, () => as_publisher(() => {
+  with_images(images, () => {
     write_file("approved/db/eu/1", taking(2s, packed("root=db")))
-    watching = Watching { process: start_command("{options} approved pub") }
+    watching = start_watching("{options} approved pub")
     wait(100ms)
     scene(watching)
-  }))
+  })
 }
 
 fn Watching.expect_only_its_own_baselines(self, newest: Int) {
@@ -2092,7 +1962,7 @@ test "if events are lost, a withdrawal doesn't wait for the unchanged approvals"
       write_file("approved/db/{number}", taking(2s, packed("root=db")))
     }
 
-    var watching = Watching { process: start_command("approved pub") }
+    var watching = start_watching("approved pub")
     expect watching.output_after(20s) == drift("web/a", "web/41", changed: ["root"])
 
     is_removed = each(true, false)
@@ -2101,8 +1971,7 @@ test "if events are lost, a withdrawal doesn't wait for the unchanged approvals"
       if is_removed { _ = disk.files.swap_remove("approved/web/41") }
     })
 
-    // The next watch to ask for events gets this.
-    Watch.read.answer_next(:ok([Change { id: -1, kind: :events_lost }]))
+    lose_events()
     io.make_folders("approved/nudge")
     line = if is_removed { ok("web/a", "any") } else { unchecked("web/a", no_baseline) }
     expect watching.output_after(3s) == line
@@ -2117,24 +1986,24 @@ fn publish_queue(count: Int, time: Duration) {
 
 test "an image that keeps being written doesn't stay ok behind a queue of new ones"
     with scenarios, Parsers = SlowParsers {} {
-  while_watching(watching => as_publisher(() => {
+  while_watching(watching => {
     publish_queue(100, 150ms)
     wait(1s)
     file = io.open_to_write("pub/good")
     expect lines_on("good", watching.output_while_padding(file, 6))
       == [unchecked("good", still_written)]
-  }))
+  })
 }
 
 test "an image that's replaced just after the start doesn't wait for the others' first reports"
     with scenarios, Parsers = SlowParsers {} {
-  with_machine(() => as_publisher(() => {
+  with_good_image(() => {
     publish_queue(100, 150ms)
-    var watching = start_watching()
+    var watching = start_watching("base pub")
     expect watching.output_after(100ms) == ok("good")
     Step.replace(:good, :drifted).run()
     expect lines_on("good", watching.output_after(1s)) == [drift("good", changed: ["root"])]
-  }))
+  })
 }
 
 // How long after it the line is due, if the watcher has nothing else to do.
@@ -2150,7 +2019,7 @@ table Tampering   | usual_time: Duration {
 
 // Returns the line that it should get.
 fn Tampering.run(self, name: Str) -> Text {
-  (path, bytes) = (system.any_path("pub/{name}"), Version.drifted.bytes())
+  (path, bytes) = (system.any_path("pub/{name}"), drifted())
   match self {
     :replace | :remove_first => {
       if self is :remove_first {
@@ -2158,8 +2027,7 @@ fn Tampering.run(self, name: Str) -> Text {
         wait(31s)
       }
 
-      io.save("staged-image", bytes)
-      io.rename("staged-image", path)
+      move_in(path, bytes)
     }
     :rewrite => copy_over(path, bytes)
     :make_unreadable => {
@@ -2168,9 +2036,9 @@ fn Tampering.run(self, name: Str) -> Text {
     }
     :keep_writing => return unchecked(name, still_written)
     :lose_its_events | :raise_no_event => {
-      main_host().edit_disk(disk => disk.write_file("pub/{name}", bytes))
+      write_with_no_event("pub/{name}", bytes)
       if self is :lose_its_events {
-        Watch.read.answer_next(:ok([Change { id: -1, kind: :events_lost }]))
+        lose_events()
         io.make_folders("pub/nudge")
       }
     }
@@ -2184,7 +2052,7 @@ test "a queue of new images only delays another's line by the check that's under
   (count, check_time) = each((100, 900ms), (12, 10s))
   tampering = each(Tampering.all)
   name = "old/eu/image"
-  while_watching(watching => as_publisher(() => {
+  while_watching(watching => {
     io.make_folders("pub/old/eu")
     io.save("pub/old/eu/image", approved())
     expect watching.output_after(1s) == ok(name)
@@ -2209,19 +2077,18 @@ test "a queue of new images only delays another's line by the check that's under
     }
 
     expect lines_on(name, output) == [line]
-  }))
+  })
 }
 
 test "each new image gets its turn, once, however often another changes"
     with scenarios, Parsers = SlowParsers {} {
   (check_time, gap) = (each(150ms, 2s), each(100ms, 1s))
   changed = taking(each(1ms, 3s), approved())
-  while_watching(watching => as_publisher(() => {
+  while_watching(watching => {
     publish_queue(10, check_time)
     end = Clock.monotonic() + 1m
     while Clock.monotonic() < end {
-      io.save("staged-image", changed)
-      io.rename("staged-image", "pub/good")
+      move_in("pub/good", changed)
       wait(gap)
     }
 
@@ -2229,7 +2096,7 @@ test "each new image gets its turn, once, however often another changes"
     for number in 0..10 {
       expect lines_on("new/{number}", output) == [ok("new/{number}")]
     }
-  }))
+  })
 }
 
 test "only a file directly in an approved folder keeps the one above from applying" with scenarios {
@@ -2243,7 +2110,7 @@ test "only a file directly in an approved folder keeps the one above from applyi
   with_images(images, () => {
     expect check_once() == printing(0, [ok("web/a.img", "generic.img")])
 
-    as_publisher(() => io.rename("approved/web/eu/42.img", "approved/web/42.img"))
+    io.rename("approved/web/eu/42.img", "approved/web/42.img")
     write_file("pub/web/b.img", packed("root=b"))
     expect check_once() == printing(3, [
       drift("web/a.img", "web/42.img", changed: ["root"]),
