@@ -16,8 +16,10 @@ import ./scenes/lines {
 import ./scenes/machine {
   Pause, SlowParsers, Ticks, Watching, approved, check_once, copy_over, drifted, lose_events,
   move_in, packed, remove_with_no_event, start_watching, taking, tick, while_watching,
-  with_good_image, with_images, write_with_no_event,
+  with_good_image, with_images, write_with_no_event, swap_folders,
 }
+import ./scenes/model { Baseline, Naming, modeled_line, modeled_lines }
+import ./scenes/moves { Build, Kind, Move, PromptMove, Side, Spot, all_spots, build_at }
 
 test "every file that's already there gets one report" with scenarios {
   with_good_image(() => {
@@ -79,12 +81,14 @@ test "a change of mode gets a file a new report" with scenarios {
 
 test "a write through one name of a file gets each of its names a report" with scenarios {
   while_watching(watching => {
-    Step.link(:good, :in_west).run()
-    Step.replace(:other, :approved).run()
+    io.make_folders("pub/eu/west")
+    io.make_folders("pub/us")
+    file_details.make_hard_link("pub/good", "pub/eu/west/image")
+    move_in("pub/other", approved())
 
     expect watching.output_after(1m) == ok("other") + ok("eu/west/image") + ok("good")
 
-    Step.rewrite(each(Place.good, :in_west), :drifted, none).run()
+    copy_over(each<Path>("pub/good", "pub/eu/west/image"), drifted())
     expect in_any_order(watching.output_after(1m))
       == [drift("eu/west/image", changed: ["root"]), drift("good", changed: ["root"])]
 
@@ -92,7 +96,7 @@ test "a write through one name of a file gets each of its names a report" with s
     file_details.chmod("pub/good", 0o444)
     expect watching.output_after(1m)
       == drift("good", changed: ["root"]) + drift("eu/west/image", changed: ["root"])
-    Step.swap_folders.run()
+    swap_folders("pub/eu", "pub/us")
     expect watching.output_after(1m) == drift("us/west/image", changed: ["root"])
   })
 }
@@ -121,20 +125,21 @@ test "a folder that opens with no event is still followed" with scenarios {
     main_host().edit_disk(disk => disk.denied = [])
     expect watching.output_after(5m).ends_with(ok("eu/image"))
 
-    Step.rewrite(:in_eu, :drifted, none).run()
+    copy_over("pub/eu/image", drifted())
     expect watching.output_after(5m) == drift("eu/image", changed: ["root"])
   })
 }
 
 test "a folder that can't be read doesn't hinder the search for a file's names" with scenarios {
   while_watching(watching => {
-    Step.link(:good, :in_us).run()
-    Step.replace(:other, :approved).run()
+    io.make_folders("pub/us/west")
+    file_details.make_hard_link("pub/good", "pub/us/image")
+    move_in("pub/other", approved())
     io.make_folders("pub/denied")
     file_details.chmod("pub/denied", 0o200)
 
     _ = watching.output_after(1m)
-    Step.rewrite(:good, :drifted, none).run()
+    copy_over("pub/good", drifted())
     expect in_any_order(watching.output_after(1m))
       == [drift("good", changed: ["root"]), drift("us/image", changed: ["root"])]
   })
@@ -142,7 +147,8 @@ test "a folder that can't be read doesn't hinder the search for a file's names" 
 
 test "if one call of the disk fails, each name of a changed file gets its report" with scenarios {
   while_watching(watching => {
-    Step.link(:good, :in_us).run()
+    io.make_folders("pub/us/west")
+    file_details.make_hard_link("pub/good", "pub/us/image")
     _ = watching.output_after(1m)
     file = io.open_to_write("pub/good")
     file.write_at(0, drifted())
@@ -373,7 +379,7 @@ test "a file that keeps being written loses its report even if it can't be looke
 
 test "the other names of a file that keeps being written don't wait for a sweep" with scenarios {
   while_watching(watching => {
-    Step.link(:good, :other).run()
+    file_details.make_hard_link("pub/good", "pub/other")
     _ = watching.output_after(5s)
     file = io.open_to_write("pub/good")
     file.resize(0)
@@ -429,7 +435,7 @@ test "if events are lost, every file gets a report, even one that still can't be
 test "a file that the parser didn't answer for is unchecked, and is tried again" with scenarios {
   while_watching(watching => {
     Parsers.parse.answer_next(:timed_out)
-    Step.replace(:good, :approved).run()
+    move_in("pub/good", approved())
     expect watching.output_after(30s) == unchecked("good", "the parser didn't answer")
     expect watching.output_after(1s) == ok("good")
   })
@@ -438,7 +444,8 @@ test "a file that the parser didn't answer for is unchecked, and is tried again"
 test "an impossible answer from the parser costs only that file" with scenarios {
   while_watching(watching => {
     Parsers.parse.answer_next(:malformed)
-    for place in [Place.good, :other] { Step.replace(place, :approved).run() }
+    move_in("pub/good", approved())
+    move_in("pub/other", approved())
     expect watching.output_after(5m)
       == unchecked("good", "the parser gave an impossible answer") + ok("other")
   })
@@ -492,169 +499,99 @@ test "it doesn't start without a sound baseline and a folder" with scenarios {
   })
 }
 
-// What a publisher may put in a file.
-type Version = approved | rearranged | drifted | repeated | cut_short
+type Moves = List<Move> where it.size <= 8
+type Rounds = List<Moves> where it.size <= 3
 
-fn Version.bytes(self) -> List<u8> {
-  match self {
-    :approved => approved()
-    :rearranged => image([("root", "3"), ("boot", "1"), ("kernel", "2")]) + zeros(9)
-    :drifted => image([("boot", "1"), ("kernel", "2"), ("root", "4")])
-    :repeated => image([("boot", "1"), ("kernel", "2"), ("root", "3"), ("boot", "1")])
-    :cut_short => copy approved()[..254]
-  }
+// Runs a test on a watcher that has reported on files in half of the spots. Two are one file.
+fn while_watching_spots(scene: fn(edit Watching) fails io.Error) {
+  while_watching(watching => {
+    for kind in [Kind.any, :web_eu] { Move.replace(Spot { kind }, :approved).run(:published) }
+    Move.replace(Spot { kind: :any, number: :ten }, :drifted).run(:published)
+    wait(1s)
+
+    Move.replace(Spot { kind: :web }, :drifted).run(:published)
+    Move.link(Spot { kind: :any }, Spot { kind: :web2 }).run(:published)
+    scene(edit watching)
+  })
 }
 
-fn Version.report(self, name: Str) -> Text {
-  match self {
-    :approved | :rearranged => ok(name)
-    :drifted => drift(name, changed: ["root"])
-    :repeated => malformed(name, "the section boot is named twice")
-    :cut_short => malformed(name, "a section reaches outside the file")
-  }
-}
-
-// With so few places, generated steps often meet.
-table Place  | path: Str {
-  good       | "good"
-  other      | "other"
-  in_eu      | "eu/image"
-  in_west    | "eu/west/image"
-  in_us      | "us/image"
-  in_us_west | "us/west/image"
-}
-
-type Step =
-  | replace(Place, Version)
-  | rewrite(Place, Version, before_closing: Pause?)
-  | rename(Place, Place)
-  | link(Place, Place)
-  | remove(Place)
-  | swap_folders
-  | remove_folder
-  | pause(Pause)
-
-type Steps = List<Step> where it.size <= 6
-type Rounds = List<Steps> where it.size <= 3
-
-fn path_of(place: Place) -> Path { system.any_path("pub/{place.path}") }
-
-fn Step.run(self) {
-  io.make_folders("pub/eu/west")
-  io.make_folders("pub/us/west")
-  match self {
-    :replace(place, version) => {
-      io.save("staged", version.bytes())
-      io.rename("staged", path_of(place))
-    }
-    :rewrite(place, version, before_closing) => {
-      file = io.open_to_write(path_of(place))
-      file.resize(0)
-      if before_closing is some(pause) { _ = tasks.sleep(pause.time) }
-      file.add(version.bytes())
-      file.close()
-    }
-    :rename(from, to) => if io.exists(path_of(from)) { io.rename(path_of(from), path_of(to)) }
-    :link(from, to) => if io.exists(path_of(from)) and not io.exists(path_of(to)) {
-      file_details.make_hard_link(path_of(from), path_of(to))
-    }
-    :remove(place) => io.remove(path_of(place))
-    :swap_folders => {
-      io.rename("pub/eu", "aside")
-      io.rename("pub/us", "pub/eu")
-      io.rename("aside", "pub/us")
-    }
-    :remove_folder => io.remove_tree("pub/eu")
-    :pause(pause) => _ = tasks.sleep(pause.time)
-  }
-}
-
-fn version_at(place: Place) -> Version? {
-  bytes = try read_file_bytes("pub/{place.path}")
-  Version.all.first_where(version => version.bytes() == bytes) else panic("nobody wrote that")
-}
-
-fn Watching.expect_true_reports(self) {
-  for place in Place.all {
-    if version_at(place) is some(version) {
-      expect last_line_on(place.path, @process.stdout()) == version.report(place.path)
+fn expect_true_reports(watching: Watching) {
+  for spot in all_spots() {
+    if modeled_line(:own, spot.name(), [Baseline { path: none, build: :approved }]) is some(line) {
+      expect last_line_on(spot.name(), watching.process.stdout()) == line
     }
   }
 }
 
-fn has_other_names(place: Place) -> Bool {
-  file_details.metadata(path_of(place), false) is some(file) and file.links > 1
+fn has_other_names(spot: Spot) -> Bool {
+  file_details.metadata(spot.path(:published), false) is some(file) and file.links > 1
 }
 
 test "whatever is published, the last report on each file is true" (rounds: Rounds) with scenarios {
-  while_watching(watching => {
-    Step.replace(:in_eu, :drifted).run()
-    Step.link(:good, :in_us).run()
-
-    for steps in rounds {
-      for step in steps {
-        step.run()
+  while_watching_spots(watching => {
+    for moves in rounds {
+      for move in moves {
+        move.run(:published)
 
         // If the name went before its check, no event would lead to the others. That's next.
-        if step is :rewrite(place, _, _) and has_other_names(place) { _ = tasks.sleep(1s) }
+        if move is :rewrite(spot, _, _) and has_other_names(spot) { _ = tasks.sleep(1s) }
       }
 
       wait(3s)
-      watching.expect_true_reports()
+      expect_true_reports(watching)
     }
 
     // Once a sweep has seen the links that were removed, it has no more to say.
     _ = watching.output_after(33s)
-    watching.expect_true_reports()
+    expect_true_reports(watching)
     expect watching.output_after(5m) == ""
   })
 }
 
 // `built` is a file outside the folder. No event tells of a write to it, or of a file that appears.
-type AnyStep =
-  | plain(Step)
-  | link_built(Place)
-  | rebuild(Version, keeps_its_time: Bool)
-  | appear(Place, Version)
+type AnyMove =
+  | plain(Move)
+  | link_built(Spot)
+  | rebuild(Build, keeps_its_time: Bool)
+  | appear(Spot, Build)
 
-type AnySteps = List<AnyStep> where it.size <= 6
-type AnyRounds = List<AnySteps> where it.size <= 3
+type AnyMoves = List<AnyMove> where it.size <= 8
+type AnyRounds = List<AnyMoves> where it.size <= 3
 
-fn AnyStep.run(self) {
+fn AnyMove.run(self) {
   match self {
-    :plain(step) => step.run()
-    :link_built(place) => {
-      Step.remove(place).run()
-      file_details.make_hard_link("built", path_of(place))
+    :plain(move) => move.run(:published)
+    :link_built(spot) => {
+      Move.remove(spot).run(:published)
+      file_details.make_hard_link("built", spot.path(:published))
     }
-    :rebuild(version, keeps_its_time) => {
+    :rebuild(build, keeps_its_time) => {
       file = io.open_to_write("built")
       before = file_details.metadata_of(file)
       file.resize(0)
-      file.add(version.bytes())
+      file.add(build.bytes())
       if keeps_its_time {
         file_details.set_times("built", before.modified, before.accessed)
       }
     }
-    :appear(place, version) => {
-      Step.remove(place).run()
-      write_with_no_event("pub/{place.path}", version.bytes())
+    :appear(spot, build) => {
+      Move.remove(spot).run(:published)
+      write_with_no_event("pub/{spot.name()}", build.bytes())
     }
   }
 }
 
 test "the last report on each file comes true, with or without an event" (rounds: AnyRounds)
     with scenarios {
-  while_watching(watching => {
+  while_watching_spots(watching => {
     write_file("built", approved())
-    AnyStep.link_built(:in_eu).run()
-    AnyStep.plain(:link(:good, :in_us)).run()
+    AnyMove.link_built(Spot { kind: :web }).run()
     wait(1m)
 
-    for steps in rounds {
-      for step in steps { step.run() }
+    for moves in rounds {
+      for move in moves { move.run() }
       wait(33s)
-      watching.expect_true_reports()
+      expect_true_reports(watching)
     }
 
     _ = watching.output_after(3s)
@@ -665,17 +602,21 @@ test "the last report on each file comes true, with or without an event" (rounds
 test "whatever fails, a changed file isn't called ok, and gets its report in the end"
     with scenarios {
   while_watching(watching => {
-    version = each(Version.drifted, :repeated)
-    Step.replace(:good, version).run()
+    (build, verdict) = each(
+      (Build.drifted, drift("good", changed: ["root"])),
+      (Build.repeated, malformed("good", "the section boot is named twice")),
+    )
+
+    move_in("pub/good", build.bytes())
 
     // Nothing starts the watcher again, so a fault that kills it would leave nothing to look at.
     simulate(except: [:crash, :power_loss], () => wait(1s))
 
     reports = lines_of(watching.output_after(15m))
     verdicts = reports.filter(line => not has_status(line, "unchecked"))
-    expect verdicts.all(line => line == version.report("good"))
+    expect verdicts.all(line => line == verdict)
     match watching.process.exit_code() {
-      none => { expect reports.last() == version.report("good") }
+      none => { expect reports.last() == verdict }
       // README.md has it stop if the folder can't be watched or the reports can't be printed.
       some(exit_code) => {
         expect exit_code == 1
@@ -787,11 +728,11 @@ test "however a file is written, its reports are timely and not repeated, and th
 
 test "--once prints a line for each file, in the order of their bytes" with scenarios {
   with_good_image(() => {
-    write_file("pub/a/b", Version.rearranged.bytes())
+    write_file("pub/a/b", Build.rearranged.bytes())
     expect run_command("--once base pub") == printing(0, [ok("a/b"), ok("good")])
 
     write_file("pub/a.img", drifted())
-    write_file("pub/Z", Version.repeated.bytes())
+    write_file("pub/Z", Build.repeated.bytes())
     write_file("pub/é", approved())
     expect run_command("--once base pub") == printing(3, [
       malformed("Z", "the section boot is named twice"),
@@ -851,8 +792,9 @@ test "--once isn't held up by an upload that stalls or never ends" with scenario
 
 test "--once waits for a short upload, and ignores later files and changes" with scenarios {
   while_checking_once((watching, file) => {
-    Step.replace(:good, :drifted).run()
-    Step.replace(:in_eu, :drifted).run()
+    move_in("pub/good", drifted())
+    io.make_folders("pub/eu")
+    move_in("pub/eu/image", drifted())
     late = io.open_to_write("pub/late")
     expect watching.output_while_padding(file, 2) == ""
 
@@ -1283,158 +1225,20 @@ test "the folder above doesn't apply while a withdrawn file's successor arrives"
   })
 }
 
-// What either folder's files may hold. The last is malformed, as is the one before if it's renamed.
-table Build | sections: Str {
-  first     | "boot=1 root=1"
-  reordered | "root=1 boot=1"
-  second    | "boot=1 root=2"
-  third     | "boot=2 root=2"
-  minimal   | "boot=1"
-  debugging | "boot=1 debug=1 root=2"
-  old_first | "boot=1 rootfs=1"
-  old_third | "system=2 boot=2"
-  two_names | "root=1 rootfs=1"
-  repeated  | "boot=1 boot=1"
-}
-
-table Naming | options: Str {
-  own        | ""
-  renamed    | "--rename rootfs=root --rename system=root"
-}
-
-fn Naming.name_of(self, word: Str) -> Str {
-  name = word.cut('=').0
-  if self is :renamed and name is "rootfs" | "system" { "root" } else { name }
-}
-
-table Side  | top: Str {
-  approved  | "approved"
-  published | "pub"
-}
-
-table Kind | folder: Str {
-  any      | ""
-  web      | "web/"
-  web_eu   | "web/eu/"
-  web2     | "web2/"
-  web2_eu  | "web2/eu/"
-}
-
-table Number | file: Str {
-  nine       | "9"
-  ten        | "10"
-}
-
-data Spot { kind: Kind, number: Number }
-
-fn Spot.name(self) -> Text { "{@kind.folder}{@number.file}" }
-
-fn Side.path(self, name: Str) -> Path { system.any_path("{@top}/{name}") }
-
-fn all_spots() -> List<Spot> {
-  Kind.all
-    .flat_map(kind => Number.all.map(number => Spot { kind, number }))
-    .sorted_by(spot => spot.name())
-}
-
-type Move =
-  | replace(Spot, Build)
-  | rewrite(Spot, Build, Pause)
-  | rename(Spot, Spot)
-  | remove(Spot)
-  | swap_folders
-  | remove_folder
-
-fn Move.run(self, side: Side) {
-  for folder in ["web/eu", "web2/eu"] { io.make_folders(side.path(folder)) }
-  match self {
-    :replace(spot, build) => {
-      io.save("./staged-{side.top}", packed(build.sections))
-      io.rename("./staged-{side.top}", side.path(spot.name()))
-    }
-    :rewrite(spot, build, pause) => {
-      copy_over(side.path(spot.name()), packed(build.sections), taking: pause.time * 9 / 10)
-    }
-    :rename(from, to) => if io.exists(side.path(from.name())) {
-      io.rename(side.path(from.name()), side.path(to.name()))
-    }
-    :remove(spot) => io.remove(side.path(spot.name()))
-    :swap_folders => {
-      io.rename(side.path("web"), "./aside-{side.top}")
-      io.rename(side.path("web2"), side.path("web"))
-      io.rename("./aside-{side.top}", side.path("web2"))
-    }
-    :remove_folder => io.remove_tree(side.path("web"))
-  }
-}
-
-fn build_at(side: Side, name: Str) -> Build? {
-  bytes = try read_file_bytes("{side.top}/{name}")
-  Build.all.first_where(build => packed(build.sections) == bytes) else panic("nobody wrote that")
-}
-
-fn Build.contents(self, naming: Naming, section: Str) -> Text? {
-  word = try @sections.words().first_where(word => naming.name_of(word) == section)
-  copy try word.cut('=').1
-}
-
-fn Build.repeated_name(self, naming: Naming) -> Text? {
-  names = @sections.words().map(word => naming.name_of(word))
-  copy try names.first_where(name => names.count(other => other == name) > 1)
-}
-
-// Works out the line for a published file from the ticket's words, and what's on the disk.
-fn modeled_line(naming: Naming, spot: Spot) -> Text? {
-  name = spot.name()
-  build = try build_at(:published, name)
-  if build.repeated_name(naming) is some(section) {
-    return malformed(name, "the section {section} is named twice")
-  }
-
-  var own = List<(Text, Build)>()
-  for kind in reverse Kind.all {
-    if own.is_empty() and spot.kind.folder.starts_with(kind.folder) {
-      for file in ["10", "9"] {
-        path = "{kind.folder}{file}"
-        if build_at(:approved, path) is some(baseline) { own.push((path, baseline)) }
-      }
-    }
-  }
-
-  var line = unchecked(name, no_baseline), fewest = 99
-  for (path, baseline) in own {
-    if baseline.repeated_name(naming) is not none { continue }
-    var added = List<Str>(), removed = List<Str>(), changed = List<Str>()
-    for section in ["boot", "debug", "root", "rootfs", "system"] {
-      match (baseline.contents(naming, section), build.contents(naming, section)) {
-        (none, some(_)) => added.push(section)
-        (some(_), none) => removed.push(section)
-        (was, now) => if was != now { changed.push(section) }
-      }
-    }
-
-    count = added.size + removed.size + changed.size
-    if count > fewest { continue }
-    fewest = count
-    line = if count == 0 { ok(name, path) } else { drift(name, path, added, removed, changed) }
-  }
-
-  line
-}
-
-fn modeled_lines(naming: Naming) -> List<Text> {
-  all_spots().filter_map(spot => modeled_line(naming, spot))
-}
-
 type Files = List<(Spot, Build)> where it.size <= 8
-type Moves = List<Move> where it.size <= 4
-type Shifts = List<(Moves, Moves)> where it.size <= 2
+type PromptMoves = List<PromptMove> where it.size <= 4
+type Shifts = List<(PromptMoves, PromptMoves)> where it.size <= 2
 
 // Runs a test on a watcher that has given each of the published files its true line.
-fn with_files(naming: Naming, approved: Files, published: Files, scene: fn(edit Watching)) {
+fn with_files(
+  naming: Naming,
+  approved: Files,
+  published: Files,
+  scene: fn(edit Watching) fails io.Error,
+) {
   with_images([], () => {
-    for (spot, build) in approved { write_file("approved/{spot.name()}", packed(build.sections)) }
-    for (spot, build) in published { write_file("pub/{spot.name()}", packed(build.sections)) }
+    for (spot, build) in approved { write_file("approved/{spot.name()}", build.bytes()) }
+    for (spot, build) in published { write_file("pub/{spot.name()}", build.bytes()) }
     var watching = start_watching("{naming.options} approved pub")
     expect in_any_order(watching.output_after(3s)) == modeled_lines(naming).sorted()
     scene(edit watching)
@@ -1445,7 +1249,7 @@ test "each change to what's approved gets exactly the lines that differ" (
   naming: Naming,
   approved: Files,
   published: Files,
-  moves: Moves,
+  moves: PromptMoves,
 ) with scenarios {
   with_files(naming, approved, published, watching => {
     for move in moves {
@@ -1779,21 +1583,25 @@ test "however and whenever a top folder goes, --once prints nothing and exits wi
 }
 
 // Runs a test on a machine where "approved/db/1" takes 2 s to read, and "pub/web/a" only matches a
-// file in the folder above its own.
-fn with_slow_approval(scene: fn() fails io.Error) {
-  images = [("approved/any", "root=any"), ("approved/web/41", "root=41"), ("pub/web/a", "root=any")]
-  with_images(images, () => {
-    write_file("approved/db/1", taking(2s, packed("root=db")))
+// file above its own "approved/web/41". With a subfolder, such as "eu/", all three are in that.
+fn with_slow_approval(subfolder: Str, scene: fn() fails io.Error) {
+  with_images([("approved/any", "root=any")], () => {
+    write_file("approved/db/{subfolder}1", taking(2s, packed("root=db")))
+    write_file("approved/web/{subfolder}41", packed("root=41"))
+    write_file("pub/web/{subfolder}a", packed("root=any"))
     scene()
   })
 }
 
+fn start_approving(is_once: Bool) -> Watching {
+  start_watching(if is_once { "--once approved pub" } else { "approved pub" })
+}
+
 test "an approved file's successor applies, if it comes during the first reading"
     with scenarios, Parsers = SlowParsers {} {
-  with_slow_approval(() => {
+  with_slow_approval("", () => {
     is_once = each(true, false)
-    var watching = start_watching("{if is_once { "--once" } else { "" }} approved pub")
-
+    var watching = start_approving(is_once)
     wait(500ms)
     match each("rename", "copy", "swap") {
       "rename" => io.rename("approved/web/41", "approved/web/42")
@@ -1815,7 +1623,7 @@ test "an approved file's successor applies, if it comes during the first reading
 
 test "an approved file's successor applies, if it's renamed while a large one is read"
     with scenarios, Parsers = SlowParsers {} {
-  with_slow_approval(() => {
+  with_slow_approval("", () => {
     var watching = start_watching("approved pub")
     expect watching.output_after(3s) == drift("web/a", "web/41", changed: ["root"])
 
@@ -1883,26 +1691,10 @@ fn Shuffle.run(self, edit number: Int) {
   if self is not (:approve_a_large_file | :lose_events) { number += 1 }
 }
 
-// Runs a test on a program that has just started to read a large approved file. "pub/web/eu/a" only
-// matches the file at the top.
-fn while_reading_approvals(options: Str, scene: fn(Watching) fails io.Error) {
-  images = [
-    ("approved/any", "root=any"),
-    ("approved/web/eu/0", "root=own"),
-    ("pub/web/eu/a", "root=any"),
-  ]
-  with_images(images, () => {
-    write_file("approved/db/eu/1", taking(2s, packed("root=db")))
-    watching = start_watching("{options} approved pub")
-    wait(100ms)
-    scene(watching)
-  })
-}
-
-fn Watching.expect_only_its_own_baselines(self, newest: Int) {
+fn expect_only_its_own_baselines(watching: Watching, newest: Int) {
   allowed =
     List.filled_by(newest + 1, number => drift("web/eu/a", "web/eu/{number}", changed: ["root"]))
-  for line in lines_of(@process.stdout()) {
+  for line in lines_of(watching.process.stdout()) {
     expect allowed.has(line) or line == unchecked("web/eu/a", no_baseline)
   }
 }
@@ -1911,8 +1703,10 @@ test "an approved folder that has a file throughout never lets the one above app
   shuffles: Shuffles,
   is_once: Bool,
 ) with scenarios, Parsers = SlowParsers {} {
-  while_reading_approvals(if is_once { "--once" } else { "" }, watching => {
-    var number = 0
+  with_slow_approval("eu/", () => {
+    watching = start_approving(is_once)
+    wait(100ms)
+    var number = 41
     for (shuffle, gap) in shuffles {
       if watching.process.exit_code() is not none { break }
       shuffle.run(edit number)
@@ -1920,7 +1714,7 @@ test "an approved folder that has a file throughout never lets the one above app
     }
 
     wait(40s)
-    watching.expect_only_its_own_baselines(number)
+    expect_only_its_own_baselines(watching, number)
     last = lines_of(watching.process.stdout()).pop() else ""
     if is_once {
       expect watching.process.exit_code() == 3 and has_status(last, "drift")
@@ -1939,8 +1733,10 @@ test "an approved folder that never holds still approves nothing more, and --onc
     :exchange_its_parent,
     :remove_while_copying(:settling),
   )
-  while_reading_approvals(if is_once { "--once" } else { "" }, watching => {
-    var number = 0, gap = each(0ms, 50ms, 300ms)
+  with_slow_approval("eu/", () => {
+    watching = start_approving(is_once)
+    wait(100ms)
+    var number = 41, gap = each(0ms, 50ms, 300ms)
     if shuffle is not :remove_while_copying(_) { gap += 100ms }
     end = Clock.monotonic() + if is_once { 15s } else { 40s }
     while Clock.monotonic() < end {
@@ -1948,7 +1744,7 @@ test "an approved folder that never holds still approves nothing more, and --onc
       wait(gap)
     }
 
-    watching.expect_only_its_own_baselines(number)
+    expect_only_its_own_baselines(watching, number)
     expect watching.process.stdout() != ""
     expect watching.process.exit_code() == if is_once { 3 } else { none }
   })
@@ -1957,7 +1753,7 @@ test "an approved folder that never holds still approves nothing more, and --onc
 // Clearing out many approvals at once can make the system drop events.
 test "if events are lost, a withdrawal doesn't wait for the unchanged approvals"
     with scenarios, Parsers = SlowParsers {} {
-  with_slow_approval(() => {
+  with_slow_approval("", () => {
     for number in 2..10 {
       write_file("approved/db/{number}", taking(2s, packed("root=db")))
     }
@@ -2001,7 +1797,7 @@ test "an image that's replaced just after the start doesn't wait for the others'
     publish_queue(100, 150ms)
     var watching = start_watching("base pub")
     expect watching.output_after(100ms) == ok("good")
-    Step.replace(:good, :drifted).run()
+    move_in("pub/good", drifted())
     expect lines_on("good", watching.output_after(1s)) == [drift("good", changed: ["root"])]
   })
 }

@@ -16,7 +16,7 @@ pub fn packed(sections: Str) -> List<u8> {
   image(sections.words().map(word => (word.cut('=').0, word.cut('=').1 else "")))
 }
 
-pub const approved_sections = "boot=1 kernel=2 root=3"
+const approved_sections = "boot=1 kernel=2 root=3"
 
 // The baseline of `with_good_image`, and an image whose root differs from that.
 pub fn approved() -> List<u8> { packed(approved_sections) }
@@ -90,6 +90,12 @@ pub fn move_in(path: Path, bytes: [u8], staged: Path = "staged-image") {
   io.rename(staged, path)
 }
 
+pub fn swap_folders(first: Path, second: Path, aside: Path = "aside") {
+  io.rename(first, aside)
+  io.rename(second, first)
+  io.rename(aside, second)
+}
+
 pub fn write_with_no_event(path: Str, bytes: [u8]) {
   main_host().edit_disk(disk => disk.write_file(path, bytes))
 }
@@ -124,6 +130,7 @@ pub fn taking(time: Duration, bytes: [u8]) -> List<u8> {
 pub table Pause | time: Duration {
   instant       | 1ms
   settling      | 200ms
+  nearly_quiet  | 1800ms
   quiet         | 2s
 }
 
