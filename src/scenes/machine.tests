@@ -9,7 +9,7 @@ import server/scenarios {
 import ../main
 import ../parser { Parser, Parsers }
 import ../samples { image, zeros }
-import ./lines { ok }
+import ./lines { drift, ok }
 
 // Returns an image whose sections are given as in "boot=a root=b".
 pub fn packed(sections: Str) -> List<u8> {
@@ -47,6 +47,24 @@ pub fn while_watching(scene: fn(edit Watching) fails io.Error) {
   with_good_image(() => {
     var watching = start_watching("base pub")
     expect watching.output_after(1s) == ok("good")
+    scene(edit watching)
+  })
+}
+
+// Runs a test on a watcher that has reported on these images.
+pub fn while_approving(scene: fn(edit Watching) fails io.Error) {
+  images = [
+    ("approved/any", "root=any"),
+    ("approved/web/41", "root=41"),
+    ("pub/db/a", "root=any"),
+    ("pub/web/new", "root=42"),
+    ("pub/web/old", "root=41"),
+  ]
+
+  with_images(images, () => {
+    var watching = start_watching("approved pub")
+    expect watching.output_after(1s)
+      == ok("db/a", "any") + drift("web/new", "web/41", changed: ["root"]) + ok("web/old", "web/41")
     scene(edit watching)
   })
 }
