@@ -3,11 +3,9 @@
 import contextlib
 import os
 import shutil
-import subprocess
 import time
-from pathlib import Path
 
-from harness import APPROVED, DRIFT, DRIFTED, watching, write
+from harness import APPROVED, DRIFT, DRIFTED, check_once, watching, write
 
 NO_BASELINE = "no usable baseline applies"
 
@@ -48,11 +46,8 @@ with watching(None) as watcher:
         os.rename("aside", "base/web")
         watcher.expect("web/a", "ok", baseline="web/42")
 
-    # The kernel drops events once its queue is full, and a withdrawal is among them.
-    with watcher.busy():
-        for _ in range(int(Path("/proc/sys/fs/inotify/max_queued_events").read_text()) // 2):
-            Path("base/noise").write_bytes(b"")
-            os.remove("base/noise")
+    # A withdrawal is among the events that the kernel drops.
+    with watcher.losing_events("base"):
         os.remove("base/web/42")
     with in_seconds():
         watcher.expect("web/a", "drift", baseline="web/41", **DRIFT)
@@ -67,7 +62,6 @@ deep = "/".join(["d" * 198] * 20)
 approved = "approved" * 8
 for path in [f"{approved}/any", f"{approved}/{deep}/1", f"pub/{deep}/a"]:
     write(path, APPROVED)
-command = [os.environ["PROGRAM"], "--once", approved, "pub"]
-run = subprocess.run(command, capture_output=True, text=True, timeout=60)
+run = check_once(approved, "pub")
 assert run.returncode == 3 and run.stderr.endswith("its path is too long to watch\n"), run
 assert run.stdout == f'{{"status":"unchecked","image":"{deep}/a","reason":"{NO_BASELINE}"}}\n', run

@@ -1,16 +1,9 @@
 #!/usr/bin/env python3
 """Crashes the real parser under --once, and while both folders are being read."""
 import os
-import subprocess
 
 import pack
-from harness import APPROVED, CRASHER, watching, write
-
-
-def check_once(*paths):
-    command = [os.environ["PROGRAM"], "--once", *paths]
-    return subprocess.run(command, capture_output=True, text=True, timeout=60)
-
+from harness import APPROVED, CRASHER, check_once, watching, write
 
 write("one/base", pack.image([("boot", "a"), ("root", "b")]))
 write("one/pub/a/b.img", pack.image([("root", "b"), ("boot", "a")]) + bytes(5))

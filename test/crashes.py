@@ -6,7 +6,7 @@ import signal
 import subprocess
 from pathlib import Path
 
-from harness import APPROVED, CRASHER, watching, write
+from harness import APPROVED, CRASHER, PROGRAM, watching, write
 
 
 def children(pid):
@@ -42,6 +42,6 @@ with watching() as watcher:
     watcher.expect("d", "ok")
 
 # A baseline that crashes the parser is refused.
-run = subprocess.run([os.environ["PROGRAM"], "pub/b01", "pub"], capture_output=True, timeout=60)
+run = subprocess.run([PROGRAM, "pub/b01", "pub"], capture_output=True, timeout=60)
 assert (run.returncode, run.stdout) == (2, b""), run
 assert run.stderr.endswith(b"digest-watcher: can't use the baseline: the parser crashed\n"), run

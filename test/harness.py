@@ -11,6 +11,7 @@ from pathlib import Path
 
 import pack
 
+PROGRAM = os.environ["PROGRAM"]
 APPROVED = pack.image([("boot", "1"), ("kernel", "2")])
 DRIFTED = pack.image([("kernel", "3"), ("boot", "1")])
 DRIFT = {"added": [], "removed": [], "changed": ["kernel"]}
@@ -20,6 +21,25 @@ CRASHER = pack.image([("x" * 32, "")])  # Its name has no terminator.
 def write(path, contents):
     Path(path).parent.mkdir(parents=True, exist_ok=True)
     Path(path).write_bytes(contents)
+
+
+@contextlib.contextmanager
+def running(*arguments, program=PROGRAM, **options):
+    """Starts the program with its output in a pipe, and stops it afterward."""
+    process = subprocess.Popen([program, *arguments], **{"stdout": subprocess.PIPE, **options})
+    try:
+        yield process
+    finally:
+        process.kill()
+        process.wait()
+
+
+def check_once(*arguments, meanwhile=lambda process: None, cwd=None):
+    """Runs --once to its end. `meanwhile` is called as soon as it has started."""
+    with running("--once", *arguments, cwd=cwd, stderr=subprocess.PIPE, text=True) as process:
+        meanwhile(process)
+        stdout, stderr = process.communicate(timeout=60)
+    return subprocess.CompletedProcess(process.args, process.returncode, stdout, stderr)
 
 
 def wait_until_reading(process, path):
@@ -62,16 +82,21 @@ class Watcher:
         """Keeps it from reading events, as the check of a large image does."""
         return stopped(self.process)
 
+    @contextlib.contextmanager
+    def losing_events(self, folder):
+        """Fills the kernel's queue of events for a top folder, so that it drops the block's own."""
+        with self.busy():
+            for _ in range(int(Path("/proc/sys/fs/inotify/max_queued_events").read_text()) // 2):
+                Path(folder, "noise").write_bytes(b"")
+                Path(folder, "noise").unlink()
+            yield
+
 
 @contextlib.contextmanager
-def watching(baseline=APPROVED, program=os.environ["PROGRAM"]):
+def watching(baseline=APPROVED, program=PROGRAM):
     """Watches the folder pub, and stops the program afterward. With no baseline, base is a folder."""
     if baseline is not None:
         write("base", baseline)
     os.makedirs("pub", exist_ok=True)
-    process = subprocess.Popen([program, "base", "pub"], stdout=subprocess.PIPE)
-    try:
+    with running("base", "pub", program=program) as process:
         yield Watcher(process)
-    finally:
-        process.kill()
-        process.wait()

@@ -4,10 +4,9 @@ import hashlib
 import json
 import os
 import random
-import subprocess
 
 import pack
-from harness import APPROVED, watching, write
+from harness import APPROVED, check_once, watching, write
 
 # Every one of the 65,535 sections that a table can hold has drifted.
 names = [f"{number:031}" for number in range(65_535 + 30_000)]
@@ -57,7 +56,7 @@ with watching(None) as watcher:
     write("base/any", APPROVED)
     assert sorted(watcher.next_report()["image"] for _ in sound) == sound
 
-run = subprocess.run([os.environ["PROGRAM"], "--once", "base", "pub"], capture_output=True, timeout=60)
+run = check_once("base", "pub")
 images = [json.loads(line)["image"] for line in run.stdout.splitlines()]
 assert run.returncode == 3
 assert images == sorted(["longest/image", *(report["image"] for report in reports)])
@@ -69,8 +68,7 @@ new_names = [f"-{name}" if at % 2 == 0 else name for at, name in enumerate(old_n
 write("renamed/base", pack.image([(name, "old") for name in new_names]))
 write("renamed/pub/same", pack.image([(name, "old") for name in reversed(old_names)]))
 write("renamed/pub/tampered", pack.image([(name, "new") for name in old_names]))
-command = [os.environ["PROGRAM"], "--once", *renames, "renamed/base", "renamed/pub"]
-run = subprocess.run(command, capture_output=True, timeout=60)
+run = check_once(*renames, "renamed/base", "renamed/pub")
 assert run.returncode == 3
 assert [json.loads(line) for line in run.stdout.splitlines()] == [
     {"status": "ok", "image": "same"},

@@ -3,10 +3,10 @@
 import os
 import shutil
 
-from harness import APPROVED, CRASHER, watching, write
+from harness import APPROVED, CRASHER, PROGRAM, watching, write
 
-shutil.copy(os.environ["PROGRAM"], "main")
-shutil.copytree(os.environ["PROGRAM"] + ".foreign", "main.foreign")
+shutil.copy(PROGRAM, "main")
+shutil.copytree(PROGRAM + ".foreign", "main.foreign")
 
 write("pub/a", APPROVED)
 with watching(program="./main") as watcher:

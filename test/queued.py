@@ -2,7 +2,6 @@
 """Overwrites an image while many new ones wait, among more events than the system will keep."""
 import os
 import time
-from pathlib import Path
 
 from harness import APPROVED, DRIFT, DRIFTED, watching, write
 
@@ -30,9 +29,6 @@ with watching() as watcher:
         file.write(DRIFTED[100:])
     expect_soon(watcher, "drift", **DRIFT)
 
-    with watcher.busy():
-        for _ in range(int(Path("/proc/sys/fs/inotify/max_queued_events").read_text()) // 2):
-            Path("pub/noise").write_bytes(b"")
-            os.remove("pub/noise")
+    with watcher.losing_events("pub"):
         write("pub/old/a", APPROVED)
     expect_soon(watcher, "ok")

@@ -2,10 +2,9 @@
 """Renames an approved folder's one file as fast as the disk allows, while --once runs."""
 import json
 import os
-import subprocess
 import threading
 
-from harness import APPROVED, DRIFTED, write
+from harness import APPROVED, DRIFTED, check_once, write
 
 write("base/any", APPROVED)
 write("base/web/0", DRIFTED)
@@ -27,9 +26,8 @@ def rename():
 
 threading.Thread(target=rename).start()
 try:
-    command = [os.environ["PROGRAM"], "--once", "base", "pub"]
     for _ in range(3):
-        run = subprocess.run(command, capture_output=True, timeout=60)
+        run = check_once("base", "pub")
         report = json.loads(run.stdout)
         assert run.returncode == 3, run
         if report["status"] == "drift":

@@ -6,9 +6,7 @@ import shutil
 import subprocess
 import time
 
-from harness import APPROVED, DRIFTED, Watcher, stopped, wait_until_reading, write
-
-PROGRAM = os.environ["PROGRAM"]
+from harness import APPROVED, DRIFTED, Watcher, check_once, running, stopped, wait_until_reading, write
 
 # A folder that's removed and made again is often given its old inode number. Here that happens
 # while the other folder's large image is being read, so no open file is holding on to the number.
@@ -17,12 +15,14 @@ for busy, remade in [("approved", "pub"), ("pub", "approved")]:
         write(f"{busy}-case/{top}/a", APPROVED)
     large = f"{busy}-case/{busy}/a"
     os.truncate(large, 4 << 30)
-    command = [PROGRAM, "--once", f"{busy}-case/approved", f"{busy}-case/pub"]
-    with subprocess.Popen(command, stdout=subprocess.PIPE) as process:
+
+    def remake(process):
         wait_until_reading(process, large)
         shutil.rmtree(f"{busy}-case/{remade}")
         write(f"{busy}-case/{remade}/a", APPROVED)
-        assert process.communicate(timeout=60) == (b"", None) and process.returncode == 1
+
+    run = check_once(f"{busy}-case/approved", f"{busy}-case/pub", meanwhile=remake)
+    assert (run.returncode, run.stdout) == (1, ""), run
 
 # No event tells of the removal of a folder that a process is in, once it has been empty for a while.
 # Each of these paths goes on leading to the removed folder, or comes to lead to its successor.
@@ -30,19 +30,11 @@ SPELLINGS = [("", "."), ("", "./"), ("", "../{top}"), ("eu", ".."), ("eu", "./..
 NAMES = {"approved": "approved", "pub": "published"}
 
 
-def start(stack, case, top, inside, spelling, *options):
-    """Starts the program inside one top folder, which it's given by that spelling."""
+def spell(case, top, spelling):
+    """Returns the paths of both top folders, with that spelling for one."""
     paths = {each: os.path.abspath(f"{case}/{each}") for each in NAMES}
-    os.makedirs(f"{paths[top]}/{inside}", exist_ok=True)
     paths[top] = spelling.format(top=top, whole=paths[top])
-    process = subprocess.Popen(
-        [PROGRAM, *options, *paths.values()],
-        cwd=f"{case}/{top}/{inside}",
-        stdout=subprocess.PIPE,
-        stderr=subprocess.PIPE,
-    )
-    stack.callback(process.kill)
-    return process
+    return paths.values()
 
 
 def remake_slowly(folders):
@@ -56,10 +48,8 @@ def remake_slowly(folders):
         write(f"{folder}/a", DRIFTED)
 
 
-def expect_exit(process, top, deadline):
-    assert process.wait(timeout=deadline - time.monotonic()) == 1, process.args
-    message = f"digest-watcher: the {NAMES[top]} folder was removed or moved\n"
-    assert process.stderr.read().decode().endswith(message), process.args
+def gone(top):
+    return f"digest-watcher: the {NAMES[top]} folder was removed or moved\n"
 
 
 with contextlib.ExitStack() as stack:
@@ -69,7 +59,11 @@ with contextlib.ExitStack() as stack:
             case = f"{top}-{number}"
             for each in NAMES:
                 write(f"{case}/{each}/a", APPROVED)
-            watchers[case, top] = start(stack, case, top, inside, spelling)
+            cwd = f"{case}/{top}/{inside}"
+            os.makedirs(cwd, exist_ok=True)
+            watchers[case, top] = stack.enter_context(
+                running(*spell(case, top, spelling), cwd=cwd, stderr=subprocess.PIPE)
+            )
             Watcher(watchers[case, top]).expect("a", "ok", baseline="a")
 
     remake_slowly([f"{case}/{top}" for case, top in watchers])
@@ -81,12 +75,15 @@ with contextlib.ExitStack() as stack:
         for each in NAMES:
             write(f"{case}/{each}/a", APPROVED)
         os.truncate(f"{case}/{other}/a", 4 << 30)
-        process = start(stack, case, top, "", ".", "--once")
-        wait_until_reading(process, f"{case}/{other}/a")
-        with stopped(process):
-            remake_slowly([f"{case}/{top}"])
-        expect_exit(process, top, time.monotonic() + 60)
-        assert process.stdout.read() == b""
+
+        def remove(process):
+            wait_until_reading(process, f"{case}/{other}/a")
+            with stopped(process):
+                remake_slowly([f"{case}/{top}"])
+
+        run = check_once(*spell(case, top, "."), cwd=f"{case}/{top}", meanwhile=remove)
+        assert (run.returncode, run.stdout) == (1, "") and run.stderr.endswith(gone(top)), run
 
     for (_, top), process in watchers.items():
-        expect_exit(process, top, by_the_next_sweep)
+        assert process.wait(timeout=by_the_next_sweep - time.monotonic()) == 1, process.args
+        assert process.stderr.read().decode().endswith(gone(top)), process.args

@@ -3,7 +3,6 @@
 import mmap
 import os
 import shutil
-from pathlib import Path
 
 from harness import APPROVED, DRIFT, DRIFTED, watching, write
 
@@ -62,10 +61,7 @@ with watching() as watcher:
     # The kernel drops events once its queue is full. Then every file is looked at again.
     for name in ["linked", "stalled", "link", "pipe", os.fsdecode(b"caf\xe9")]:
         os.remove(f"pub/{name}")
-    with watcher.busy():
-        for _ in range(int(Path("/proc/sys/fs/inotify/max_queued_events").read_text()) // 2):
-            Path("pub/noise").write_bytes(b"")
-            os.remove("pub/noise")
+    with watcher.losing_events("pub"):
         write("pub/missed", DRIFTED)
     watcher.expect("missed", "drift", **DRIFT)
     watcher.expect("eu/west/image", "ok")
