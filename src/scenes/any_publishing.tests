@@ -12,15 +12,19 @@ type Moves = List<Move> where it.size <= 8
 
 type Rounds = List<Moves> where it.size <= 3
 
-// Runs a test on a watcher that has reported on files in half of the spots. Two are one file.
+// Runs a test on a watcher that has reported on three files. Each has just been given a second
+// name, so that most moves meet a file that has two.
 fn while_watching_spots(scene: fn(edit Watching) fails io.Error) {
-  while_watching(watching => {
-    for kind in [Kind.any, :web_eu] { Move.replace(Spot { kind }, :approved).run(:published) }
-    Move.replace(Spot { kind: :any, number: :ten }, :drifted).run(:published)
-    wait(1s)
+  files = [
+    (Build.approved, Spot { kind: :any }, Spot { kind: :web2 }),
+    (Build.drifted, Spot { kind: :web }, Spot { kind: :any, number: :ten }),
+    (Build.approved, Spot { kind: :web_eu }, Spot { kind: :web2_eu, number: :ten }),
+  ]
 
-    Move.replace(Spot { kind: :web }, :drifted).run(:published)
-    Move.link(Spot { kind: :any }, Spot { kind: :web2 }).run(:published)
+  while_watching(watching => {
+    for (build, spot, _) in files { Move.replace(spot, build).run(:published) }
+    wait(1s)
+    for (_, spot, other) in files { Move.link(spot, other).run(:published) }
     scene(edit watching)
   })
 }
