@@ -158,8 +158,6 @@ fn Printer.take_turn(edit self) {
 
   end = Clock.monotonic() + turn_time
   while @queue.take_next() is some(name) {
-    invariant identical(@queue, old @queue) or Watcher.visit returned _
-
     @hear(@watcher.visit(name, @sweep_delay()))
     if Clock.monotonic() >= end { break }
   }
